@@ -1,5 +1,6 @@
 import big { Integer }
 import ./bridge { Bridge }
+import ./ratio { Ratio }
 
 pub fn int(n: Int) -> Integer { Integer.from_int(n) }
 
@@ -9,3 +10,7 @@ pub fn bridge_of(opening: Int, activity: Int, exchange: Int, closing: Int) -> Br
 
 // Writes the opening value, activity, exchange movement, rounding and closing value, in units.
 pub fn shown(value: Bridge) -> Text { value.columns().map(units => "{units}").join(" ") }
+
+pub fn ratio_of(written: Str) -> Ratio { Ratio.read(written) else panic("that's a rate") }
+
+pub fn fraction(value: Ratio) -> Text { "{value.numerator}/{value.denominator}" }
