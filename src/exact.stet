@@ -1,0 +1,96 @@
+// A line's value in the reporting currency before any rounding. The exchange movement is worked out
+// here, from exact numbers, which is what keeps it apart from rounding.
+import big { Integer }
+import ./amount
+import ./bridge { Bridge }
+import ./ratio { Ratio }
+
+// Whether a figure was there when the period began, or arose during it.
+pub type Origin = opening | movement
+
+// Each amount, divided by `scale`, counts the smallest unit of the reporting currency.
+pub type Exact {
+  pub readonly opening: Integer,
+  pub readonly activity: Integer,
+  pub readonly exchange: Integer,
+  pub readonly scale: Integer,
+}
+  claim @scale.value() > 0
+
+pub spec fn Exact.closing(self) -> Int { @opening.value() + @activity.value() + @exchange.value() }
+
+// Whether `scaled / scale` is exactly `units` at this rate.
+spec fn is_product(scaled: Int, scale: Int, units: Int, rate: Ratio) -> Bool {
+  scaled * rate.denominator.value() == units * rate.numerator.value() * scale
+}
+
+// Translates one figure, which comes in at the rate `entry` and closes at the rate `carried`.
+pub fn Exact.of_figure(origin: Origin, units: Integer, entry: Ratio, carried: Ratio) -> Exact {
+  claim match origin {
+    :opening => result.activity.value() == 0
+      and is_product(result.opening.value(), result.scale.value(), units.value(), entry)
+    :movement => result.opening.value() == 0
+      and is_product(result.activity.value(), result.scale.value(), units.value(), entry)
+  }
+
+  claim is_product(result.closing(), result.scale.value(), units.value(), carried)
+
+  // If the rate didn't move, there's no exchange movement.
+  claim if entry.is_same_as(carried) { result.exchange.value() == 0 }
+
+  scale = entry.denominator.mul(carried.denominator)
+  entered = units.mul(entry.numerator.mul(carried.denominator))
+  exchange = units.mul(carried.numerator.mul(entry.denominator)).sub(entered)
+  match origin {
+    :opening => Exact { opening: entered, activity: amount.zero(), exchange, scale }
+    :movement => Exact { opening: amount.zero(), activity: entered, exchange, scale }
+  }
+}
+
+fn Exact.plus(self, other: Exact) -> Exact {
+  Exact {
+    opening: @opening.mul(other.scale).add(other.opening.mul(@scale)),
+    activity: @activity.mul(other.scale).add(other.activity.mul(@scale)),
+    exchange: @exchange.mul(other.scale).add(other.exchange.mul(@scale)),
+    scale: @scale.mul(other.scale),
+  }
+}
+
+// The scale grows with each part, so this adds by halves, to avoid taking quadratic time.
+pub fn total(parts: [Exact]) -> Exact {
+  claim if parts.all(part => part.exchange.value() == 0) { result.exchange.value() == 0 }
+
+  if parts.is_empty() {
+    zero = amount.zero()
+    return Exact { opening: zero, activity: zero, exchange: zero, scale: Integer.from_int(1) }
+  }
+
+  if parts.size == 1 { return parts[0] }
+  middle = parts.size / 2
+  total(parts[..middle]).plus(total(parts[middle..]))
+}
+
+// Whether no whole number is nearer to `scaled / scale` than `units` is.
+spec fn is_nearest(units: Integer, scaled: Int, scale: Integer) -> Bool {
+  -scale.value() <= 2 * (units.value() * scale.value() - scaled) <= scale.value()
+}
+
+// Rounds the opening value, activity, exchange movement and closing value, each by itself.
+pub fn Exact.rounded(self) -> Bridge {
+  claim is_nearest(result.opening, @opening.value(), @scale)
+  claim is_nearest(result.activity, @activity.value(), @scale)
+  claim is_nearest(result.exchange, @exchange.value(), @scale)
+  claim is_nearest(result.closing, @closing(), @scale)
+
+  // Rounding never shows up as an exchange movement, and is too small for one to hide in.
+  claim if @exchange.value() == 0 { result.exchange.value() == 0 }
+  claim -1 <= result.rounding.value() <= 1
+
+  closing = @opening.add(@activity).add(@exchange)
+  Bridge(@round(@opening), @round(@activity), @round(@exchange), @round(closing))
+}
+
+// Halves go away from zero, so that a debit and an equal credit still cancel.
+fn Exact.round(self, scaled: Integer) -> Integer {
+  scaled.div_rounded(@scale, :half_up) else panic("a scale is above zero")
+}
