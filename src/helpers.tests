@@ -1,5 +1,6 @@
 import big { Integer }
 import ./bridge { Bridge }
+import ./period { Period }
 import ./ratio { Ratio }
 
 pub fn int(n: Int) -> Integer { Integer.from_int(n) }
@@ -14,3 +15,5 @@ pub fn shown(value: Bridge) -> Text { value.columns().map(units => "{units}").jo
 pub fn ratio_of(written: Str) -> Ratio { Ratio.read(written) else panic("that's a rate") }
 
 pub fn fraction(value: Ratio) -> Text { "{value.numerator}/{value.denominator}" }
+
+pub fn period_of(written: Str) -> Period { Period.read(written) else panic("that's a period") }
