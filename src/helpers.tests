@@ -2,6 +2,7 @@ import big { Integer }
 import ./bridge { Bridge }
 import ./period { Period }
 import ./ratio { Ratio }
+import ./sheet { Refusal }
 
 pub fn int(n: Int) -> Integer { Integer.from_int(n) }
 
@@ -17,3 +18,9 @@ pub fn ratio_of(written: Str) -> Ratio { Ratio.read(written) else panic("that's 
 pub fn fraction(value: Ratio) -> Text { "{value.numerator}/{value.denominator}" }
 
 pub fn period_of(written: Str) -> Period { Period.read(written) else panic("that's a period") }
+
+// Returns an empty list if nothing was refused.
+pub fn problems_of(action: fn() fails Refusal) -> List<Text> {
+  action() catch refusal { return refusal.problems }
+  []
+}
