@@ -1,9 +1,10 @@
 // A run of whole days, such as a quarter. Two periods are the same only if they have the same days.
 import time { Date }
+import ./sheet { BadRow }
 
 pub data Period { first: Date, last: Date } where first.year >= 1 and first <= last
 
-pub const examples = "2026, 2026-Q4, 2026-12, 2026-12-31 or 2026-04-01..2027-03-31"
+const examples = "2026, 2026-Q4, 2026-12, 2026-12-31 or 2026-04-01..2027-03-31"
 
 fn between(first: Date, last: Date) -> Period? {
   if first.year >= 1 and first <= last { Period { first, last } } else { none }
@@ -36,6 +37,10 @@ pub fn Period.read(text: Str) -> Period? {
   }
 
   months(year, try number(part, 2), 1)
+}
+
+pub fn read_cell(text: Str) -> Period {
+  Period.read(text) else fail BadRow { message: "\"{text}\" isn't a period such as {examples}" }
 }
 
 // The day whose closing rate this period opens at.

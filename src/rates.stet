@@ -1,0 +1,128 @@
+// The rate tables. A rate is found by its exact kind and date, or not at all.
+import time { Date }
+import ./period { Period }
+import ./ratio { Ratio }
+import ./sheet { BadRow, Row }
+
+pub const file = "rates.csv"
+
+// Which rate is meant.
+pub type Basis = closing(Date) | average(Period) | historical(Date)
+
+pub Basis is Shown {
+  fn text(self) -> Text {
+    match self {
+      :closing(day) => "closing {day}"
+      :average(span) => "average {span}"
+      :historical(day) => "historical {day}"
+    }
+  }
+}
+
+pub data Key { basis: Basis, source: Text, target: Text }
+
+// One unit of the source currency buys `ratio` of the target.
+pub data Quote { ratio: Ratio, written: Text }
+
+pub data Rates { quotes: Map<Key, Quote> }
+
+// One step of a route. It's inverted if the table only quotes the opposite direction.
+pub data Leg { quote: Quote, is_inverted: Bool }
+
+// The steps of a route for which the table has no rate.
+pub data Missing { keys: List<Key> }
+
+pub fn read(text: Str) -> Rates {
+  var quotes = Map<Key, Quote>()
+  sheet.each_row(file, text, ["kind", "when", "from", "to", "rate"], row => {
+    key = Key { basis: read_basis(row), source: row.required("from"), target: row.required("to") }
+    if key.source == key.target {
+      fail BadRow { message: "a rate needs two different currencies" }
+    }
+
+    if quotes.has(key) {
+      fail BadRow { message: "the {key.description()} is given twice" }
+    }
+
+    written = row.required("rate")
+    ratio = Ratio.read(written)
+      else fail BadRow { message: "\"{written}\" isn't a plain number above zero" }
+    quotes[key] = Quote { ratio, written }
+  })
+
+  Rates { quotes }
+}
+
+fn read_basis(row: Row) -> Basis {
+  when = period.read_cell(row.required("when"))
+  kind = row.cell("kind")
+  match (kind, when.only_day()) {
+    ("average", _) => :average(when)
+    ("closing", some(day)) => :closing(day)
+    ("historical", some(day)) => :historical(day)
+    ("closing" | "historical", none) => fail BadRow {
+      message: "a {kind} rate is for one day, such as {when.last}",
+    }
+    else => fail BadRow { message: "the kind must be closing, average or historical" }
+  }
+}
+
+pub fn Key.description(self) -> Text { "{@basis} rate from {@source} to {@target}" }
+
+fn Key.opposite(self) -> Key { Key { basis: @basis, source: @target, target: @source } }
+
+fn Rates.leg(self, key: Key) -> Leg? {
+  if @quotes.get(key) is some(quote) { return Leg { quote, is_inverted: false } }
+  Leg { quote: try @quotes.get(key.opposite()), is_inverted: true }
+}
+
+// Whether the table has this leg's quote for just this kind of rate, date and pair of currencies.
+spec fn Rates.gives(self, leg: Leg, basis: Basis, source: Text, target: Text) -> Bool {
+  if leg.is_inverted {
+    @quotes.get(Key { basis, source: target, target: source }) == some(leg.quote)
+  } else {
+    @quotes.get(Key { basis, source, target }) == some(leg.quote)
+  }
+}
+
+spec fn Rates.covers(self, basis: Basis, source: Text, target: Text) -> Bool {
+  @quotes.has(Key { basis, source, target })
+    or @quotes.has(Key { basis, source: target, target: source })
+}
+
+// Finds the rate for each step of a route.
+pub fn Rates.legs(self, basis: Basis, route: [Text]) -> List<Leg> {
+  require not route.is_empty()
+
+  // It fails if any step has no rate of this kind for this date, whatever else the table holds.
+  claim succeeds == every at in 1..route.size { @covers(basis, route[at - 1], route[at]) }
+  claim if succeeds {
+    result.size == route.size - 1
+      and every at, leg in result { @gives(leg, basis, route[at], route[at + 1]) }
+  }
+
+  var legs = List<Leg>(), missing = List<Key>()
+  for at in 1..route.size {
+    invariant legs.size + missing.size == at - 1
+    invariant if missing.is_empty() {
+      every done, leg in legs { @gives(leg, basis, route[done], route[done + 1]) }
+    }
+
+    key = Key { basis, source: route[at - 1], target: route[at] }
+    if @leg(key) is some(leg) { legs.push(leg) } else { missing.push(key) }
+  }
+
+  if not missing.is_empty() { fail Missing { keys: missing } }
+
+  legs
+}
+
+// The exact rate over a whole route, so nothing is rounded in an intermediate currency.
+pub fn product(legs: [Leg]) -> Ratio {
+  var ratio = Ratio.power_of_ten(0)
+  for leg in legs {
+    ratio = ratio.times(if leg.is_inverted { leg.quote.ratio.inverse() } else { leg.quote.ratio })
+  }
+
+  ratio
+}

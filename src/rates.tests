@@ -1,0 +1,70 @@
+import ./helpers { fraction, period_of, problems_of }
+
+const header = "kind,when,from,to,rate\n"
+
+fn closing(day: Str) -> Basis { :closing(period_of(day).last) }
+
+// The rate as a fraction, or the rates that are missing.
+fn rate(rows: Str, basis: Basis, route: List<Text>) -> Text {
+  known = read(header + rows) catch _ { panic("those are valid") }
+  legs = known.legs(basis, route) catch e { return e.keys.map(key => key.description()).join("; ") }
+  fraction(product(legs))
+}
+
+fn problems(rows: Str) -> List<Text> { problems_of(() => _ = read(header + rows)) }
+
+test "a rate is inverted only if its own direction isn't quoted" {
+  day = closing("2026-12-31")
+  opposite = "closing,2026-12-31,EUR,JPY,163\n"
+  expect rate(opposite, day, ["JPY", "EUR"]) == "1/163"
+  expect rate(opposite + "closing,2026-12-31,JPY,EUR,0.006\n", day, ["JPY", "EUR"]) == "6/1000"
+}
+
+test "a route's rates are multiplied, and a direct rate doesn't cut it short" {
+  rows = "average,2026,KWD,USD,3.25\naverage,2026,EUR,USD,1.1\naverage,2026,KWD,EUR,3\n"
+  expect rate(rows, :average(period_of("2026")), ["KWD", "USD", "EUR"]) == "3250/1100"
+}
+
+test "the reporting currency needs no rate" {
+  expect rate("", closing("2026-12-31"), ["EUR"]) == "1/1"
+}
+
+test "a rate of another day or kind never stands in" {
+  other =
+    each("closing,2026-12-30", "closing,2027-01-01", "historical,2026-12-31", "average,2026-12-31")
+  expect rate("{other},JPY,EUR,0.006\n", closing("2026-12-31"), ["JPY", "EUR"])
+    == "closing 2026-12-31 rate from JPY to EUR"
+}
+
+test "the average of an overlapping period never stands in" {
+  other = each("2026", "2026-12", "2026-Q3", "2025-Q4", "2026-10-01..2026-12-30")
+  expect rate("average,{other},JPY,EUR,0.006\n", :average(period_of("2026-Q4")), ["JPY", "EUR"])
+    == "average 2026-Q4 rate from JPY to EUR"
+}
+
+test "each step of a route needs its own rate for the day" {
+  rows = "closing,2026-12-31,KWD,USD,3.25\nclosing,2026-09-30,USD,EUR,0.9\n"
+  expect rate(rows, closing("2026-12-31"), ["KWD", "USD", "EUR"])
+    == "closing 2026-12-31 rate from USD to EUR"
+}
+
+test "bad rates are refused" {
+  rows = """
+    average,2026-Q4,JPY,EUR,0.006
+    average,2026-10-01..2026-12-31,JPY,EUR,0.007
+    closing,2026-Q4,JPY,EUR,0.006
+    spot,2026-12-31,JPY,EUR,0.006
+    closing,2026-12-31,EUR,EUR,1
+    closing,2026-12-31,JPY,EUR,0
+    closing,31/12/2026,JPY,EUR,1
+    """
+  expect problems(rows) == [
+    "rates.csv:3: the average 2026-Q4 rate from JPY to EUR is given twice",
+    "rates.csv:4: a closing rate is for one day, such as 2026-12-31",
+    "rates.csv:5: the kind must be closing, average or historical",
+    "rates.csv:6: a rate needs two different currencies",
+    `rates.csv:7: "0" isn't a plain number above zero`,
+    `rates.csv:8: "31/12/2026" isn't a period such as `
+      + "2026, 2026-Q4, 2026-12, 2026-12-31 or 2026-04-01..2027-03-31",
+  ]
+}
