@@ -1,0 +1,94 @@
+// The group's lines: which rate each one uses, and which headings it rolls up into.
+import unicode
+import ./sheet { BadRow, Row }
+
+pub const file = "lines.csv"
+
+pub type Rule = closing | average | historical
+
+// Branches post figures to most lines. The other two take what's needed to balance the translation:
+// `reserve` the effect of using different rates, and `rounding` the effect of rounding.
+pub type Role = posted(Rule) | reserve | rounding
+
+// `headings` goes from the outermost to the innermost.
+pub data Line { code: Text, name: Text, headings: List<Text>, role: Role }
+
+// Other modules refer to a line by its position in `lines`. That's the report's order, in which the
+// lines of each heading are together.
+pub type Chart {
+  pub readonly lines: List<Line>,
+  pub readonly reserve: Size,
+  pub readonly rounding: Size,
+  positions: Map<Text, Size>,
+}
+
+pub fn Role.word(self) -> Str {
+  match self {
+    :posted(rule) => rule.name
+    :reserve => "reserve"
+    :rounding => "rounding"
+  }
+}
+
+pub fn read(text: Str) -> Chart {
+  var listed = List<Line>(), codes = Set<Text>()
+  sheet.each_row(file, text, ["line", "name", "heading", "rule"], row => {
+    code = row.required("line")
+    if codes.has(code) { fail BadRow { message: "line {code} is listed twice" } }
+    codes.add(code)
+    headings = read_headings(row.cell("heading"))
+    listed.push(Line { code, name: row.cell("name"), headings, role: read_role(row) })
+  })
+
+  lines = in_report_order(listed)
+  var positions = Map<Text, Size>()
+  for at, line in lines { positions[line.code] = at }
+  reserve = only_line(lines, :reserve)
+  rounding = only_line(lines, :rounding)
+  Chart { lines, reserve, rounding, positions }
+}
+
+fn read_role(row: Row) -> Role {
+  word = row.cell("rule")
+  if word == "reserve" { return :reserve }
+  if word == "rounding" { return :rounding }
+  rule = Rule.from_name(word) else fail BadRow {
+    message: "the rule must be closing, average, historical, reserve or rounding",
+  }
+
+  :posted(rule)
+}
+
+// Reads a path such as "Assets > Loans". A line with none stands at the top of the report.
+fn read_headings(path: Str) -> List<Text> {
+  if path.is_empty() { return [] }
+  headings: List<Text> = path.split('>').map(name => Text(unicode.trim(name)))
+  if headings.has("") { fail BadRow { message: "\"{path}\" has a blank heading" } }
+  headings
+}
+
+fn only_line(lines: [Line], role: Role) -> Size {
+  if lines.count(line => line.role == role) != 1 {
+    fail sheet.Refusal { problems: ["{file}: exactly one line must have the rule {role.word()}"] }
+  }
+
+  lines.find_where(line => line.role == role) else panic("there is one")
+}
+
+// A heading stands where it's first mentioned, and gathers its later lines.
+fn in_report_order(listed: [Line]) -> List<Line> {
+  var first_rows = Map<List<Text>, Int>(), ranked = List<(List<Int>, Line)>()
+  for row, line in listed {
+    var rank = List<Int>()
+    for depth in 1..=line.headings.size {
+      rank.push(first_rows.get_or_insert(copy line.headings[..depth], row))
+    }
+
+    ranked.push((rank + [row], line))
+  }
+
+  ranked.sort_with((a, b) => a.0 < b.0)
+  ranked.map(((_, line)) => line)
+}
+
+pub fn Chart.position(self, code: Str) -> Size? { try @positions.get(code) }

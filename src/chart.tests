@@ -1,0 +1,44 @@
+import ./helpers { problems_of }
+
+const header = "line,name,heading,rule\n"
+const computed = "fx,,,reserve\nodd,,,rounding\n"
+
+fn problems(rows: Str) -> List<Text> { problems_of(() => _ = read(header + rows)) }
+
+test "a heading gathers its lines where it's first mentioned" {
+  rows = """
+    cash,Cash,Assets > Liquid,closing
+    odd,,,rounding
+    capital,Capital,Equity,historical
+    land,Land,Assets,historical
+    bonds,Bonds,Assets>Liquid,closing
+    fx,,Equity,reserve
+    fees,Fees,Equity > Liquid,average
+    """
+  chart = read(header + rows)
+  expect chart.lines.map(line => line.code).join(" ") == "cash bonds land odd capital fx fees"
+  expect chart.lines[1] == Line {
+    code: "bonds",
+    name: "Bonds",
+    headings: ["Assets", "Liquid"],
+    role: :posted(:closing),
+  }
+
+  expect (chart.reserve, chart.rounding) == (5, 3)
+  expect chart.position("land") == 2
+  expect chart.position("Land") is none
+}
+
+test "bad lines are refused" {
+  expect problems("a,,,closing\na,,,average\nb,,,\nc,,Assets >,closing\n" + computed) == [
+    "lines.csv:3: line a is listed twice",
+    "lines.csv:4: the rule must be closing, average, historical, reserve or rounding",
+    `lines.csv:5: "Assets >" has a blank heading`,
+  ]
+}
+
+test "there's one line for the reserve, and one for rounding" {
+  expect problems("odd,,,rounding\n") == ["lines.csv: exactly one line must have the rule reserve"]
+  expect problems(computed + "more,,,rounding\n")
+    == ["lines.csv: exactly one line must have the rule rounding"]
+}
