@@ -1,0 +1,75 @@
+// Decides which rates a figure is translated at.
+import ./chart { Rule }
+import ./exact { Origin }
+import ./period { Period }
+import ./rates { Basis }
+import ./sheet { BadRow }
+
+// A figure comes into the period at the rate `entry`, and closes at the rate `carried`.
+pub data Valuation { origin: Origin, entry: Basis, carried: Basis }
+
+spec fn last_day(basis: Basis) -> Int {
+  match basis {
+    :closing(day) | :historical(day) => day.day_number()
+    :average(span) => span.last.day_number()
+  }
+}
+
+// `when` is what the figure's row says about when it arose.
+pub fn choose(rule: Rule, origin: Origin, when: Period?, reported: Period) -> Valuation {
+  claim if succeeds {
+    result.origin == origin and match rule {
+      :closing => result.carried == :closing(reported.last)
+        and result.entry
+          == if origin == :opening { :closing(reported.eve()) } else { :average(reported) }
+      :average => result.entry is :average(span)
+        and if origin == :opening { when == some(span) } else { span == reported }
+      :historical => result.entry is :historical(day)
+        and when is some(span)
+        and span.first == day
+        and span.last == day
+    }
+  }
+
+  // Only a line at the closing rate is ever translated again.
+  claim if succeeds and rule != :closing { result.carried == result.entry }
+
+  // No rate comes from after the period, and no opening value depends on a rate from inside it.
+  claim if succeeds {
+    max(last_day(result.entry), last_day(result.carried)) <= reported.last.day_number()
+  }
+
+  claim if succeeds and origin == :opening { last_day(result.entry) < reported.first.day_number() }
+
+  if when is some(dated) { check_timing(rule, origin, dated, reported) }
+  entry: Basis = match (rule, origin) {
+    (:closing, :opening) => :closing(reported.eve())
+    (:closing | :average, :movement) => :average(reported)
+    (:average, :opening) => :average(when else fail BadRow {
+      message: "an opening figure on an average line needs the period that it arose in",
+    })
+    (:historical, _) => :historical(when?.only_day()
+      else fail BadRow { message: "a figure on a historical line needs the day of its rate" })
+  }
+
+  Valuation {
+    origin,
+    entry,
+    carried: if rule == :closing { :closing(reported.last) } else { entry },
+  }
+}
+
+fn check_timing(rule: Rule, origin: Origin, when: Period, reported: Period) {
+  match origin {
+    :opening => if when.last >= reported.first {
+      fail BadRow { message: "an opening figure dated {when} isn't from before {reported}" }
+    }
+    :movement => {
+      // Depreciation or a disposal on a historical line keeps the date of the original cost.
+      is_too_early = when.first < reported.first and rule != :historical
+      if is_too_early or when.last > reported.last {
+        fail BadRow { message: "a movement dated {when} isn't within {reported}" }
+      }
+    }
+  }
+}

@@ -1,0 +1,43 @@
+import ./helpers { period_of }
+
+// The two rates of a figure in 2026-Q4, or why it's refused.
+fn chosen(rule: Rule, origin: Origin, when: Str) -> Text {
+  found = choose(rule, origin, Period.read(when), period_of("2026-Q4")) catch e { return e.message }
+  "{found.entry}, {found.carried}"
+}
+
+test "a closing line opens at the last closing rate, and moves at the average" {
+  expect chosen(:closing, :opening, each("", "2020")) == "closing 2026-09-30, closing 2026-12-31"
+  expect chosen(:closing, :movement, each("", "2026-10-01", "2026-12"))
+    == "average 2026-Q4, closing 2026-12-31"
+}
+
+test "an average line keeps the average of the period in which each figure arose" {
+  expect chosen(:average, :opening, "2026-Q3") == "average 2026-Q3, average 2026-Q3"
+  expect chosen(:average, :movement, each("", "2026-11")) == "average 2026-Q4, average 2026-Q4"
+  expect chosen(:average, :opening, "")
+    == "an opening figure on an average line needs the period that it arose in"
+}
+
+test "a historical line keeps the rate of each figure's day" {
+  expect chosen(:historical, each(Origin.all), "2019-04-01")
+    == "historical 2019-04-01, historical 2019-04-01"
+  expect chosen(:historical, :movement, "2026-12-31")
+    == "historical 2026-12-31, historical 2026-12-31"
+  expect chosen(:historical, each(Origin.all), each("", "2019"))
+    == "a figure on a historical line needs the day of its rate"
+}
+
+test "an opening figure comes from before the period" {
+  when = each("2026-10-01", "2026", "9999")
+  expect chosen(each(Rule.all), :opening, when)
+    == "an opening figure dated {when} isn't from before 2026-Q4"
+}
+
+test "a movement of another period is refused" {
+  expect chosen(each(Rule.all), :movement, "2027-01-01")
+    == "a movement dated 2027-01-01 isn't within 2026-Q4"
+  when = each("2026-09-30", "2026")
+  expect chosen(each(Rule.closing, Rule.average), :movement, when)
+    == "a movement dated {when} isn't within 2026-Q4"
+}
