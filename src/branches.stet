@@ -1,0 +1,105 @@
+// Reads what the branches sent in, as one balanced statement for each.
+import big { Integer }
+import ./amount
+import ./chart { Chart }
+import ./currencies { Currencies, Currency }
+import ./exact { Origin }
+import ./period { Period }
+import ./sheet { BadRow, Refusal, Row }
+import ./statement { Figure, Statement }
+import ./valuation
+
+pub const file = "branches.csv"
+pub const opening_file = "opening.csv"
+pub const movements_file = "movements.csv"
+
+// A statement that hasn't been checked yet.
+data Draft { currency: Currency, figures: List<Figure> = [] }
+
+// The statements come with their period, so they can't be run against another period's rates.
+pub type Branches { pub readonly period: Period, drafts: Map<Text, Draft> }
+
+pub fn read(text: Str, known: Currencies) -> Branches {
+  var drafts = Map<Text, Draft>(), first_period: Period? = none
+  sheet.each_row(file, text, ["branch", "currency", "period"], row => {
+    branch = row.required("branch")
+    if drafts.has(branch) { fail BadRow { message: "{branch} is listed twice" } }
+    code = row.required("currency")
+    currency = known.get(code) else fail BadRow { message: "{code} isn't in {currencies.file}" }
+    reported = period.read_cell(row.required("period"))
+    if first_period is some(first) and first != reported {
+      fail BadRow { message: "{branch} reports {reported}, but the first branch reports {first}" }
+    }
+
+    first_period = reported
+    drafts[branch] = Draft { currency }
+  })
+
+  Branches {
+    period: first_period else fail Refusal { problems: ["{file}: no branch is listed"] },
+    drafts,
+  }
+}
+
+pub fn Branches.read_figures(edit self, origin: Origin, text: Str, lines: Chart) {
+  name = match origin {
+    :opening => opening_file
+    :movement => movements_file
+  }
+
+  reported = @period
+  sheet.each_row(name, text, ["branch", "line", "amount", "when"], row => {
+    branch = row.required("branch")
+    edit draft = @drafts.get(branch) else fail BadRow { message: "{branch} isn't in {file}" }
+    draft.figures.push(read_figure(row, origin, draft.currency, reported, lines))
+  })
+}
+
+fn read_figure(
+  row: Row,
+  origin: Origin,
+  currency: Currency,
+  reported: Period,
+  lines: Chart,
+) -> Figure {
+  code = row.required("line")
+  line = lines.position(code) else fail BadRow { message: "line {code} isn't in {chart.file}" }
+  :posted(rule) = lines.lines[line].role else fail BadRow {
+    message: "line {code} is worked out by the translation, and takes no figures",
+  }
+
+  written = row.required("amount")
+  units = amount.read(written, currency.decimals) else fail BadRow {
+    message: "\"{written}\" isn't a plain amount in {currency.code}, "
+      + "which has {currency.decimals} decimal places",
+  }
+
+  dated = row.cell("when")
+  when: Period? = if dated.is_empty() { none } else { period.read_cell(dated) }
+  Figure { line, units, valuation: valuation.choose(rule, origin, when, reported) }
+}
+
+// Refuses them all if any doesn't balance, since the group's totals would be wrong without it.
+pub fn Branches.into_statements(take self) -> List<Statement> {
+  var statements = List<Statement>(), problems = List<Text>()
+  for branch, draft in @drafts {
+    if draft.figures.is_empty() { problems.push("{branch}: the statement has no figures") }
+    balanced = Statement(branch, draft.currency, draft.figures) catch gap {
+      problems.extend(imbalance(branch, "opening figures", gap.opening, draft.currency))
+      problems.extend(imbalance(branch, "movements", gap.movements, draft.currency))
+      continue
+    }
+
+    statements.push(balanced)
+  }
+
+  sheet.refuse_if_any(problems)
+  statements
+}
+
+fn imbalance(branch: Str, part: Str, net: Integer, currency: Currency) -> List<Text> {
+  if net.is_zero() { return [] }
+  sides = if net.negative { "credits exceed debits" } else { "debits exceed credits" }
+  gap = amount.text(net.abs(), currency.decimals)
+  ["{branch}: the {part} don't balance: {sides} by {gap} {currency.code}"]
+}

@@ -1,0 +1,65 @@
+import ./helpers { problems_of }
+
+const two_branches = "Tokyo,JPY,2026-Q4\nKuwait,KWD,2026-10-01..2026-12-31\n"
+const balanced = "Tokyo,cash,100,\nTokyo,loan,-100,\nKuwait,cash,1.005,\nKuwait,loan,-1.005,\n"
+
+fn statements(listed: Str, opening: Str, movements: Str) -> List<Statement> {
+  known = currencies.read("currency,decimals,via\nJPY,0,\nKWD,3,\n")
+  lines = chart.read(
+    "line,name,heading,rule\ncash,,,closing\nloan,,,closing\nfx,,,reserve\nodd,,,rounding\n"
+  )
+  var sent = read("branch,currency,period\n" + listed, known)
+  sent.read_figures(:opening, "branch,line,amount,when\n" + opening, lines)
+  sent.read_figures(:movement, "branch,line,amount,when\n" + movements, lines)
+  sent.into_statements()
+}
+
+fn problems(listed: Str, opening: Str, movements: Str) -> List<Text> {
+  problems_of(() => _ = statements(listed, opening, movements))
+}
+
+test "each branch gets its own figures" {
+  found = statements(two_branches, balanced, "Tokyo,cash,7,\nTokyo,cash,-7,2026-11\n")
+  expect found.map(one => "{one.branch} {one.figures.map(figure => "{figure.units}").join(" ")}")
+    == ["Tokyo 100 -100 7 -7", "Kuwait 1005 -1005"]
+}
+
+test "a statement that's out by one unit is refused" {
+  expect problems(two_branches, balanced + "Kuwait,cash,0.001,\n", "Tokyo,loan,-1,\n") == [
+    "Tokyo: the movements don't balance: credits exceed debits by 1 JPY",
+    "Kuwait: the opening figures don't balance: debits exceed credits by 0.001 KWD",
+  ]
+}
+
+test "a movement can't make up for the opening figures" {
+  expect problems(two_branches, balanced + "Tokyo,cash,5,\n", "Tokyo,cash,-5,\n") == [
+    "Tokyo: the opening figures don't balance: debits exceed credits by 5 JPY",
+    "Tokyo: the movements don't balance: credits exceed debits by 5 JPY",
+  ]
+}
+
+test "a branch that sent nothing isn't left out quietly" {
+  expect problems(two_branches + "Osaka,JPY,2026-Q4\n", balanced, "")
+    == ["Osaka: the statement has no figures"]
+}
+
+test "bad branches are refused" {
+  expect problems("", "", "") == ["branches.csv: no branch is listed"]
+  expect problems(two_branches + "Tokyo,JPY,2026-Q4\nOslo,NOK,2026-Q4\nOsaka,JPY,2026-Q3\n", "", "")
+    == [
+      "branches.csv:4: Tokyo is listed twice",
+      "branches.csv:5: NOK isn't in currencies.csv",
+      "branches.csv:6: Osaka reports 2026-Q3, but the first branch reports 2026-Q4",
+    ]
+}
+
+test "bad figures are refused" {
+  rows = "Oslo,cash,1,\nTokyo,gold,1,\nTokyo,fx,1,\nTokyo,cash,1.5,\nTokyo,cash,1,2027-01\n"
+  expect problems(two_branches, balanced, rows) == [
+    "movements.csv:2: Oslo isn't in branches.csv",
+    "movements.csv:3: line gold isn't in lines.csv",
+    "movements.csv:4: line fx is worked out by the translation, and takes no figures",
+    `movements.csv:5: "1.5" isn't a plain amount in JPY, which has 0 decimal places`,
+    "movements.csv:6: a movement dated 2027-01 isn't within 2026-Q4",
+  ]
+}

@@ -1,0 +1,52 @@
+// A branch's statement in its own currency. Debits are positive, and credits are negative.
+import big { Integer }
+import ./amount
+import ./currencies { Currency }
+import ./exact { Origin }
+import ./valuation { Valuation }
+
+// `line` is a position in the chart.
+pub data Figure { line: Size, units: Integer, valuation: Valuation }
+
+pub type Statement {
+  pub readonly branch: Text,
+  pub readonly currency: Currency,
+  pub readonly figures: List<Figure>,
+}
+  // A statement that doesn't balance can't be made, so it can't be translated.
+  claim net(@figures, :opening) == 0 and net(@figures, :movement) == 0
+
+// How far the debits are above the credits.
+pub data Unbalanced { opening: Integer, movements: Integer }
+
+spec fn net(figures: [Figure], origin: Origin) -> Int {
+  figures.sum(figure => if figure.valuation.origin == origin { figure.units.value() } else { 0 })
+}
+
+// The opening figures and the movements each have to balance, so that an error in one can't make up
+// for an error in the other.
+pub fn Statement.new(
+  take branch: Text,
+  take currency: Currency,
+  take figures: List<Figure>,
+) -> Statement {
+  claim succeeds == (net(old figures, :opening) == 0 and net(old figures, :movement) == 0)
+  claim if succeeds { result.figures == old figures }
+
+  opening = add_up(figures, :opening)
+  movements = add_up(figures, :movement)
+  if not opening.is_zero() or not movements.is_zero() { fail Unbalanced { opening, movements } }
+
+  Statement { branch, currency, figures }
+}
+
+fn add_up(figures: [Figure], origin: Origin) -> Integer {
+  claim result.value() == net(figures, origin)
+
+  var sum = amount.zero()
+  for figure in figures {
+    if figure.valuation.origin == origin { sum = sum.add(figure.units) }
+  }
+
+  sum
+}
