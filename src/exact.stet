@@ -70,6 +70,11 @@ pub fn total(parts: [Exact]) -> Exact {
   total(parts[..middle]).plus(total(parts[middle..]))
 }
 
+// The same opening and closing values, with the whole change put down to exchange rates.
+pub fn Exact.as_exchange_only(self) -> Exact {
+  Exact { ..self, activity: amount.zero(), exchange: @activity.add(@exchange) }
+}
+
 // Whether no whole number is nearer to `scaled / scale` than `units` is.
 spec fn is_nearest(units: Integer, scaled: Int, scale: Integer) -> Bool {
   -scale.value() <= 2 * (units.value() * scale.value() - scaled) <= scale.value()
