@@ -1,0 +1,72 @@
+import ./helpers { bridge_of, shown }
+import ./pack { Pack }
+
+const lines = """
+  line,name,heading,rule
+  cash,,Assets > Liquid,closing
+  debt,,Liabilities > Liquid,closing
+  land,,Assets,closing
+  bonds,,Assets > Liquid,closing
+  fx,,Equity,reserve
+  odd,,,rounding
+  """
+
+// Lays out lines that have these opening values.
+fn outline(openings: [(Str, Int)]) -> List<Text> {
+  known = chart.read(lines)
+  values = openings.map(((code, units)) => LineValue {
+    line: known.position(code) else panic("it's listed"),
+    bridge: bridge_of(units, 0, 0, units),
+  })
+
+  rows(values, known).map(row => match row.entry {
+    :heading => row.headings.join("/")
+    :line(value) => "{known.lines[value.line].code} {value.bridge.opening}"
+    :total(sum) => "total {row.headings.join("/")} {sum.opening}"
+  })
+}
+
+test "each heading adds up all that's under it" {
+  expect outline([("odd", 16), ("debt", 8), ("land", 4), ("bonds", 2), ("cash", 1)]) == [
+    "Assets",
+    "Assets/Liquid",
+    "cash 1",
+    "bonds 2",
+    "total Assets/Liquid 3",
+    "land 4",
+    "total Assets 7",
+    "Liabilities",
+    "Liabilities/Liquid",
+    "debt 8",
+    "total Liabilities/Liquid 8",
+    "total Liabilities 8",
+    "odd 16",
+    "total  31",
+  ]
+}
+
+test "headings of the same name under different parents stay apart" {
+  expect outline([("cash", 1), ("debt", 8)]).filter(row => row.starts_with("total")) == [
+    "total Assets/Liquid 1",
+    "total Assets 1",
+    "total Liabilities/Liquid 8",
+    "total Liabilities 8",
+    "total  9",
+  ]
+}
+
+test "the group's line is the sum of the branches' rounded lines" {
+  input = Pack {
+    currencies: "currency,decimals,via\nEUR,2,\nJPY,0,\n",
+    rates: "kind,when,from,to,rate\nclosing,2025-12-31,JPY,EUR,0.005\nclosing,2026-12-31,JPY,EUR,0.005",
+    lines,
+    branches: "branch,currency,period\nA,JPY,2026\nB,JPY,2026\n",
+    opening: "branch,line,amount,when\nA,cash,1,\nA,debt,-1,\nB,cash,1,\nB,land,-1,\n",
+    movements: "branch,line,amount,when\n",
+  }
+
+  group = input.translate("EUR")
+  expect combine(group.branches)
+      .map(value => "{group.chart.lines[value.line].code} {shown(value.bridge)}")
+    == ["cash 2 0 0 0 2", "debt -1 0 0 0 -1", "fx 0 0 0 0 0", "odd 0 0 0 0 0", "land -1 0 0 0 -1"]
+}
