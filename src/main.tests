@@ -72,3 +72,14 @@ test "a report that couldn't be written exits with 3" with scenarios {
     expect process.wait_for_exit(1m) == 3
   })
 }
+
+test "a branch that keeps the reporting currency has no table of rates" with scenarios {
+  with_example(() => {
+    write_file("in/branches.csv", "branch,currency,period\nParis,EUR,2026\n")
+    write_file("in/opening.csv", "branch,line,amount,when\nParis,1000,5,\nParis,2000,-5,\n")
+    write_file("in/movements.csv", "branch,line,amount,when\n")
+    report = run_command("in --into EUR").stdout
+    expect report.contains("\nParis: EUR\n")
+    expect report.ends_with("\n2000  opening  -5.00  closing 2025-12-31  closing 2026-12-31\n")
+  })
+}

@@ -1,10 +1,11 @@
-// The report for people to read: the group, and then each branch.
+// The report for people to read: the group, and then each branch with its workings.
 import unicode
 import ./amount
 import ./bridge { Bridge }
 import ./pack { Group }
 import ./rollup { Row }
 import ./translation { LineValue }
+import ./workings
 
 pub fn write(group: Group) -> Text {
   var sections = List<Text>()
@@ -16,6 +17,8 @@ pub fn write(group: Group) -> Text {
   for branch in group.branches {
     sections.push(sentence("{branch.branch}: {branch.route.join(" to ")}"))
     sections.push(statement_table(branch.values, group))
+    sections.push(workings.figures_table(branch, group.chart))
+    if branch.route.size > 1 { sections.push(workings.rates_table(branch)) }
   }
 
   sections.join("\n")

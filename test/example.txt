@@ -43,6 +43,28 @@ Total Equity                              -687,113.18  -137,208.36   15,258.08  
 9999 Rounding difference    rounding             0.01         0.00        0.00     -0.01           0.00
 Total                                            0.00       539.17     -539.17      0.00           0.00
 
+Line  Figure             JPY  Enters at              Closes at
+1000  opening     48,250,300  closing 2026-09-30     closing 2026-12-31
+1000  movement    15,874,421  average 2026-Q4        closing 2026-12-31
+1200  opening    310,400,000  closing 2026-09-30     closing 2026-12-31
+1200  movement    12,000,000  average 2026-Q4        closing 2026-12-31
+1500  opening     25,000,000  historical 2019-04-01  historical 2019-04-01
+2000  opening   -279,130,150  closing 2026-09-30     closing 2026-12-31
+2000  movement    -5,103,377  average 2026-Q4        closing 2026-12-31
+3000  opening   -100,000,000  historical 2019-04-01  historical 2019-04-01
+3000  movement   -20,000,000  historical 2026-11-16  historical 2026-11-16
+4000  opening     -4,520,150  average 2026-Q3        average 2026-Q3
+4000  movement    -4,711,044  average 2026-Q4        average 2026-Q4
+5000  movement     1,940,000  average 2026-Q4        average 2026-Q4
+
+Rate                   JPY to EUR
+average 2026-Q3        / 161.87
+average 2026-Q4        / 165.31
+closing 2026-09-30     / 163.42
+closing 2026-12-31     / 168.09
+historical 2019-04-01  / 124.68
+historical 2026-11-16  / 166.05
+
 Kuwait: KWD to USD to EUR
 
 Line                        Rule              Opening    Activity    Exchange  Rounding        Closing
@@ -63,3 +85,20 @@ Equity
 Total Equity                              -740,559.63  -16,458.91  -24,409.30      0.00    -781,427.84
 9999 Rounding difference    rounding             0.00        0.00        0.00      0.00           0.00
 Total                                            0.00       -0.01        0.00      0.01           0.00
+
+Line  Figure             KWD  Enters at              Closes at
+1000  opening     91,250.375  closing 2026-09-30     closing 2026-12-31
+1000  movement    -8,120.505  average 2026-Q4        closing 2026-12-31
+1200  opening    640,000.000  closing 2026-09-30     closing 2026-12-31
+1200  movement    35,000.000  average 2026-Q4        closing 2026-12-31
+2000  opening   -481,250.375  closing 2026-09-30     closing 2026-12-31
+2000  movement   -21,400.250  average 2026-Q4        closing 2026-12-31
+3000  opening   -250,000.000  historical 2021-06-01  historical 2021-06-01
+4000  movement    -9,604.370  average 2026-Q4        average 2026-Q4
+5000  movement     4,125.125  average 2026-Q4        average 2026-Q4
+
+Rate                   KWD to USD  USD to EUR
+average 2026-Q4        x 3.2655    / 1.0871
+closing 2026-09-30     x 3.2712    / 1.1043
+closing 2026-12-31     x 3.2581    / 1.0652
+historical 2021-06-01  x 3.3245    / 1.2225
