@@ -4,6 +4,7 @@ import io
 import system
 import ./branches
 import ./chart
+import ./csv_report
 import ./currencies
 import ./pack { Pack }
 import ./rates
@@ -13,15 +14,20 @@ const refused: u8 = 1
 const unreadable: u8 = 2
 const output_lost: u8 = 3
 
+type Format = text | csv
+
 // Translates branch statements into one reporting currency, and explains every change as activity,
 // exchange movement or rounding. FOLDER holds currencies.csv, rates.csv, lines.csv, branches.csv,
 // opening.csv and movements.csv.
 data Options {
-  folder: cli.File,  // where the input files are
-  into: Text,        // the reporting currency
+  folder: cli.File,        // where the input files are
+  into: Text,              // the reporting currency
+  format: Format = :text,  // how to write the report
 }
 
-Options is cli.Cli { folder as "FOLDER", into as "--into CURRENCY" }
+Options is cli.Cli {
+  folder as "FOLDER", into as "--into CURRENCY", format as "--format"
+}
 
 fn read_pack(folder: Path) -> Pack {
   Pack {
@@ -48,7 +54,12 @@ fn main() -> u8 {
     return refused
   }
 
-  io.write_stdout(text_report.write(group)) catch e {
+  report = match options.format {
+    :text => text_report.write(group)
+    :csv => csv_report.write(group)
+  }
+
+  io.write_stdout(report) catch e {
     return io.report(output_lost, "translate: the report is incomplete: {e}")
   }
 

@@ -1,4 +1,5 @@
 // These tests run the real main on a simulated machine, whose folder `in` is a copy of example/.
+import csv
 import server/scenarios { CommandResult, read_file, run_command, start_command, write_file }
 
 const example: [(Str, [u8])] = embed "../example/"
@@ -81,5 +82,39 @@ test "a branch that keeps the reporting currency has no table of rates" with sce
     report = run_command("in --into EUR").stdout
     expect report.contains("\nParis: EUR\n")
     expect report.ends_with("\n2000  opening  -5.00  closing 2025-12-31  closing 2026-12-31\n")
+  })
+}
+
+test "the report as CSV, in a currency with no decimal places" with scenarios {
+  with_example(() => {
+    write_file("in/branches.csv", "branch,currency,period\nParis,EUR,2026-Q4\n")
+    write_file("in/opening.csv", "branch,line,amount,when\nParis,1000,1,\nParis,4000,-1,2026-Q3\n")
+    write_file("in/movements.csv", "branch,line,amount,when\n")
+    rows = """
+      line,Assets,1000,Cash,closing,163,0,5,0,168
+      total,Assets,,,,163,0,5,0,168
+      line,Equity > Profit,4000,Interest income,average,-162,0,0,0,-162
+      total,Equity > Profit,,,,-162,0,0,0,-162
+      line,Equity,3900,Translation reserve,reserve,-2,0,-5,1,-6
+      total,Equity,,,,-164,0,-5,1,-168
+      line,,9999,Rounding difference,rounding,1,0,0,-1,0
+      total,,,,,0,0,0,0,0
+      """
+    var expected = "period,currency,branch,row,heading,line,name,rule,"
+      + "opening,activity,exchange,rounding,closing\n"
+    for branch in ["", "Paris"] {
+      for row in rows.lines() { expected.add("2026-Q4,JPY,{branch},{row}\n") }
+    }
+
+    run = run_command("in --into JPY --format csv")
+    expect (run.exit_code, run.stderr) == (0, "")
+    expect csv.rows(run.stdout, ',') == csv.rows(expected, ',')
+  })
+}
+
+test "a name can't run as a spreadsheet's formula" with scenarios {
+  with_example(() => {
+    change("lines.csv", "Cash", "=1+1")
+    expect run_command("in --into EUR --format csv").stdout.contains("'=1+1")
   })
 }
