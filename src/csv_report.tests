@@ -1,0 +1,86 @@
+// Runs generated statements from the input files to the report.
+import ./model { Account, Fixing, World, written }
+import ./pack { Pack }
+
+fn files_of(world: World) -> Pack {
+  var files = Pack {
+    currencies: "currency,decimals,via\nJPY,0,EUR\nEUR,2,\nKWD,3,\n",
+    rates: "kind,when,from,to,rate\n",
+    lines: "line,name,heading,rule\nodd,,,rounding\nfx,,Claims > Equity,reserve\n",
+    branches: "branch,currency,period\n",
+    opening: "branch,line,amount,when\n",
+    movements: "branch,line,amount,when\n",
+  }
+
+  for fixing in Fixing.all {
+    market = world.markets[Int(fixing)]
+    files.rates.add("{fixing.cells},JPY,EUR,{written(market.yen_in_euros, 2)}\n")
+    files.rates.add("{fixing.cells},EUR,KWD,{written(market.euro_in_dinars, 2)}\n")
+  }
+
+  for account in Account.all {
+    files.lines.add("{account.name},,{account.heading},{account.rule}\n")
+  }
+
+  for books in world.branches() { files.branches.add("{books.name},{books.code},2026-Q4\n") }
+  for posting in world.postings() {
+    edit file = if posting.is_opening { files.opening } else { files.movements }
+    for (account, sign) in [(posting.debit, 1), (posting.credit, -1)] {
+      units = written(sign * posting.units, posting.books.places)
+      dated = when(account.rule, posting.is_opening)
+      file.add("{posting.books.name},{account.name},{units},{dated}\n")
+    }
+  }
+
+  files
+}
+
+table when(rule: Str, is_opening: Bool) -> Str {
+  "historical" | true  => "2020-01-15"
+  "historical" | false => "2026-11-02"
+  "average"    | true  => "2026-Q3"
+  _            | _     => ""
+}
+
+fn report_of(files: Pack, world: World) -> Text { write(files.translate(world.into.code)) }
+
+// The cells of one column, in all rows or just those with this rule.
+fn column(report: Str, name: Str, rule: Str? = none) -> List<Text> {
+  var reader = csv.named_reader(report, ','), cells = List<Text>()
+  while reader.next() {
+    if rule is none or reader.get("rule") == rule {
+      cells.push(reader.get(name) else panic("no such column"))
+    }
+  }
+
+  cells
+}
+
+test "the report matches a plain model" (world: World) {
+  rows = csv.rows(report_of(files_of(world), world), ',')
+  expect rows[1..].map(cells => cells.join(",")).sorted() == world.expected().sorted()
+}
+
+test "if no rate ever moves, there's no exchange movement and no reserve" (world: World) {
+  steady = World { ..world, markets: [world.markets[0]; 6] }
+  report = report_of(files_of(steady), steady)
+  zero = written(0, world.into.places)
+  expect column(report, "exchange").all(cell => cell == zero)
+  expect column(report, "closing", rule: "reserve").all(cell => cell == zero)
+}
+
+test "the next period opens where this one closed" (world: World) {
+  this = files_of(world)
+  var next = Pack {
+    ..this,
+    branches: this.branches.replace("2026-Q4", "2027-Q1"),
+    rates: this.rates + "closing,2027-03-31,JPY,EUR,3\nclosing,2027-03-31,EUR,KWD,7\n",
+    movements: "branch,line,amount,when\n",
+  }
+
+  for row in this.movements.lines()[1..] {
+    next.opening.add(if row.ends_with(",") { "{row}2026-Q4\n" } else { "{row}\n" })
+  }
+
+  expect column(report_of(next, world), "opening") == column(report_of(this, world), "closing")
+}

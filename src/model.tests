@@ -1,0 +1,172 @@
+// A slow, plain translation of generated statements. It shares no code with the program.
+import big { Integer }
+
+pub table Money | code: Str | places: Int {
+  yen           | "JPY"     | 0
+  euro          | "EUR"     | 2
+  dinar         | "KWD"     | 3
+}
+
+pub table Account | heading: Str      | rule: Str {
+  cash            | "Assets"          | "closing"
+  land            | "Assets"          | "historical"
+  debt            | "Claims"          | "closing"
+  capital         | "Claims > Equity" | "historical"
+  fees            | "Claims > Equity" | "average"
+}
+
+pub table Fixing | cells: Str {
+  founding       | "historical,2020-01-15"
+  november       | "historical,2026-11-02"
+  q3_average     | "average,2026-Q3"
+  q3_closing     | "closing,2026-09-30"
+  q4_average     | "average,2026-Q4"
+  q4_closing     | "closing,2026-12-31"
+}
+
+pub type Hundredths = Int where 1 <= it <= 999
+
+// The yen is quoted in euros, and the euro in dinars. So yen reach dinars through euros, and the
+// way back divides.
+pub data Market { yen_in_euros: Hundredths, euro_in_dinars: Hundredths }
+
+// A double entry in the books of the branch that keeps this currency.
+pub data Posting { books: Money, is_opening: Bool, debit: Account, credit: Account, units: i32 }
+
+pub data World { markets: [Market; 6], first: Posting, others: List<Posting>, into: Money }
+
+pub fn World.postings(self) -> List<Posting> { [@first] + @others }
+
+pub fn World.branches(self) -> List<Money> {
+  Money.all.filter(money => @postings().any(posting => posting.books == money))
+}
+
+pub fn written(units: Int, places: Int) -> Text {
+  if places == 0 { return "{units}" }
+  sign = if units < 0 { "-" } else { "" }
+  one = Int(10).pow(places)
+  "{sign}{units.abs() / one}.{(units.abs() % one).zero_pad(places)}"
+}
+
+data Fraction { top: Integer, bottom: Integer }
+
+fn fraction(top: Int, bottom: Int) -> Fraction {
+  Fraction { top: Integer.from_int(top), bottom: Integer.from_int(bottom) }
+}
+
+fn Fraction.times(self, top: Int, bottom: Int) -> Fraction {
+  Fraction { top: @top.mul_int(top), bottom: @bottom.mul_int(bottom) }
+}
+
+fn Fraction.plus(self, other: Fraction) -> Fraction {
+  top = @top.mul(other.bottom).add(other.top.mul(@bottom))
+  Fraction { top, bottom: @bottom.mul(other.bottom) }
+}
+
+fn Fraction.minus(self, other: Fraction) -> Fraction { @plus(other.times(-1, 1)) }
+
+fn Fraction.nearest(self) -> Int {
+  plus_half = @top.abs().mul_int(2).add(@bottom)
+  division = plus_half.div_rem_floor(@bottom.mul_int(2)) else panic("it isn't zero")
+  @top.sign() * (division.quotient.to_int() else panic("it's small"))
+}
+
+// What one unit is worth in euros, as a numerator and a denominator.
+fn Market.euros(self, money: Money) -> (Int, Int) {
+  match money {
+    :yen => (@yen_in_euros, 100)
+    :euro => (1, 1)
+    :dinar => (100, @euro_in_dinars)
+  }
+}
+
+fn World.convert(self, units: Int, source: Money, fixing: Fixing) -> Fraction {
+  (source_top, source_bottom) = @markets[Int(fixing)].euros(source)
+  (target_top, target_bottom) = @markets[Int(fixing)].euros(@into)
+  fraction(units, Int(10).pow(source.places))
+    .times(source_top, source_bottom)
+    .times(target_bottom, target_top)
+    .times(Int(10).pow(@into.places), 1)
+}
+
+// An account's exact opening value, activity and closing value.
+fn World.exact(self, books: Money, account: Account) -> (Fraction, Fraction, Fraction) {
+  var opening = 0, moved = 0
+  for posting in @postings().filter(one => one.books == books) {
+    units = (Int(posting.debit == account) - Int(posting.credit == account)) * posting.units
+    if posting.is_opening { opening += units } else { moved += units }
+  }
+
+  fixings: (Fixing, Fixing) = match account.rule {
+    "closing" => (:q3_closing, :q4_average)
+    "average" => (:q3_average, :q4_average)
+    else => (:founding, :november)
+  }
+
+  start = @convert(opening, books, fixings.0)
+  activity = @convert(moved, books, fixings.1)
+  if account.rule != "closing" { return (start, activity, start.plus(activity)) }
+  (start, activity, @convert(opening + moved, books, :q4_closing))
+}
+
+data Row { heading: Text, labels: Text, amounts: [Int; 5] }
+
+fn shown(start: Fraction, activity: Fraction, end: Fraction) -> [Int; 5] {
+  exchange = end.minus(start).minus(activity).nearest()
+  rounding = end.nearest() - start.nearest() - activity.nearest() - exchange
+  [start.nearest(), activity.nearest(), exchange, rounding, end.nearest()]
+}
+
+fn World.rows(self, books: Money) -> List<Row> {
+  own = @postings().filter(one => one.books == books)
+  var rows = List<Row>(), start = fraction(0, 1), end = fraction(0, 1)
+  for account in Account.all {
+    if not own.any(one => one.debit == account or one.credit == account) { continue }
+    (opening, activity, closing) = @exact(books, account)
+    labels = "{account.name},,{account.rule}"
+    rows.push(Row { heading: account.heading, labels, amounts: shown(opening, activity, closing) })
+    start = start.minus(opening)
+    end = end.minus(closing)
+  }
+
+  reserve = shown(start, fraction(0, 1), end)
+  rows.push(Row { heading: "Claims > Equity", labels: "fx,,reserve", amounts: reserve })
+  before = -rows.sum(row => row.amounts[0])
+  after = -rows.sum(row => row.amounts[4])
+  rows.push(Row {
+    heading: "",
+    labels: "odd,,rounding",
+    amounts: [before, 0, 0, after - before, after],
+  })
+
+  rows
+}
+
+// The CSV report's rows, in no particular order.
+pub fn World.expected(self) -> List<Text> {
+  var report = @summed("", @branches().flat_map(books => @rows(books)))
+  for books in @branches() { report.extend(@summed(books.name, @rows(books))) }
+  report
+}
+
+// Adds each row to its own line, to every heading above it, and to the grand total.
+fn World.summed(self, branch: Str, rows: [Row]) -> List<Text> {
+  var sums = Map<Text, [Int; 5]>()
+  for row in rows {
+    var keys: List<Text> = ["line,{row.heading},{row.labels}"]
+    for heading in ["", "Assets", "Claims", "Claims > Equity"] {
+      if row.heading.starts_with(heading) { keys.push("total,{heading},,,") }
+    }
+
+    for key in keys {
+      for column in 0..5 {
+        sums.get_or_insert(key, [0; 5])[column] += row.amounts[column]
+      }
+    }
+  }
+
+  sums.map((key, amounts) => {
+    cells = amounts.map(units => written(units, @into.places)).join(",")
+    "2026-Q4,{@into.code},{branch},{key},{cells}"
+  })
+}
