@@ -13,9 +13,21 @@ pub data Row { headings: List<Text>, entry: Entry }
 
 // Each line that any branch has, added up over all of them.
 pub fn combine(branches: [Translation]) -> List<LineValue> {
+  // The group balances too.
+  claim result.sum(value => value.bridge.opening.value()) == 0
+  claim result.sum(value => value.bridge.closing.value()) == 0
+
   var sums = Map<Size, Bridge>()
   for branch in branches {
-    for value in branch.values {
+    invariant sums.values().sum(sum => sum.opening.value()) == 0
+    invariant sums.values().sum(sum => sum.closing.value()) == 0
+
+    for at, value in branch.values {
+      invariant sums.values().sum(sum => sum.opening.value())
+        == branch.values[..at].sum(done => done.bridge.opening.value())
+      invariant sums.values().sum(sum => sum.closing.value())
+        == branch.values[..at].sum(done => done.bridge.closing.value())
+
       edit sum = sums.get_or_insert(value.line, Bridge.zero())
       sum = sum.plus(value.bridge)
     }
