@@ -16,3 +16,18 @@ SPEC.md is silent on these. Each has the answer that the program gives today.
 5. Nothing is lost or counted twice on the way up: a heading is the sum of its lines, and the group is the sum of its branches.
 6. The translated statement still balances.
 7. A refused run prints no report.
+
+## Other rules
+- One refused branch refuses the whole run. So does a listed branch with no figures: a dormant one sends a row of zero.
+- A run lists all the bad rows of the first file that has any. Once the files are sound it lists every imbalance, and after that every missing rate.
+- An amount with more decimal places than its currency has is refused, even if they're zeros. So are exponents, plus signs and thousands separators.
+- Rows for the same branch and line add up. A row of zero needs its rates like any other.
+- An opening figure's `when` has to end before the period. A movement's has to be within it, except that one on a historical line may be earlier, as depreciation of an old asset is.
+- A movement on a closing or average line uses the whole period's average, even if its `when` names one month.
+- A rate that's given twice is refused. The two directions of a pair may both be given, and aren't compared.
+- A `via` may have a `via` of its own, and the reporting currency's is followed too. A direct quote doesn't cut the route short.
+- A branch that keeps the reporting currency needs no rates.
+- Codes, names and headings are matched exactly, apart from spaces around them. Column names may be in any case and order, and extra columns are ignored.
+- Lines appear in the order of lines.csv, with each heading where it's first mentioned. A line with no figures is left out.
+- Totals add up rounded lines, so a heading's or the group's rounding may be more than one unit.
+- In the CSV report, the group's rows have a blank branch, and the grand total has a blank heading. A name that a spreadsheet would run as a formula gets a `'` before it.
