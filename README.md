@@ -6,7 +6,7 @@ Translates branch statements into one reporting currency, and explains every cha
     out/translate example --into EUR                 # a report to read
     out/translate example --into EUR --format csv    # the same amounts, for a spreadsheet
 
-The report has the group's statement, and then each branch's, with the source figures and rates behind it. [test/example.txt](test/example.txt) is the example's in full. It begins:
+The report has the group's statement, and then each branch's, with the source figures and rates behind it. [test/example.txt](test/example.txt) is the example's in full. Its first table begins:
 
 ```
 Line                        Rule              Opening     Activity   Exchange  Rounding        Closing
@@ -59,6 +59,6 @@ The grand total opens and closes at zero. Its activity isn't zero if the two sid
 - No report is written unless the translation succeeded.
 
 ## What's only tested
-Reading the files, choosing routes, multiplying rates along a route, adding up a line's exact amount, the size of the reserve, which amounts go into each group line and heading, and printing are only tested. The CSV report is compared with a plain model on generated statements, and with Python's fractions on a large group.
+Reading the files, choosing routes, multiplying rates along a route, adding up a line's exact amount, the size of the reserve (and so that the rounding line, which takes the rest, is small), which amounts go into each group line and heading, and printing are only tested. The CSV report is compared with a plain model on generated statements, and with Python's fractions on a large group.
 
 Amounts have no size limit. Everything is held in memory: 2.3 million figures from 200 branches took about 12 seconds and 1.3 GB.
