@@ -1,0 +1,43 @@
+// Writes a generated world as the files that the program reads.
+import ./model { Account, Fixing, World, written }
+import ./pack { Pack }
+
+pub fn files_of(world: World) -> Pack {
+  var files = Pack {
+    currencies: "currency,decimals,via\nJPY,0,EUR\nEUR,2,\nKWD,3,\n",
+    rates: "kind,when,from,to,rate\n",
+    lines: "line,name,heading,rule\nodd,,,rounding\nfx,,Claims > Equity,reserve\n",
+    branches: "branch,currency,period\n",
+    opening: "branch,line,amount,when\n",
+    movements: "branch,line,amount,when\n",
+  }
+
+  for fixing in Fixing.all {
+    market = world.markets[Int(fixing)]
+    files.rates.add("{fixing.cells},JPY,EUR,{written(market.yen_in_euros, 2)}\n")
+    files.rates.add("{fixing.cells},EUR,KWD,{written(market.euro_in_dinars, 2)}\n")
+  }
+
+  for account in Account.all {
+    files.lines.add("{account.name},,{account.heading},{account.rule}\n")
+  }
+
+  for books in world.branches() { files.branches.add("{books.name},{books.code},2026-Q4\n") }
+  for posting in world.postings() {
+    edit file = if posting.is_opening { files.opening } else { files.movements }
+    for (account, sign) in [(posting.debit, 1), (posting.credit, -1)] {
+      units = written(sign * posting.units, posting.books.places)
+      dated = when(account.rule, posting.is_opening)
+      file.add("{posting.books.name},{account.name},{units},{dated}\n")
+    }
+  }
+
+  files
+}
+
+table when(rule: Str, is_opening: Bool) -> Str {
+  "historical" | true  => "2020-01-15"
+  "historical" | false => "2026-11-02"
+  "average"    | true  => "2026-Q3"
+  _            | _     => ""
+}
