@@ -53,6 +53,19 @@ test "bad branches are refused" {
     ]
 }
 
+test "branches are only combined if their periods have just the same days" {
+  periods: [Str] = ["2026", "2026-Q4", "2026-10", "2026-12", "2026-12-31", "2025-Q4"]
+  first = periods[each(0..periods.size)]
+  second = periods[each(0..periods.size)]
+  found = problems("Tokyo,JPY,{first}\nKuwait,KWD,{second}\n", balanced, "")
+  if first == second {
+    expect found.is_empty()
+  } else {
+    expect found
+      == ["branches.csv:3: Kuwait reports {second}, but the first branch reports {first}"]
+  }
+}
+
 test "bad figures are refused" {
   rows = "Oslo,cash,1,\nTokyo,gold,1,\nTokyo,fx,1,\nTokyo,cash,1.5,\nTokyo,cash,1,2027-01\n"
   expect problems(two_branches, balanced, rows) == [
