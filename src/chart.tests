@@ -1,4 +1,5 @@
 import ./helpers { problems_of }
+import ./outlines { Headings, Outline, chart_of }
 
 const header = "line,name,heading,rule\n"
 const computed = "fx,,,reserve\nodd,,,rounding\n"
@@ -27,6 +28,31 @@ test "a heading gathers its lines where it's first mentioned" {
   expect (chart.reserve, chart.rounding) == (5, 3)
   expect chart.position("land") == 2
   expect chart.position("Land") is none
+}
+
+test "a heading gathers its lines however deep it is" {
+  above = "H > ".repeat(each(0..6))
+  rows = "a,,{above}X,closing\nb,,{above}Y,closing\nc,,{above}X,closing\n"
+  expect read(header + rows + computed).lines.map(line => line.code).join(" ") == "a c b fx odd"
+}
+
+// The codes under one heading. On meeting a subheading for the first time, it lists all of that.
+fn codes_under(heading: Headings, outline: [Headings]) -> List<Text> {
+  var codes = List<Text>()
+  for code, path in outline {
+    if path.first_items(heading.size) != heading or codes.has("{code}") { continue }
+    if path == heading {
+      codes.push("{code}")
+    } else {
+      codes.extend(codes_under(copy path[..=heading.size], outline))
+    }
+  }
+
+  codes
+}
+
+test "the order of lines matches a plain model" (outline: Outline) {
+  expect chart_of(outline).lines.map(line => line.code) == codes_under([], outline) + ["fx", "odd"]
 }
 
 test "bad lines are refused" {

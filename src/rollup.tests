@@ -1,4 +1,5 @@
 import ./helpers { bridge_of, shown }
+import ./outlines { Outline, chart_of }
 import ./pack { Pack }
 
 const lines = """
@@ -53,6 +54,43 @@ test "headings of the same name under different parents stay apart" {
     "total Liabilities 8",
     "total  9",
   ]
+}
+
+test "each heading opens once, holds just its own lines, and has one total" (
+  paths: Outline,
+  has_figures: [Bool; 12],
+) {
+  // Each line's value is a different power of two, so a total shows which lines went into it.
+  known = chart_of(paths)
+  var values = List<LineValue>(), expected = Map.of_pairs([(List<Text>(), 0)])
+  for code, path in paths {
+    if not has_figures[code] { continue }
+    line = known.position("{code}") else panic("it's listed")
+    values.push(LineValue { line, bridge: bridge_of(1 << code, 0, 0, 1 << code) })
+    for depth in 0..=path.size {
+      expected.get_or_insert(path[..depth].map(name => Text(name.name)), 0) += 1 << code
+    }
+  }
+
+  var open = List<Text>(), lines_shown = List<LineValue>(), totals = List<(List<Text>, Text)>()
+  for row in rows(values, known) {
+    if row.entry is :heading { open.push(row.headings[open.size]) }
+    expect row.headings == open
+    match row.entry {
+      :heading => {}
+      :line(value) => {
+        expect known.lines[value.line].headings == open
+        lines_shown.push(value)
+      }
+      :total(sum) => {
+        totals.push((open, shown(sum)))
+        _ = open.pop()
+      }
+    }
+  }
+
+  expect lines_shown == values.sorted_by(value => value.line)
+  expect totals.sorted() == expected.map((path, sum) => (path, "{sum} 0 0 0 {sum}")).sorted()
 }
 
 test "the group's line is the sum of the branches' rounded lines" {
