@@ -14,6 +14,18 @@ pub type Bridge {
   claim @opening.value() + @activity.value() + @exchange.value() + @rounding.value()
     == @closing.value()
 
+pub type Column = opening | activity | exchange | rounding | closing
+
+pub spec fn Bridge.at(self, column: Column) -> Int {
+  match column {
+    :opening => @opening.value()
+    :activity => @activity.value()
+    :exchange => @exchange.value()
+    :rounding => @rounding.value()
+    :closing => @closing.value()
+  }
+}
+
 // Whatever activity and exchange movement don't explain is put down to rounding, so it's up to the
 // caller to show that it really is.
 pub fn Bridge.new(
@@ -31,6 +43,8 @@ pub fn Bridge.zero() -> Bridge {
 }
 
 pub fn Bridge.plus(self, other: Bridge) -> Bridge {
+  claim every column: Column { result.at(column) == @at(column) + other.at(column) }
+
   Bridge {
     opening: @opening.add(other.opening),
     activity: @activity.add(other.activity),
