@@ -1,4 +1,6 @@
 // The group's lines: which rate each one uses, and which headings it rolls up into.
+part proofs/chart
+
 import unicode
 import ./sheet { BadRow, Row }
 
@@ -20,6 +22,27 @@ pub type Chart {
   pub readonly reserve: Size,
   pub readonly rounding: Size,
   positions: Map<Text, Size>,
+}
+  claim is_gathered(@lines)
+  claim @reserve < @lines.size and @lines[@reserve].role == :reserve
+  claim @rounding < @lines.size and @lines[@rounding].role == :rounding
+  claim every code, at in @positions { at < @lines.size and @lines[at].code == code }
+
+// Whether the line is under this heading, or under one of its subheadings.
+pub spec fn Line.is_under(self, heading: [Text]) -> Bool { heading.is_prefix_of(@headings) }
+
+// Whether each line that's between two lines of a heading is under that heading too.
+pub spec fn is_gathered(lines: [Line]) -> Bool {
+  every last in 0..lines.size {
+    every between in 0..last {
+      every first in 0..between {
+        every depth in 0..=lines[first].headings.size {
+          heading = lines[first].headings[..depth]
+          if lines[last].is_under(heading) { lines[between].is_under(heading) }
+        }
+      }
+    }
+  }
 }
 
 pub fn Role.word(self) -> Str {
@@ -77,17 +100,30 @@ fn only_line(lines: [Line], role: Role) -> Size {
 
 // A heading stands where it's first mentioned, and gathers its later lines.
 fn in_report_order(listed: [Line]) -> List<Line> {
+  claim is_permutation(result, listed)
+  claim is_gathered(result)
+
   var first_rows = Map<List<Text>, Int>(), ranked = List<(List<Int>, Line)>()
   for row, line in listed {
+    invariant ranked.map(((_, done)) => done) == listed[..row]
+    invariant are_mentions(first_rows, listed)
+    invariant every (done_rank, done) in ranked { is_rank(done_rank, done, first_rows, listed) }
+
     var rank = List<Int>()
-    for depth in 1..=line.headings.size {
-      rank.push(first_rows.get_or_insert(copy line.headings[..depth], row))
+    for depth in 0..line.headings.size {
+      invariant are_mentions(first_rows, listed)
+      invariant every (done_rank, done) in ranked { is_rank(done_rank, done, first_rows, listed) }
+      invariant rank.size == depth
+      invariant every at in 0..depth { first_rows.get(line.headings[..=at]) == some(rank[at]) }
+
+      rank.push(first_rows.get_or_insert(copy line.headings[..=depth], row))
     }
 
     ranked.push((rank + [row], line))
   }
 
   ranked.sort_with((a, b) => a.0 < b.0)
+  proof sorting_by_rank_gathers(ranked, first_rows, listed)
   ranked.map(((_, line)) => line)
 }
 
