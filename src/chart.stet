@@ -127,4 +127,8 @@ fn in_report_order(listed: [Line]) -> List<Line> {
   ranked.map(((_, line)) => line)
 }
 
+pub spec fn Chart.is_under(self, line: Size, heading: [Text]) -> Bool {
+  line < @lines.size and @lines[line].is_under(heading)
+}
+
 pub fn Chart.position(self, code: Str) -> Size? { try @positions.get(code) }

@@ -1,5 +1,7 @@
 // Adds branches into the group, and lines into their headings. It adds amounts that are already
 // rounded, so every total agrees to the unit with the rows that it covers.
+part proofs/rollup
+
 import ./bridge { Bridge, Column }
 import ./chart { Chart }
 import ./translation { LineValue, Translation }
@@ -78,17 +80,63 @@ pub fn combine(branches: [Translation]) -> List<LineValue> {
   sums.map((line, sum) => LineValue { line, bridge: sum })
 }
 
-spec fn so_far(sums: Map<Size, Bridge>, line: Size, column: Column) -> Int {
-  if sums.get(line) is some(sum) { sum.at(column) } else { 0 }
+// What the lines under a heading add up to, in one column.
+spec fn under_heading(values: [LineValue], lines: Chart, heading: [Text], column: Column) -> Int {
+  values.sum(value => if lines.is_under(value.line, heading) { value.bridge.at(column) } else { 0 })
+}
+
+// Whether a line is shown under its own headings, and a total is the sum of the lines under it.
+spec fn is_right(row: Row, values: [LineValue], lines: Chart) -> Bool {
+  match row.entry {
+    :heading => true
+    :line(value) =>
+      value.line < lines.lines.size and row.headings == lines.lines[value.line].headings
+    :total(sum) => every column: Column {
+      sum.at(column) == under_heading(values, lines, row.headings, column)
+    }
+  }
+}
+
+spec fn lines_shown(laid_out: [Row]) -> [LineValue] {
+  laid_out.flat_map(row => if row.entry is :line(value) { [value] } else { [] })
+}
+
+spec fn has_total(laid_out: [Row], heading: [Text]) -> Bool {
+  any row in laid_out { row.entry is :total(_) and row.headings == heading }
 }
 
 // Lays out the lines under their headings, and ends with the grand total.
 pub fn rows(values: [LineValue], lines: Chart) -> List<Row> {
+  // No line is lost or shown twice, and every total is right.
+  claim is_permutation(lines_shown(result), values)
+  claim every row in result { is_right(row, values, lines) }
+
+  // No total is left out.
+  claim has_total(result, [])
+  claim every value in values {
+    headings = lines.lines[value.line].headings
+    every depth in 1..=headings.size { has_total(result, headings[..depth]) }
+  }
+
   ordered = values.sorted_by(value => value.line)
   var laid_out = List<Row>(), open = List<Text>(), starts = List<Size>()
   for at, value in ordered {
+    invariant lines_shown(laid_out) == ordered[..at]
+    invariant every row in laid_out { is_right(row, values, lines) }
+    invariant are_open(open, starts, ordered[..at], lines)
+    invariant open.is_empty() or at < ordered.size and lines.is_under(ordered[at].line, open)
+    invariant at == ordered.size or opens_rest(ordered[at].line, open.size, ordered[..at], lines)
+    invariant every done in ordered[..at] { is_closed_or_open(done.line, laid_out, open, lines) }
+
     headings = lines.lines[value.line].headings
     while open.size < headings.size {
+      invariant lines_shown(laid_out) == ordered[..at]
+      invariant every row in laid_out { is_right(row, values, lines) }
+      invariant are_open(open, starts, ordered[..at], lines)
+      invariant open.is_prefix_of(headings)
+      invariant opens_rest(value.line, open.size, ordered[..at], lines)
+      invariant every done in ordered[..at] { is_closed_or_open(done.line, laid_out, open, lines) }
+
       open.push(headings[open.size])
       starts.push(at)
       laid_out.push(Row { headings: open, entry: :heading })
@@ -104,10 +152,24 @@ pub fn rows(values: [LineValue], lines: Chart) -> List<Row> {
     }
 
     while open != next.first_items(open.size) {
+      invariant lines_shown(laid_out) == ordered[..=at]
+      invariant every row in laid_out { is_right(row, values, lines) }
+      invariant are_open(open, starts, ordered[..=at], lines)
+      invariant open.is_prefix_of(headings)
+      invariant open.size == headings.size or not headings[..=open.size].is_prefix_of(next)
+      invariant every done in ordered[..=at] { is_closed_or_open(done.line, laid_out, open, lines) }
+
       start = starts.pop() else panic("each open heading has a start")
+      proof run_is_whole_heading(values, ordered, lines, open, start, at)
       laid_out.push(Row { headings: open, entry: :total(translation.total(ordered[start..=at])) })
       _ = open.pop()
     }
+
+    proof if at + 1 < ordered.size { other_headings_are_new(ordered, lines, at, open.size) }
+  }
+
+  proof if not ordered.is_empty() {
+    run_is_whole_heading(values, ordered, lines, [], 0, ordered.size - 1)
   }
 
   laid_out.push(Row { headings: [], entry: :total(translation.total(ordered)) })

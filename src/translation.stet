@@ -1,7 +1,7 @@
 // Translates one branch's statement into the reporting currency.
 import big { Integer }
 import ./amount
-import ./bridge { Bridge }
+import ./bridge { Bridge, Column }
 import ./chart { Chart }
 import ./currencies { Currency }
 import ./exact { Exact }
@@ -135,4 +135,10 @@ fn rounding_difference(values: [LineValue], line: Size) -> LineValue {
   }
 }
 
-pub fn total(values: [LineValue]) -> Bridge { bridge.total(values.map(value => value.bridge)) }
+pub fn total(values: [LineValue]) -> Bridge {
+  claim every column: Column {
+    result.at(column) == values.sum(value => value.bridge.at(column))
+  }
+
+  bridge.total(values.map(value => value.bridge))
+}
