@@ -1,7 +1,7 @@
 // The rate tables. A rate is found by its exact kind and date, or not at all.
 import time { Date }
 import ./period { Period }
-import ./ratio { Ratio }
+import ./ratio { Fraction, Ratio }
 import ./sheet { BadRow, Row }
 
 pub const file = "rates.csv"
@@ -90,16 +90,49 @@ spec fn Rates.covers(self, basis: Basis, source: Text, target: Text) -> Bool {
     or @quotes.has(Key { basis, source: target, target: source })
 }
 
+// Whether every step of the route has a rate of this kind for this date.
+pub spec fn Rates.covers_route(self, basis: Basis, route: [Text]) -> Bool {
+  every at in 1..route.size { @covers(basis, route[at - 1], route[at]) }
+}
+
+// The table's rate for one step. The opposite direction only counts if this one isn't quoted.
+spec fn Rates.rate(self, basis: Basis, source: Text, target: Text) -> Fraction {
+  if @quotes.get(Key { basis, source, target }) is some(direct) { return direct.ratio.fraction() }
+  opposite = @quotes.get(Key { basis, source: target, target: source })
+    else return Fraction { top: 0, bottom: 1 }
+  opposite.ratio.fraction().inverse()
+}
+
+// How much of the route's last currency one of its first buys, by the table.
+pub spec fn Rates.rate_along(self, basis: Basis, route: [Text]) -> Fraction {
+  claim result.bottom > 0
+
+  if route.size <= 1 { return Fraction { top: 1, bottom: 1 } }
+  last = route.size - 1
+  @rate_along(basis, route[..last]).times(@rate(basis, route[last - 1], route[last]))
+}
+
+pub spec fn rate_of(legs: [Leg]) -> Fraction {
+  last = legs.last() else return Fraction { top: 1, bottom: 1 }
+  quoted = last.quote.ratio.fraction()
+  rate_of(legs[..legs.size - 1]).times(if last.is_inverted { quoted.inverse() } else { quoted })
+}
+
 // Finds the rate for each step of a route.
 pub fn Rates.legs(self, basis: Basis, route: [Text]) -> List<Leg> {
   require not route.is_empty()
 
   // It fails if any step has no rate of this kind for this date, whatever else the table holds.
-  claim succeeds == every at in 1..route.size { @covers(basis, route[at - 1], route[at]) }
+  claim succeeds == @covers_route(basis, route)
   claim if succeeds {
     result.size == route.size - 1
       and every at, leg in result { @gives(leg, basis, route[at], route[at + 1]) }
   }
+
+  claim if succeeds { rate_of(result) == @rate_along(basis, route) }
+
+  // A refusal names at least one rate, so a caller that collects them can't miss it.
+  claim if fails Missing(refusal) { not refusal.keys.is_empty() }
 
   var legs = List<Leg>(), missing = List<Key>()
   for at in 1..route.size {
@@ -107,6 +140,8 @@ pub fn Rates.legs(self, basis: Basis, route: [Text]) -> List<Leg> {
     invariant if missing.is_empty() {
       every done, leg in legs { @gives(leg, basis, route[done], route[done + 1]) }
     }
+
+    invariant if missing.is_empty() { rate_of(legs) == @rate_along(basis, route[..at]) }
 
     key = Key { basis, source: route[at - 1], target: route[at] }
     if @leg(key) is some(leg) { legs.push(leg) } else { missing.push(key) }
@@ -119,8 +154,12 @@ pub fn Rates.legs(self, basis: Basis, route: [Text]) -> List<Leg> {
 
 // The exact rate over a whole route, so nothing is rounded in an intermediate currency.
 pub fn product(legs: [Leg]) -> Ratio {
+  claim result.fraction() == rate_of(legs)
+
   var ratio = Ratio.power_of_ten(0)
-  for leg in legs {
+  for at, leg in legs {
+    invariant ratio.fraction() == rate_of(legs[..at])
+
     ratio = ratio.times(if leg.is_inverted { leg.quote.ratio.inverse() } else { leg.quote.ratio })
   }
 

@@ -14,6 +14,9 @@ pub fn Ratio.of(take numerator: Integer, take denominator: Integer) -> Ratio? {
 }
 
 pub fn Ratio.power_of_ten(exponent: Int) -> Ratio {
+  claim result.numerator.value() == big.power(10, max(exponent, 0))
+  claim result.denominator.value() == big.power(10, max(-exponent, 0))
+
   Ratio.of(amount.power_of_ten(max(exponent, 0)), amount.power_of_ten(max(-exponent, 0)))
     else panic("a power of ten is above zero")
 }
@@ -35,4 +38,17 @@ pub fn Ratio.times(self, other: Ratio) -> Ratio {
 
 pub spec fn Ratio.is_same_as(self, other: Ratio) -> Bool {
   @numerator.value() * other.denominator.value() == other.numerator.value() * @denominator.value()
+}
+
+// A fraction for claims to work with, apart from the code's own arithmetic.
+pub spec data Fraction { top: Int, bottom: Int }
+
+pub spec fn Ratio.fraction(self) -> Fraction {
+  Fraction { top: @numerator.value(), bottom: @denominator.value() }
+}
+
+pub spec fn Fraction.inverse(self) -> Fraction { Fraction { top: @bottom, bottom: @top } }
+
+pub spec fn Fraction.times(self, other: Fraction) -> Fraction {
+  Fraction { top: @top * other.top, bottom: @bottom * other.bottom }
 }
