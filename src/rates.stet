@@ -92,6 +92,7 @@ spec fn Rates.covers(self, basis: Basis, source: Text, target: Text) -> Bool {
 
 // Whether every step of the route has a rate of this kind for this date.
 pub spec fn Rates.covers_route(self, basis: Basis, route: [Text]) -> Bool {
+  opaque
   every at in 1..route.size { @covers(basis, route[at - 1], route[at]) }
 }
 

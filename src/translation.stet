@@ -5,8 +5,8 @@ import ./bridge { Bridge, Column }
 import ./chart { Chart }
 import ./currencies { Currency }
 import ./exact { Exact }
+import ./pricing { Prices }
 import ./rates { Basis, Leg, Missing, Rates }
-import ./ratio { Ratio }
 import ./statement { Figure, Statement }
 import ./valuation { Valuation }
 
@@ -20,13 +20,26 @@ pub type Translation {
   pub readonly rates_used: Map<Basis, List<Leg>>,
   pub readonly figures: List<Figure>,  // merged, and in the chart's order
   pub readonly values: List<LineValue>,
+  pub readonly prices: ProofOnly<Prices>,  // what the figures were multiplied by
 }
   // The translated statement still balances.
   claim @values.sum(value => value.bridge.opening.value()) == 0
   claim @values.sum(value => value.bridge.closing.value()) == 0
 
-// What the smallest unit of the branch's currency is worth in that of the reporting currency.
-type UnitRates = Map<Basis, Ratio>
+// Whether both of each figure's prices are the table's rates, of just that kind and date.
+pub spec fn Translation.is_priced_by(
+  self,
+  source: Statement,
+  target: Currency,
+  known: Rates,
+) -> Bool {
+  places = source.currency.decimals
+  every figure in source.figures {
+    Valuation { entry, carried, .. } = figure.valuation
+    @prices.is_at(entry, known.rate_along(entry, @route), places, target.decimals)
+      and @prices.is_at(carried, known.rate_along(carried, @route), places, target.decimals)
+  }
+}
 
 // `route` leads from the statement's currency to `target`.
 pub fn translate(
@@ -38,22 +51,36 @@ pub fn translate(
 ) -> Translation {
   require not route.is_empty()
 
+  // It fails just when one of the figures' rates is missing, whatever else the table holds.
+  claim succeeds == pricing.has_rates(known, source.figures, route)
+  claim if fails Missing(refusal) { not refusal.keys.is_empty() }
+  claim if succeeds {
+    result.route == route and result.is_priced_by(source, target, known)
+  }
+
   var figures = merged(source.figures)
   figures.sort_by(figure => (figure.line, Int(figure.valuation.origin)))
-  rates_used = find_rates(figures, route, known)
-  shift = Ratio.power_of_ten(target.decimals - source.currency.decimals)
-  unit_rates =
-    Map.of_pairs(rates_used.map((basis, legs) => (basis, rates.product(legs).times(shift))))
+  rates_used = pricing.find_rates(figures, route, known)
+  prices = Prices(rates_used, source.currency.decimals, target.decimals)
+  prove every figure in source.figures {
+    rates_used.has(figure.valuation.entry) and rates_used.has(figure.valuation.carried)
+  }
+
+  prove every basis: Basis {
+    if rates_used.has(basis) {
+      prices.is_at(basis, known.rate_along(basis, route), source.currency.decimals, target.decimals)
+    }
+  }
 
   var values = List<LineValue>()
   for same_line in figures.chunks_by(figure => figure.line) {
     values.push(LineValue {
       line: same_line[0].line,
-      bridge: value_of(same_line, unit_rates).rounded(),
+      bridge: value_of(same_line, prices).rounded(),
     })
   }
 
-  values.push(reserve(figures, unit_rates, lines.reserve))
+  values.push(reserve(figures, prices, lines.reserve))
   values.push(rounding_difference(values, lines.rounding))
 
   Translation {
@@ -63,13 +90,29 @@ pub fn translate(
     rates_used,
     figures,
     values,
+    prices: proof_only(prices),
   }
 }
 
+spec fn are_alike(a: Figure, b: Figure) -> Bool { a.line == b.line and a.valuation == b.valuation }
+
 // Adds together the figures that are on the same line and use the same rates.
 fn merged(figures: [Figure]) -> List<Figure> {
+  claim every figure in figures {
+    any sum in result { are_alike(sum, figure) }
+  }
+
+  claim every sum in result {
+    any figure in figures { are_alike(sum, figure) }
+  }
+
   var sums = Map<(Size, Valuation), Integer>()
-  for figure in figures {
+  for at, figure in figures {
+    invariant every done in figures[..at] { sums.has((done.line, done.valuation)) }
+    invariant every key, _ in sums {
+      any done in figures { key == (done.line, done.valuation) }
+    }
+
     edit sum = sums.get_or_insert((figure.line, figure.valuation), amount.zero())
     sum = sum.add(figure.units)
   }
@@ -77,28 +120,7 @@ fn merged(figures: [Figure]) -> List<Figure> {
   sums.map(((line, valuation), units) => Figure { line, units, valuation })
 }
 
-// Fails with all the rates that are missing.
-fn find_rates(figures: [Figure], route: [Text], known: Rates) -> Map<Basis, List<Leg>> {
-  require not route.is_empty()
-
-  var needed = Set<Basis>(), found = Map<Basis, List<Leg>>(), keys = List<rates.Key>()
-  for figure in figures {
-    needed.extend([figure.valuation.entry, figure.valuation.carried])
-  }
-
-  for basis in needed {
-    found[basis] = known.legs(basis, route) catch missing {
-      keys.extend(missing.keys)
-      continue
-    }
-  }
-
-  if not keys.is_empty() { fail Missing { keys } }
-
-  found
-}
-
-fn value_of(figures: [Figure], unit_rates: UnitRates) -> Exact {
+fn value_of(figures: [Figure], prices: Prices) -> Exact {
   // Figures that keep their rates, as on average and historical lines, have no exchange movement.
   claim if figures.all(figure => figure.valuation.entry == figure.valuation.carried) {
     result.exchange.value() == 0
@@ -106,8 +128,8 @@ fn value_of(figures: [Figure], unit_rates: UnitRates) -> Exact {
 
   var parts = List<Exact>()
   for figure in figures {
-    entry = unit_rates.get(figure.valuation.entry) else panic("every rate was found")
-    carried = unit_rates.get(figure.valuation.carried) else panic("every rate was found")
+    entry = prices.by_basis.get(figure.valuation.entry) else panic("every rate was found")
+    carried = prices.by_basis.get(figure.valuation.carried) else panic("every rate was found")
     parts.push(Exact.of_figure(figure.valuation.origin, figure.units, entry, carried))
   }
 
@@ -117,9 +139,9 @@ fn value_of(figures: [Figure], unit_rates: UnitRates) -> Exact {
 // The statement balances in its own currency, so before rounding, only the use of different rates
 // can unbalance it. The reserve is worked out from the source figures, and not from the rounded
 // lines, so that their rounding can't get into it.
-fn reserve(figures: [Figure], unit_rates: UnitRates, line: Size) -> LineValue {
+fn reserve(figures: [Figure], prices: Prices, line: Size) -> LineValue {
   opposites = merged(figures.map(figure => Figure { ..figure, line, units: figure.units.neg() }))
-  LineValue { line, bridge: value_of(opposites, unit_rates).as_exchange_only().rounded() }
+  LineValue { line, bridge: value_of(opposites, prices).as_exchange_only().rounded() }
 }
 
 // With the reserve among `values`, only rounding is left to unbalance them.

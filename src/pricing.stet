@@ -1,0 +1,109 @@
+// Finds the rates that a branch's figures need, and works out what its money is worth at each.
+import ./amount { Decimals }
+import ./rates { Basis, Leg, Missing, Rates }
+import ./ratio { Fraction, Ratio }
+import ./statement { Figure }
+
+// What the smallest unit of the branch's currency is worth in that of the reporting currency.
+pub type Prices { pub readonly by_basis: Map<Basis, Ratio> }
+
+// Whether the table has both of each figure's rates, for every step of the route.
+pub spec fn has_rates(known: Rates, figures: [Figure], route: [Text]) -> Bool {
+  every figure in figures {
+    known.covers_route(figure.valuation.entry, route)
+      and known.covers_route(figure.valuation.carried, route)
+  }
+}
+
+// Fails with all the rates that are missing.
+pub fn find_rates(figures: [Figure], route: [Text], known: Rates) -> Map<Basis, List<Leg>> {
+  require not route.is_empty()
+
+  claim succeeds == has_rates(known, figures, route)
+  claim if fails Missing(refusal) { not refusal.keys.is_empty() }
+  claim if succeeds {
+    every figure in figures {
+      result.has(figure.valuation.entry) and result.has(figure.valuation.carried)
+    }
+  }
+
+  claim if succeeds {
+    every basis, legs in result { rates.rate_of(legs) == known.rate_along(basis, route) }
+  }
+
+  var needed = Set<Basis>(), found = Map<Basis, List<Leg>>(), keys = List<rates.Key>()
+  for at, figure in figures {
+    invariant every done in figures[..at] {
+      needed.has(done.valuation.entry) and needed.has(done.valuation.carried)
+    }
+
+    invariant if has_rates(known, figures, route) {
+      every basis in needed { known.covers_route(basis, route) }
+    }
+
+    needed.add(figure.valuation.entry)
+    needed.add(figure.valuation.carried)
+  }
+
+  for basis in needed {
+    invariant if has_rates(known, figures, route) { keys.is_empty() }
+    invariant if keys.is_empty() {
+      every done in needed { _rest.has(done) or found.has(done) }
+    }
+
+    invariant every done, legs in found {
+      known.covers_route(done, route) and rates.rate_of(legs) == known.rate_along(done, route)
+    }
+
+    found[basis] = known.legs(basis, route) catch missing {
+      keys.extend(missing.keys)
+      continue
+    }
+  }
+
+  if not keys.is_empty() { fail Missing { keys } }
+
+  found
+}
+
+spec fn smallest_units(decimals: Decimals) -> Int {
+  if decimals == 0 { 1 } else if decimals == 2 { 100 } else { 1000 }
+}
+
+// Whether `price` is `rate`, which is between whole units of currencies with these places.
+spec fn is_per_unit(price: Fraction, rate: Fraction, source: Decimals, target: Decimals) -> Bool {
+  opaque
+  price.top * smallest_units(source) * rate.bottom
+    == price.bottom * smallest_units(target) * rate.top
+}
+
+pub spec fn Prices.is_at(
+  self,
+  basis: Basis,
+  rate: Fraction,
+  source: Decimals,
+  target: Decimals,
+) -> Bool {
+  opaque
+  @by_basis.get(basis) is some(price) and is_per_unit(price.fraction(), rate, source, target)
+}
+
+pub fn Prices.new(found: Map<Basis, List<Leg>>, source: Decimals, target: Decimals) -> Prices {
+  claim every basis, legs in found { result.is_at(basis, rates.rate_of(legs), source, target) }
+
+  var by_basis = Map<Basis, Ratio>()
+  for basis, legs in found {
+    by_basis[basis] = per_unit(rates.product(legs), source, target)
+  }
+
+  Prices { by_basis }
+}
+
+fn per_unit(rate: Ratio, source: Decimals, target: Decimals) -> Ratio {
+  claim is_per_unit(result.fraction(), rate.fraction(), source, target) by {
+    cases source
+    cases target
+  }
+
+  rate.times(Ratio.power_of_ten(target - source))
+}
