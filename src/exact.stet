@@ -1,8 +1,10 @@
 // A line's value in the reporting currency before any rounding. The exchange movement is worked out
 // here, from exact numbers, which is what keeps it apart from rounding.
+part proofs/exact
+
 import big { Integer }
 import ./amount
-import ./bridge { Bridge }
+import ./bridge { Bridge, Column }
 import ./ratio { Ratio }
 
 // Whether a figure was there when the period began, or arose during it.
@@ -18,6 +20,41 @@ pub type Exact {
   claim @scale.value() > 0
 
 pub spec fn Exact.closing(self) -> Int { @opening.value() + @activity.value() + @exchange.value() }
+
+// Claims can't add up fractions, so they cut the smallest unit into as many equal grains as it
+// takes to make every amount a whole number of them.
+pub spec data Grain { per_unit: Int } where per_unit > 0
+
+pub spec fn Exact.scaled(self, column: Column) -> Int {
+  match column {
+    :opening => @opening.value()
+    :activity => @activity.value()
+    :exchange => @exchange.value()
+    :rounding => 0
+    :closing => @closing()
+  }
+}
+
+// Whether the amount in this column is exactly `count` grains.
+pub spec fn Exact.is_grains(self, column: Column, count: Int, grain: Grain) -> Bool {
+  opaque
+  @scaled(column) * grain.per_unit == count * @scale.value()
+}
+
+pub spec fn Exact.grains(self, column: Column, grain: Grain) -> Int {
+  opaque
+  @scaled(column) * grain.per_unit / @scale.value()
+}
+
+pub spec fn are_whole(parts: [Exact], column: Column, grain: Grain) -> Bool {
+  every part in parts { part.is_grains(column, part.grains(column, grain), grain) }
+}
+
+pub spec fn is_total(sum: Exact, parts: [Exact], column: Column, grain: Grain) -> Bool {
+  if are_whole(parts, column, grain) {
+    sum.is_grains(column, parts.sum(part => part.grains(column, grain)), grain)
+  }
+}
 
 // Whether `scaled / scale` is exactly `units` at this rate.
 spec fn is_product(scaled: Int, scale: Int, units: Int, rate: Ratio) -> Bool {
@@ -48,6 +85,12 @@ pub fn Exact.of_figure(origin: Origin, units: Integer, entry: Ratio, carried: Ra
 }
 
 fn Exact.plus(self, other: Exact) -> Exact {
+  claim result.scale.value() == @scale.value() * other.scale.value()
+  claim every column: Column {
+    result.scaled(column)
+      == @scaled(column) * other.scale.value() + other.scaled(column) * @scale.value()
+  }
+
   Exact {
     opening: @opening.mul(other.scale).add(other.opening.mul(@scale)),
     activity: @activity.mul(other.scale).add(other.activity.mul(@scale)),
@@ -60,6 +103,11 @@ fn Exact.plus(self, other: Exact) -> Exact {
 pub fn total(parts: [Exact]) -> Exact {
   claim if parts.all(part => part.exchange.value() == 0) { result.exchange.value() == 0 }
 
+  // Each column is exactly the sum of the parts.
+  claim every column: Column {
+    every grain: Grain { is_total(result, parts, column, grain) }
+  }
+
   if parts.is_empty() {
     zero = amount.zero()
     return Exact { opening: zero, activity: zero, exchange: zero, scale: Integer.from_int(1) }
@@ -67,7 +115,16 @@ pub fn total(parts: [Exact]) -> Exact {
 
   if parts.size == 1 { return parts[0] }
   middle = parts.size / 2
-  total(parts[..middle]).plus(total(parts[middle..]))
+  first = total(parts[..middle])
+  second = total(parts[middle..])
+  sum = first.plus(second)
+  prove every column: Column {
+    every grain: Grain { is_total(sum, parts, column, grain) }
+  } by {
+    halves_add_up(parts, middle, first, second, sum, column, grain)
+  }
+
+  sum
 }
 
 // The same opening and closing values, with the whole change put down to exchange rates.
