@@ -38,6 +38,9 @@ pub spec fn Exact.scaled(self, column: Column) -> Int {
 // Whether the amount in this column is exactly `count` grains.
 pub spec fn Exact.is_grains(self, column: Column, count: Int, grain: Grain) -> Bool {
   opaque
+
+  claim if result { @grains(column, grain) == count }
+
   @scaled(column) * grain.per_unit == count * @scale.value()
 }
 
@@ -46,13 +49,37 @@ pub spec fn Exact.grains(self, column: Column, grain: Grain) -> Int {
   @scaled(column) * grain.per_unit / @scale.value()
 }
 
-pub spec fn are_whole(parts: [Exact], column: Column, grain: Grain) -> Bool {
-  every part in parts { part.is_grains(column, part.grains(column, grain), grain) }
+pub spec fn Exact.is_whole(self, column: Column, grain: Grain) -> Bool {
+  @is_grains(column, @grains(column, grain), grain)
 }
 
 pub spec fn is_total(sum: Exact, parts: [Exact], column: Column, grain: Grain) -> Bool {
-  if are_whole(parts, column, grain) {
+  if parts.all(part => part.is_whole(column, grain)) {
     sum.is_grains(column, parts.sum(part => part.grains(column, grain)), grain)
+  }
+}
+
+// Whether `units` is the nearest whole number to `count` grains, with a half going away from zero.
+pub spec fn Grain.rounds_to(self, count: Int, units: Int) -> Bool {
+  opaque
+  big.is_rounded_quotient(units, count, @per_unit, :half_up)
+}
+
+// Whether one unit at this rate is exactly `count` grains.
+pub spec fn Grain.is_rate(self, rate: Ratio, count: Int) -> Bool {
+  opaque
+  rate.numerator.value() * @per_unit == count * rate.denominator.value()
+}
+
+// What a figure adds to a column, if it's worth `entered` as it comes in and `carried` at the
+// close.
+pub spec fn share(column: Column, origin: Origin, entered: Int, carried: Int) -> Int {
+  match column {
+    :opening => if origin == :opening { entered } else { 0 }
+    :activity => if origin == :movement { entered } else { 0 }
+    :exchange => carried - entered
+    :rounding => 0
+    :closing => carried
   }
 }
 
@@ -61,16 +88,25 @@ spec fn is_product(scaled: Int, scale: Int, units: Int, rate: Ratio) -> Bool {
   scaled * rate.denominator.value() == units * rate.numerator.value() * scale
 }
 
+pub spec fn Exact.is_figure(
+  self,
+  origin: Origin,
+  units: Int,
+  entry: Ratio,
+  carried: Ratio,
+) -> Bool {
+  opaque
+  is_product(@closing(), @scale.value(), units, carried) and match origin {
+    :opening =>
+      @activity.value() == 0 and is_product(@opening.value(), @scale.value(), units, entry)
+    :movement =>
+      @opening.value() == 0 and is_product(@activity.value(), @scale.value(), units, entry)
+  }
+}
+
 // Translates one figure, which comes in at the rate `entry` and closes at the rate `carried`.
 pub fn Exact.of_figure(origin: Origin, units: Integer, entry: Ratio, carried: Ratio) -> Exact {
-  claim match origin {
-    :opening => result.activity.value() == 0
-      and is_product(result.opening.value(), result.scale.value(), units.value(), entry)
-    :movement => result.opening.value() == 0
-      and is_product(result.activity.value(), result.scale.value(), units.value(), entry)
-  }
-
-  claim is_product(result.closing(), result.scale.value(), units.value(), carried)
+  claim result.is_figure(origin, units.value(), entry, carried)
 
   // If the rate didn't move, there's no exchange movement.
   claim if entry.is_same_as(carried) { result.exchange.value() == 0 }
@@ -143,6 +179,11 @@ pub fn Exact.rounded(self) -> Bridge {
   claim is_nearest(result.activity, @activity.value(), @scale)
   claim is_nearest(result.exchange, @exchange.value(), @scale)
   claim is_nearest(result.closing, @closing(), @scale)
+
+  claim every column: Column {
+    column == :rounding
+      or big.is_rounded_quotient(result.at(column), @scaled(column), @scale.value(), :half_up)
+  }
 
   // Rounding never shows up as an exchange movement, and is too small for one to hide in.
   claim if @exchange.value() == 0 { result.exchange.value() == 0 }

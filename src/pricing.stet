@@ -1,5 +1,9 @@
 // Finds the rates that a branch's figures need, and works out what its money is worth at each.
+part proofs/pricing
+
 import ./amount { Decimals }
+import ./bridge { Column }
+import ./exact { Exact, Grain }
 import ./rates { Basis, Leg, Missing, Rates }
 import ./ratio { Fraction, Ratio }
 import ./statement { Figure }
@@ -106,4 +110,74 @@ fn per_unit(rate: Ratio, source: Decimals, target: Decimals) -> Ratio {
   }
 
   rate.times(Ratio.power_of_ten(target - source))
+}
+
+// A grain that's fine enough for every price to be a whole number of them.
+pub spec fn Prices.grain(self) -> Grain {
+  opaque
+  Grain { per_unit: common_denominator(@by_basis.values()) }
+}
+
+// The price in grains. Nothing is lost in the division.
+pub spec fn Prices.grains(self, basis: Basis) -> Int {
+  opaque
+
+  claim if @by_basis.get(basis) is some(price) { @grain().is_rate(price, result) } by {
+    if @by_basis.get(basis) is some(found) { price_is_whole(@by_basis.values(), found) }
+  }
+
+  price = @by_basis.get(basis) else return 0
+  price.numerator.value() * (@grain().per_unit / price.denominator.value())
+}
+
+// What a figure adds to a column before any rounding, in grains.
+pub spec fn Prices.worth(self, figure: Figure, column: Column) -> Int {
+  entered = figure.units.value() * @grains(figure.valuation.entry)
+  carried = figure.units.value() * @grains(figure.valuation.carried)
+  exact.share(column, figure.valuation.origin, entered, carried)
+}
+
+pub fn Prices.value_of(self, figures: [Figure]) -> Exact {
+  // Every column is exactly the sum of the figures at their prices.
+  claim every column: Column {
+    result.is_grains(column, figures.sum(figure => @worth(figure, column)), @grain())
+  }
+
+  // Figures that keep their rates, as on average and historical lines, have no exchange movement.
+  claim if figures.all(figure => figure.valuation.entry == figure.valuation.carried) {
+    result.exchange.value() == 0
+  }
+
+  var parts = List<Exact>()
+  for at, figure in figures {
+    invariant every column: Column { parts.all(part => part.is_whole(column, @grain())) }
+    invariant every column: Column {
+      parts.sum(part => part.grains(column, @grain()))
+        == figures[..at].sum(done => @worth(done, column))
+    }
+
+    parts.push(@value_of_one(figure))
+  }
+
+  exact.total(parts)
+}
+
+fn Prices.value_of_one(self, figure: Figure) -> Exact {
+  claim every column: Column { result.is_grains(column, @worth(figure, column), @grain()) }
+  claim if figure.valuation.entry == figure.valuation.carried { result.exchange.value() == 0 }
+
+  entry = @by_basis.get(figure.valuation.entry) else panic("every rate was found")
+  carried = @by_basis.get(figure.valuation.carried) else panic("every rate was found")
+  value = Exact.of_figure(figure.valuation.origin, figure.units, entry, carried)
+  proof exact.figure_in_grains(
+    value,
+    figure.valuation.origin,
+    figure.units.value(),
+    entry,
+    carried,
+    @grains(figure.valuation.entry),
+    @grains(figure.valuation.carried),
+    @grain(),
+  )
+  value
 }

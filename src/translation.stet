@@ -74,10 +74,7 @@ pub fn translate(
 
   var values = List<LineValue>()
   for same_line in figures.chunks_by(figure => figure.line) {
-    values.push(LineValue {
-      line: same_line[0].line,
-      bridge: value_of(same_line, prices).rounded(),
-    })
+    values.push(LineValue { line: same_line[0].line, bridge: prices.value_of(same_line).rounded() })
   }
 
   values.push(reserve(figures, prices, lines.reserve))
@@ -120,28 +117,12 @@ fn merged(figures: [Figure]) -> List<Figure> {
   sums.map(((line, valuation), units) => Figure { line, units, valuation })
 }
 
-fn value_of(figures: [Figure], prices: Prices) -> Exact {
-  // Figures that keep their rates, as on average and historical lines, have no exchange movement.
-  claim if figures.all(figure => figure.valuation.entry == figure.valuation.carried) {
-    result.exchange.value() == 0
-  }
-
-  var parts = List<Exact>()
-  for figure in figures {
-    entry = prices.by_basis.get(figure.valuation.entry) else panic("every rate was found")
-    carried = prices.by_basis.get(figure.valuation.carried) else panic("every rate was found")
-    parts.push(Exact.of_figure(figure.valuation.origin, figure.units, entry, carried))
-  }
-
-  exact.total(parts)
-}
-
 // The statement balances in its own currency, so before rounding, only the use of different rates
 // can unbalance it. The reserve is worked out from the source figures, and not from the rounded
 // lines, so that their rounding can't get into it.
 fn reserve(figures: [Figure], prices: Prices, line: Size) -> LineValue {
   opposites = merged(figures.map(figure => Figure { ..figure, line, units: figure.units.neg() }))
-  LineValue { line, bridge: value_of(opposites, prices).as_exchange_only().rounded() }
+  LineValue { line, bridge: prices.value_of(opposites).as_exchange_only().rounded() }
 }
 
 // With the reserve among `values`, only rounding is left to unbalance them.

@@ -34,8 +34,9 @@ proof fn halves_add_up(
     == first.scaled(column) * second.scale.value() + second.scaled(column) * first.scale.value()
   claim is_total(sum, parts, column, grain)
 
-  if are_whole(parts, column, grain) {
-    prove are_whole(parts[..middle], column, grain) and are_whole(parts[middle..], column, grain)
+  if parts.all(part => part.is_whole(column, grain)) {
+    prove parts[..middle].all(part => part.is_whole(column, grain))
+    prove parts[middle..].all(part => part.is_whole(column, grain))
     first_count = parts[..middle].sum(part => part.grains(column, grain))
     second_count = parts[middle..].sum(part => part.grains(column, grain))
     prove parts.sum(part => part.grains(column, grain)) == first_count + second_count
@@ -49,4 +50,67 @@ proof fn halves_add_up(
       grain.per_unit,
     )
   }
+}
+
+proof fn product_in_grains(
+  scaled: Int,
+  scale: Int,
+  units: Int,
+  rate: Ratio,
+  count: Int,
+  grain: Grain,
+) {
+  require is_product(scaled, scale, units, rate), grain.is_rate(rate, count)
+  claim scaled * grain.per_unit == units * count * scale
+
+  top = rate.numerator.value()
+  bottom = rate.denominator.value()
+  big.multiply_both_sides(grain.per_unit, scaled * bottom, units * top * scale)
+  big.multiply_both_sides(units * scale, top * grain.per_unit, count * bottom)
+  prove bottom * (scaled * grain.per_unit - units * count * scale) == 0
+}
+
+pub proof fn figure_in_grains(
+  part: Exact,
+  origin: Origin,
+  units: Int,
+  entry: Ratio,
+  carried: Ratio,
+  entry_count: Int,
+  carried_count: Int,
+  grain: Grain,
+) {
+  require part.is_figure(origin, units, entry, carried)
+  require grain.is_rate(entry, entry_count), grain.is_rate(carried, carried_count)
+  claim every column: Column {
+    part.is_grains(column, share(column, origin, units * entry_count, units * carried_count), grain)
+  }
+
+  entered = part.opening.value() + part.activity.value()
+  product_in_grains(entered, part.scale.value(), units, entry, entry_count, grain)
+  product_in_grains(part.closing(), part.scale.value(), units, carried, carried_count, grain)
+}
+
+// A fraction rounds the same way, whatever its denominator.
+proof fn rounds_alike(units: Int, scaled: Int, scale: Int, count: Int, per_unit: Int) {
+  require scale > 0, per_unit > 0, scaled * per_unit == count * scale
+  require big.is_rounded_quotient(units, scaled, scale, :half_up)
+  claim big.is_rounded_quotient(units, count, per_unit, :half_up)
+
+  prove (scaled < 0) == (count < 0)
+  prove (units * scale - scaled) * per_unit == (units * per_unit - count) * scale
+}
+
+pub proof fn rounding_in_grains(
+  value: Exact,
+  column: Column,
+  count: Int,
+  units: Int,
+  grain: Grain,
+) {
+  require value.is_grains(column, count, grain)
+  require big.is_rounded_quotient(units, value.scaled(column), value.scale.value(), :half_up)
+  claim grain.rounds_to(count, units)
+
+  rounds_alike(units, value.scaled(column), value.scale.value(), count, grain.per_unit)
 }
