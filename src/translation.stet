@@ -1,10 +1,12 @@
 // Translates one branch's statement into the reporting currency.
+part proofs/translation
+
 import big { Integer }
 import ./amount
 import ./bridge { Bridge, Column }
 import ./chart { Chart }
 import ./currencies { Currency }
-import ./exact { Exact }
+import ./exact
 import ./pricing { Prices }
 import ./rates { Basis, Leg, Missing, Rates }
 import ./statement { Figure, Statement }
@@ -22,9 +24,14 @@ pub type Translation {
   pub readonly values: List<LineValue>,
   pub readonly prices: ProofOnly<Prices>,  // what the figures were multiplied by
 }
+  claim @values.size >= 2
+
   // The translated statement still balances.
   claim @values.sum(value => value.bridge.opening.value()) == 0
   claim @values.sum(value => value.bridge.closing.value()) == 0
+
+// The lines that have figures. The reserve and the rounding line come after them.
+pub spec fn Translation.posted(self) -> [LineValue] { @values[..@values.size - 2] }
 
 // Whether both of each figure's prices are the table's rates, of just that kind and date.
 pub spec fn Translation.is_priced_by(
@@ -39,6 +46,32 @@ pub spec fn Translation.is_priced_by(
     @prices.is_at(entry, known.rate_along(entry, @route), places, target.decimals)
       and @prices.is_at(carried, known.rate_along(carried, @route), places, target.decimals)
   }
+}
+
+// What the figures on one line, or on all of them, add to a column before any rounding, in grains.
+pub spec fn worth(figures: [Figure], line: Size?, column: Column, prices: Prices) -> Int {
+  figures.sum(figure => if line is none or line == figure.line {
+    prices.worth(figure, column)
+  } else {
+    0
+  })
+}
+
+// Whether each column but rounding is the nearest unit to the sum of the line's figures.
+pub spec fn is_line_of(value: LineValue, figures: [Figure], prices: Prices) -> Bool {
+  every column: Column {
+    column == :rounding
+      or prices.grain()
+        .rounds_to(worth(figures, value.line, column, prices), value.bridge.at(column))
+  }
+}
+
+// Whether there's one value for each line that has figures, and no other, and each is right.
+pub spec fn are_lines_of(values: [LineValue], figures: [Figure], prices: Prices) -> Bool {
+  values.all_distinct(value => value.line)
+    and figures.all(figure => values.any(value => value.line == figure.line))
+    and values.all(value => figures.any(figure => figure.line == value.line))
+    and values.all(value => is_line_of(value, figures, prices))
 }
 
 // `route` leads from the statement's currency to `target`.
@@ -58,8 +91,9 @@ pub fn translate(
     result.route == route and result.is_priced_by(source, target, known)
   }
 
-  var figures = merged(source.figures)
-  figures.sort_by(figure => (figure.line, Int(figure.valuation.origin)))
+  claim if succeeds { are_lines_of(result.posted(), source.figures, result.prices) }
+
+  figures = in_chart_order(merged(source.figures))
   rates_used = pricing.find_rates(figures, route, known)
   prices = Prices(rates_used, source.currency.decimals, target.decimals)
   prove every figure in source.figures {
@@ -72,11 +106,8 @@ pub fn translate(
     }
   }
 
-  var values = List<LineValue>()
-  for same_line in figures.chunks_by(figure => figure.line) {
-    values.push(LineValue { line: same_line[0].line, bridge: prices.value_of(same_line).rounded() })
-  }
-
+  var values = line_values(figures, prices)
+  proof same_figures_give_same_lines(values, figures, source.figures, prices)
   values.push(reserve(figures, prices, lines.reserve))
   values.push(rounding_difference(values, lines.rounding))
 
@@ -91,17 +122,9 @@ pub fn translate(
   }
 }
 
-spec fn are_alike(a: Figure, b: Figure) -> Bool { a.line == b.line and a.valuation == b.valuation }
-
 // Adds together the figures that are on the same line and use the same rates.
 fn merged(figures: [Figure]) -> List<Figure> {
-  claim every figure in figures {
-    any sum in result { are_alike(sum, figure) }
-  }
-
-  claim every sum in result {
-    any figure in figures { are_alike(sum, figure) }
-  }
+  claim are_equivalent(result, figures)
 
   var sums = Map<(Size, Valuation), Integer>()
   for at, figure in figures {
@@ -110,11 +133,63 @@ fn merged(figures: [Figure]) -> List<Figure> {
       any done in figures { key == (done.line, done.valuation) }
     }
 
-    edit sum = sums.get_or_insert((figure.line, figure.valuation), amount.zero())
+    invariant every part: Selection { part.total_of_sums(sums) == part.total(figures[..at]) }
+
+    spec before = sums
+    key = (figure.line, figure.valuation)
+    edit sum = sums.get_or_insert(key, amount.zero())
     sum = sum.add(figure.units)
+    prove every part: Selection { part.total_of_sums(sums) == part.total(figures[..=at]) } by {
+      adding_a_figure(before, sums, figure, sums[key], part)
+    }
   }
 
   sums.map(((line, valuation), units) => Figure { line, units, valuation })
+}
+
+fn in_chart_order(take figures: List<Figure>) -> List<Figure> {
+  claim is_permutation(result, old figures) and result.sorted((a, b) => a.line < b.line)
+
+  figures.sort_by(figure => (figure.line, Int(figure.valuation.origin)))
+  figures
+}
+
+fn line_values(figures: [Figure], prices: Prices) -> List<LineValue> {
+  proved require figures.sorted((a, b) => a.line < b.line)
+  claim are_lines_of(result, figures, prices)
+
+  var values = List<LineValue>()
+  runs = figures.chunks_by(figure => figure.line)
+  proof runs_are_lines(figures)
+  for at, same_line in runs {
+    invariant values.size == at
+    invariant every done, value in values {
+      value.line == runs[done][0].line and is_line_of(value, figures, prices)
+    }
+
+    unrounded = prices.value_of(same_line)
+    value = LineValue { line: same_line[0].line, bridge: unrounded.rounded() }
+    prove every column: Column {
+      column == :rounding
+        or prices.grain()
+          .rounds_to(worth(figures, value.line, column, prices), value.bridge.at(column))
+    } by {
+      if column != :rounding {
+        run_is_worth_its_line(same_line, figures, value.line, column, prices)
+        exact.rounding_in_grains(
+          unrounded,
+          column,
+          worth(figures, value.line, column, prices),
+          value.bridge.at(column),
+          prices.grain(),
+        )
+      }
+    }
+
+    values.push(value)
+  }
+
+  values
 }
 
 // The statement balances in its own currency, so before rounding, only the use of different rates

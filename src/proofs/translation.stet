@@ -1,0 +1,147 @@
+// Why merging, sorting and splitting a statement's figures loses none of their worth.
+part of translation
+
+// A column of one line, or of all of them, at some prices.
+spec data Selection { line: Size?, column: Column, prices: Prices }
+
+// What one unit of a figure adds to the selection.
+spec fn Selection.weight(self, line: Size, valuation: Valuation) -> Int {
+  opaque
+  if @line is some(chosen) and chosen != line { return 0 }
+  exact.share(
+    @column,
+    valuation.origin,
+    @prices.grains(valuation.entry),
+    @prices.grains(valuation.carried),
+  )
+}
+
+spec fn Selection.total(self, figures: [Figure]) -> Int {
+  figures.sum(figure => figure.units.value() * @weight(figure.line, figure.valuation))
+}
+
+spec fn Selection.total_of_sums(self, sums: Map<(Size, Valuation), Integer>) -> Int {
+  sums.entry_list().sum(entry => entry.value.value() * @weight(entry.key.0, entry.key.1))
+}
+
+proof fn adding_a_figure(
+  before: Map<(Size, Valuation), Integer>,
+  after: Map<(Size, Valuation), Integer>,
+  figure: Figure,
+  sum: Integer,
+  part: Selection,
+) {
+  spec key = (figure.line, figure.valuation)
+
+  require identical(after.entry_list(), map_with_entry(before.entry_list(), key, sum))
+  require sum.value()
+    == figure.units.value() + (if before.get(key) is some(had) { had.value() } else { 0 })
+
+  claim part.total_of_sums(after)
+    == part.total_of_sums(before) + figure.units.value() * part.weight(key.0, key.1)
+
+  map_sum_with(
+    before.entry_list(),
+    key,
+    sum,
+    entry => entry.value.value() * part.weight(entry.key.0, entry.key.1),
+  )
+}
+
+proof fn worth_is_total(figures: [Figure], part: Selection) {
+  claim worth(figures, part.line, part.column, part.prices) == part.total(figures)
+}
+
+spec fn are_alike(a: Figure, b: Figure) -> Bool { a.line == b.line and a.valuation == b.valuation }
+
+// Whether the two lists use the same lines and rates, and are worth the same at any prices.
+spec fn are_equivalent(these: [Figure], those: [Figure]) -> Bool {
+  these.all(this => those.any(that => are_alike(this, that)))
+    and those.all(that => these.any(this => are_alike(this, that)))
+    and every part: Selection { part.total(these) == part.total(those) }
+}
+
+proof fn same_worth(these: [Figure], those: [Figure], line: Size?, column: Column, prices: Prices) {
+  require are_equivalent(these, those)
+  claim worth(these, line, column, prices) == worth(those, line, column, prices)
+
+  worth_is_total(these, Selection { line, column, prices })
+  worth_is_total(those, Selection { line, column, prices })
+}
+
+proof fn same_figures_give_same_lines(
+  values: [LineValue],
+  these: [Figure],
+  those: [Figure],
+  prices: Prices,
+) {
+  require are_equivalent(these, those), are_lines_of(values, these, prices)
+  claim are_lines_of(values, those, prices)
+
+  prove every value in values {
+    every column: Column {
+      worth(these, value.line, column, prices) == worth(those, value.line, column, prices)
+    }
+  } by {
+    same_worth(these, those, value.line, column, prices)
+  }
+}
+
+proof fn only_one_side_matches(first: [Figure], rest: [Figure], line: Size) {
+  spec found = (first + rest).filter(figure => figure.line == line)
+  claim if first.all(figure => figure.line == line) and rest.all(figure => figure.line != line) {
+    identical(found, first)
+  }
+
+  claim if first.all(figure => figure.line != line) {
+    identical(found, rest.filter(figure => figure.line == line))
+  }
+}
+
+// Once figures are sorted by line, each run is all of one line's.
+proof fn runs_are_lines(figures: [Figure]) {
+  require figures.sorted((a, b) => a.line < b.line)
+  decreases figures.size
+
+  spec runs = figures.chunks_by(figure => figure.line)
+  claim every run in runs {
+    identical(run, figures.filter(figure => figure.line == run[0].line))
+  }
+
+  claim runs.all_distinct(run => run[0].line)
+  claim every figure in figures {
+    any run in runs { run[0].line == figure.line }
+  }
+
+  if runs.size > 0 {
+    line = figures[0].line
+    rest = figures[runs[0].size..]
+    prove identical(figures, runs[0] + rest)
+    prove identical(runs, [runs[0]] + rest.chunks_by(figure => figure.line))
+    prove every figure in runs[0] { figure.line == line }
+    prove rest.is_empty() or rest[0].line > line
+    prove every figure in rest { figure.line > line }
+    runs_are_lines(rest)
+    prove identical(runs[0], figures.filter(figure => figure.line == line)) by {
+      only_one_side_matches(runs[0], rest, line)
+    }
+
+    prove every run in rest.chunks_by(figure => figure.line) {
+      run[0].line > line and identical(run, figures.filter(figure => figure.line == run[0].line))
+    } by {
+      prove rest.has(run[0])
+      only_one_side_matches(runs[0], rest, run[0].line)
+    }
+  }
+}
+
+proof fn run_is_worth_its_line(
+  run: [Figure],
+  figures: [Figure],
+  line: Size,
+  column: Column,
+  prices: Prices,
+) {
+  require identical(run, figures.filter(figure => figure.line == line))
+  claim run.sum(figure => prices.worth(figure, column)) == worth(figures, line, column, prices)
+}
