@@ -165,6 +165,9 @@ pub fn total(parts: [Exact]) -> Exact {
 
 // The same opening and closing values, with the whole change put down to exchange rates.
 pub fn Exact.as_exchange_only(self) -> Exact {
+  claim result.opening == @opening and result.closing() == @closing() and result.scale == @scale
+  claim result.activity.value() == 0
+
   Exact { ..self, activity: amount.zero(), exchange: @activity.add(@exchange) }
 }
 

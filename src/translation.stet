@@ -33,6 +33,10 @@ pub type Translation {
 // The lines that have figures. The reserve and the rounding line come after them.
 pub spec fn Translation.posted(self) -> [LineValue] { @values[..@values.size - 2] }
 
+pub spec fn Translation.reserve(self) -> LineValue { @values[@values.size - 2] }
+
+pub spec fn Translation.rounding(self) -> LineValue { @values[@values.size - 1] }
+
 // Whether both of each figure's prices are the table's rates, of just that kind and date.
 pub spec fn Translation.is_priced_by(
   self,
@@ -74,6 +78,17 @@ pub spec fn are_lines_of(values: [LineValue], figures: [Figure], prices: Prices)
     and values.all(value => is_line_of(value, figures, prices))
 }
 
+// Whether it's what the figures are out of balance by before any rounding, with its whole change
+// put down to exchange rates.
+pub spec fn is_reserve_of(value: Bridge, figures: [Figure], prices: Prices) -> Bool {
+  opening = -worth(figures, none, :opening, prices)
+  closing = -worth(figures, none, :closing, prices)
+  prices.grain().rounds_to(opening, value.opening.value())
+    and value.activity.value() == 0
+    and prices.grain().rounds_to(closing - opening, value.exchange.value())
+    and prices.grain().rounds_to(closing, value.closing.value())
+}
+
 // `route` leads from the statement's currency to `target`.
 pub fn translate(
   source: Statement,
@@ -92,6 +107,13 @@ pub fn translate(
   }
 
   claim if succeeds { are_lines_of(result.posted(), source.figures, result.prices) }
+  claim if succeeds {
+    is_reserve_of(result.reserve().bridge, source.figures, result.prices)
+  }
+
+  claim if succeeds {
+    result.reserve().line == lines.reserve and result.rounding().line == lines.rounding
+  }
 
   figures = in_chart_order(merged(source.figures))
   rates_used = pricing.find_rates(figures, route, known)
@@ -108,6 +130,7 @@ pub fn translate(
 
   var values = line_values(figures, prices)
   proof same_figures_give_same_lines(values, figures, source.figures, prices)
+  proof every_column_has_the_same_worth(figures, source.figures, prices)
   values.push(reserve(figures, prices, lines.reserve))
   values.push(rounding_difference(values, lines.rounding))
 
@@ -196,8 +219,21 @@ fn line_values(figures: [Figure], prices: Prices) -> List<LineValue> {
 // can unbalance it. The reserve is worked out from the source figures, and not from the rounded
 // lines, so that their rounding can't get into it.
 fn reserve(figures: [Figure], prices: Prices, line: Size) -> LineValue {
-  opposites = merged(figures.map(figure => Figure { ..figure, line, units: figure.units.neg() }))
-  LineValue { line, bridge: prices.value_of(opposites).as_exchange_only().rounded() }
+  claim result.line == line and is_reserve_of(result.bridge, figures, prices)
+
+  opposites = figures.map(figure => Figure { ..figure, line, units: figure.units.neg() })
+  sums = merged(opposites)
+  imbalance = prices.value_of(sums)
+  prove every column: Column {
+    imbalance.is_grains(column, -worth(figures, none, column, prices), prices.grain())
+  } by {
+    opposites_are_worth_the_opposite(sums, opposites, figures, column, prices)
+  }
+
+  unrounded = imbalance.as_exchange_only()
+  bridge = unrounded.rounded()
+  proof reserve_is_rounded(bridge, unrounded, imbalance, figures, prices)
+  LineValue { line, bridge }
 }
 
 // With the reserve among `values`, only rounding is left to unbalance them.

@@ -145,3 +145,78 @@ proof fn run_is_worth_its_line(
   require identical(run, figures.filter(figure => figure.line == line))
   claim run.sum(figure => prices.worth(figure, column)) == worth(figures, line, column, prices)
 }
+
+proof fn every_column_has_the_same_worth(these: [Figure], those: [Figure], prices: Prices) {
+  require are_equivalent(these, those)
+  claim worth(these, none, :opening, prices) == worth(those, none, :opening, prices)
+  claim worth(these, none, :closing, prices) == worth(those, none, :closing, prices)
+
+  same_worth(these, those, none, :opening, prices)
+  same_worth(these, those, none, :closing, prices)
+}
+
+proof fn opposites_are_worth_the_opposite(
+  sums: [Figure],
+  opposites: [Figure],
+  figures: [Figure],
+  column: Column,
+  prices: Prices,
+) {
+  require are_equivalent(sums, opposites), opposites.size == figures.size
+  require every at, figure in figures {
+    opposites[at].valuation == figure.valuation
+      and opposites[at].units.value() == -figure.units.value()
+  }
+
+  claim sums.sum(figure => prices.worth(figure, column)) == -worth(figures, none, column, prices)
+
+  same_worth(sums, opposites, none, column, prices)
+  prove every at, figure in figures {
+    prices.worth(opposites[at], column) == -prices.worth(figure, column)
+  }
+
+  prove every size in 0..=figures.size {
+    worth(opposites[..size], none, column, prices) == -worth(figures[..size], none, column, prices)
+  }
+}
+
+proof fn reserve_is_rounded(
+  value: Bridge,
+  unrounded: exact.Exact,
+  imbalance: exact.Exact,
+  figures: [Figure],
+  prices: Prices,
+) {
+  require every column: Column {
+    imbalance.is_grains(column, -worth(figures, none, column, prices), prices.grain())
+  }
+
+  require unrounded.opening == imbalance.opening, unrounded.closing() == imbalance.closing()
+  require unrounded.scale == imbalance.scale, unrounded.activity.value() == 0
+  require every column: Column {
+    column == :rounding
+      or big.is_rounded_quotient(
+        value.at(column),
+        unrounded.scaled(column),
+        unrounded.scale.value(),
+        :half_up,
+      )
+  }
+
+  claim is_reserve_of(value, figures, prices)
+
+  grain = prices.grain()
+  opening = -worth(figures, none, :opening, prices)
+  closing = -worth(figures, none, :closing, prices)
+  prove imbalance.is_grains(:opening, opening, grain)
+    and imbalance.is_grains(:closing, closing, grain)
+  prove big.is_rounded_quotient(
+    value.at(:activity),
+    unrounded.scaled(:activity),
+    unrounded.scale.value(),
+    :half_up,
+  )
+  exact.rounding_in_grains(unrounded, :opening, opening, value.at(:opening), grain)
+  exact.rounding_in_grains(unrounded, :exchange, closing - opening, value.at(:exchange), grain)
+  exact.rounding_in_grains(unrounded, :closing, closing, value.at(:closing), grain)
+}
