@@ -24,18 +24,26 @@ pub type Translation {
   pub readonly values: List<LineValue>,
   pub readonly prices: ProofOnly<Prices>,  // what the figures were multiplied by
 }
-  claim @values.size >= 2
-
   // The translated statement still balances.
   claim @values.sum(value => value.bridge.opening.value()) == 0
   claim @values.sum(value => value.bridge.closing.value()) == 0
 
-// The lines that have figures. The reserve and the rounding line come after them.
-pub spec fn Translation.posted(self) -> [LineValue] { @values[..@values.size - 2] }
+  // It doesn't balance by passing off a lost line or an exchange movement as rounding.
+  claim is_rounding_small(@values)
 
-pub spec fn Translation.reserve(self) -> LineValue { @values[@values.size - 2] }
-
-pub spec fn Translation.rounding(self) -> LineValue { @values[@values.size - 1] }
+// Whether the rounding line, which is last, holds at most half a unit for each other line, and none
+// of those has more than a unit of rounding.
+spec fn is_rounding_small(values: [LineValue]) -> Bool {
+  opaque
+  last = values.last() else return false
+  left = last.bridge
+  others = values[..values.size - 1]
+  others.all(value => -1 <= value.bridge.rounding.value() <= 1)
+    and left.activity.value() == 0
+    and left.exchange.value() == 0
+    and 2 * left.opening.value().abs() <= others.size
+    and 2 * left.closing.value().abs() <= others.size
+}
 
 // Whether both of each figure's prices are the table's rates, of just that kind and date.
 pub spec fn Translation.is_priced_by(
@@ -72,6 +80,7 @@ pub spec fn is_line_of(value: LineValue, figures: [Figure], prices: Prices) -> B
 
 // Whether there's one value for each line that has figures, and no other, and each is right.
 pub spec fn are_lines_of(values: [LineValue], figures: [Figure], prices: Prices) -> Bool {
+  opaque
   values.all_distinct(value => value.line)
     and figures.all(figure => values.any(value => value.line == figure.line))
     and values.all(value => figures.any(figure => figure.line == value.line))
@@ -81,12 +90,29 @@ pub spec fn are_lines_of(values: [LineValue], figures: [Figure], prices: Prices)
 // Whether it's what the figures are out of balance by before any rounding, with its whole change
 // put down to exchange rates.
 pub spec fn is_reserve_of(value: Bridge, figures: [Figure], prices: Prices) -> Bool {
+  opaque
   opening = -worth(figures, none, :opening, prices)
   closing = -worth(figures, none, :closing, prices)
   prices.grain().rounds_to(opening, value.opening.value())
     and value.activity.value() == 0
     and prices.grain().rounds_to(closing - opening, value.exchange.value())
     and prices.grain().rounds_to(closing, value.closing.value())
+}
+
+// Whether these are the figures' lines, then their reserve, and then the rounding line.
+pub spec fn are_values_of(
+  values: [LineValue],
+  figures: [Figure],
+  prices: Prices,
+  lines: Chart,
+) -> Bool {
+  opaque
+  count = values.size - 2
+  count >= 0
+    and are_lines_of(values[..count], figures, prices)
+    and values[count].line == lines.reserve
+    and is_reserve_of(values[count].bridge, figures, prices)
+    and values[count + 1].line == lines.rounding
 }
 
 // `route` leads from the statement's currency to `target`.
@@ -106,13 +132,8 @@ pub fn translate(
     result.route == route and result.is_priced_by(source, target, known)
   }
 
-  claim if succeeds { are_lines_of(result.posted(), source.figures, result.prices) }
   claim if succeeds {
-    is_reserve_of(result.reserve().bridge, source.figures, result.prices)
-  }
-
-  claim if succeeds {
-    result.reserve().line == lines.reserve and result.rounding().line == lines.rounding
+    are_values_of(result.values, source.figures, result.prices, lines)
   }
 
   figures = in_chart_order(merged(source.figures))
@@ -128,11 +149,8 @@ pub fn translate(
     }
   }
 
-  var values = line_values(figures, prices)
-  proof same_figures_give_same_lines(values, figures, source.figures, prices)
-  proof every_column_has_the_same_worth(figures, source.figures, prices)
-  values.push(reserve(figures, prices, lines.reserve))
-  values.push(rounding_difference(values, lines.rounding))
+  values = all_values(figures, prices, lines)
+  proof same_figures_give_same_values(values, figures, source.figures, prices, lines)
 
   Translation {
     branch: source.branch,
@@ -177,9 +195,28 @@ fn in_chart_order(take figures: List<Figure>) -> List<Figure> {
   figures
 }
 
+fn all_values(figures: [Figure], prices: Prices, lines: Chart) -> List<LineValue> {
+  proved require figures.sorted((a, b) => a.line < b.line)
+  claim are_values_of(result, figures, prices, lines)
+  claim result.sum(value => value.bridge.opening.value()) == 0
+  claim result.sum(value => value.bridge.closing.value()) == 0
+  claim is_rounding_small(result)
+
+  var values = line_values(figures, prices)
+  reserved = reserve(figures, prices, lines.reserve)
+  spec posted = values
+  proof little_is_left(posted, reserved, figures, prices, :opening)
+  proof little_is_left(posted, reserved, figures, prices, :closing)
+  values.push(reserved)
+  values.push(rounding_difference(values, lines.rounding))
+  prove identical(values[..values.size - 2], posted)
+  values
+}
+
 fn line_values(figures: [Figure], prices: Prices) -> List<LineValue> {
   proved require figures.sorted((a, b) => a.line < b.line)
   claim are_lines_of(result, figures, prices)
+  claim every value in result { -1 <= value.bridge.rounding.value() <= 1 }
 
   var values = List<LineValue>()
   runs = figures.chunks_by(figure => figure.line)
@@ -220,6 +257,7 @@ fn line_values(figures: [Figure], prices: Prices) -> List<LineValue> {
 // lines, so that their rounding can't get into it.
 fn reserve(figures: [Figure], prices: Prices, line: Size) -> LineValue {
   claim result.line == line and is_reserve_of(result.bridge, figures, prices)
+  claim -1 <= result.bridge.rounding.value() <= 1
 
   opposites = figures.map(figure => Figure { ..figure, line, units: figure.units.neg() })
   sums = merged(opposites)
@@ -238,6 +276,7 @@ fn reserve(figures: [Figure], prices: Prices, line: Size) -> LineValue {
 
 // With the reserve among `values`, only rounding is left to unbalance them.
 fn rounding_difference(values: [LineValue], line: Size) -> LineValue {
+  claim result.line == line
   claim result.bridge.activity.value() == 0 and result.bridge.exchange.value() == 0
   claim result.bridge.opening.value() == -values.sum(value => value.bridge.opening.value())
   claim result.bridge.closing.value() == -values.sum(value => value.bridge.closing.value())

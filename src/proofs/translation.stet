@@ -56,6 +56,7 @@ spec fn are_alike(a: Figure, b: Figure) -> Bool { a.line == b.line and a.valuati
 
 // Whether the two lists use the same lines and rates, and are worth the same at any prices.
 spec fn are_equivalent(these: [Figure], those: [Figure]) -> Bool {
+  opaque
   these.all(this => those.any(that => are_alike(this, that)))
     and those.all(that => these.any(this => are_alike(this, that)))
     and every part: Selection { part.total(these) == part.total(those) }
@@ -146,11 +147,17 @@ proof fn run_is_worth_its_line(
   claim run.sum(figure => prices.worth(figure, column)) == worth(figures, line, column, prices)
 }
 
-proof fn every_column_has_the_same_worth(these: [Figure], those: [Figure], prices: Prices) {
-  require are_equivalent(these, those)
-  claim worth(these, none, :opening, prices) == worth(those, none, :opening, prices)
-  claim worth(these, none, :closing, prices) == worth(those, none, :closing, prices)
+proof fn same_figures_give_same_values(
+  values: [LineValue],
+  these: [Figure],
+  those: [Figure],
+  prices: Prices,
+  lines: Chart,
+) {
+  require are_equivalent(these, those), are_values_of(values, these, prices, lines)
+  claim are_values_of(values, those, prices, lines)
 
+  same_figures_give_same_lines(values[..values.size - 2], these, those, prices)
   same_worth(these, those, none, :opening, prices)
   same_worth(these, those, none, :closing, prices)
 }
@@ -219,4 +226,75 @@ proof fn reserve_is_rounded(
   exact.rounding_in_grains(unrounded, :opening, opening, value.at(:opening), grain)
   exact.rounding_in_grains(unrounded, :exchange, closing - opening, value.at(:exchange), grain)
   exact.rounding_in_grains(unrounded, :closing, closing, value.at(:closing), grain)
+}
+
+// Each figure is on just one of the lines, so it's counted once.
+proof fn lines_cover_figures(
+  values: [LineValue],
+  figures: [Figure],
+  column: Column,
+  prices: Prices,
+) {
+  require values.all_distinct(value => value.line)
+  require figures.all(figure => values.any(value => value.line == figure.line))
+  decreases figures.size
+  claim values.sum(value => worth(figures, value.line, column, prices))
+    == worth(figures, none, column, prices)
+
+  if figures.last() is some(last) {
+    rest = figures[..figures.size - 1]
+    lines_cover_figures(values, rest, column, prices)
+    prove every line: Size? {
+      worth(figures, line, column, prices)
+        == worth(rest, line, column, prices)
+          + (if line is none or line == last.line { prices.worth(last, column) } else { 0 })
+    }
+
+    if values.find_where(value => value.line == last.line) is some(at) {
+      sum_differs_at(
+        values,
+        at,
+        value => worth(figures, value.line, column, prices),
+        value => worth(rest, value.line, column, prices),
+      )
+    }
+  }
+}
+
+proof fn errors_add_up(values: [LineValue], figures: [Figure], column: Column, prices: Prices) {
+  require column != :rounding, values.all(value => is_line_of(value, figures, prices))
+  decreases values.size
+
+  spec per_unit = prices.grain().per_unit
+  spec error = values.sum(value => value.bridge.at(column)) * per_unit
+    - values.sum(value => worth(figures, value.line, column, prices))
+  claim -values.size * per_unit <= 2 * error <= values.size * per_unit
+
+  if values.last() is some(last) {
+    errors_add_up(values[..values.size - 1], figures, column, prices)
+    prove prices.grain()
+      .rounds_to(worth(figures, last.line, column, prices), last.bridge.at(column))
+  }
+}
+
+// Before rounding, the lines and the reserve add up to zero, and each is then out by at most a
+// half.
+proof fn little_is_left(
+  posted: [LineValue],
+  reserved: LineValue,
+  figures: [Figure],
+  prices: Prices,
+  column: Column,
+) {
+  require column is :opening | :closing
+  require are_lines_of(posted, figures, prices), is_reserve_of(reserved.bridge, figures, prices)
+
+  spec left = posted.sum(value => value.bridge.at(column)) + reserved.bridge.at(column)
+  claim -(posted.size + 1) <= 2 * left <= posted.size + 1
+
+  lines_cover_figures(posted, figures, column, prices)
+  errors_add_up(posted, figures, column, prices)
+  prove prices.grain().rounds_to(-worth(figures, none, column, prices), reserved.bridge.at(column))
+  per_unit = prices.grain().per_unit
+  prove -(posted.size + 1) * per_unit <= 2 * left * per_unit <= (posted.size + 1) * per_unit
 }
