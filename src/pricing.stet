@@ -1,6 +1,7 @@
 // Finds the rates that a branch's figures need, and works out what its money is worth at each.
 part proofs/pricing
 
+import big
 import ./amount { Decimals }
 import ./bridge { Column }
 import ./exact { Exact, Grain }
@@ -16,6 +17,15 @@ pub spec fn has_rates(known: Rates, figures: [Figure], route: [Text]) -> Bool {
   every figure in figures {
     known.covers_route(figure.valuation.entry, route)
       and known.covers_route(figure.valuation.carried, route)
+  }
+}
+
+// Whether all the rates that the figures use are equal.
+pub spec fn is_steady(known: Rates, figures: [Figure], route: [Text]) -> Bool {
+  every figure in figures {
+    first = known.rate_along(figures[0].valuation.entry, route)
+    known.rate_along(figure.valuation.entry, route).is_same_as(first)
+      and known.rate_along(figure.valuation.carried, route).is_same_as(first)
   }
 }
 

@@ -52,3 +52,7 @@ pub spec fn Fraction.inverse(self) -> Fraction { Fraction { top: @bottom, bottom
 pub spec fn Fraction.times(self, other: Fraction) -> Fraction {
   Fraction { top: @top * other.top, bottom: @bottom * other.bottom }
 }
+
+pub spec fn Fraction.is_same_as(self, other: Fraction) -> Bool {
+  @top * other.bottom == other.top * @bottom
+}

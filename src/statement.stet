@@ -19,7 +19,7 @@ pub type Statement {
 // How far the debits are above the credits.
 pub data Unbalanced { opening: Integer, movements: Integer }
 
-spec fn net(figures: [Figure], origin: Origin) -> Int {
+pub spec fn net(figures: [Figure], origin: Origin) -> Int {
   figures.sum(figure => if figure.valuation.origin == origin { figure.units.value() } else { 0 })
 }
 

@@ -115,6 +115,14 @@ pub spec fn are_values_of(
     and values[count + 1].line == lines.rounding
 }
 
+// Whether no line has an exchange movement, and the reserve is empty.
+pub spec fn Translation.has_no_exchange(self) -> Bool {
+  opaque
+  reserved = @values.get(@values.size - 2) else return false
+  @values.all(value => value.bridge.exchange.value() == 0)
+    and every column: Column { reserved.bridge.at(column) == 0 }
+}
+
 // `route` leads from the statement's currency to `target`.
 pub fn translate(
   source: Statement,
@@ -152,7 +160,7 @@ pub fn translate(
   values = all_values(figures, prices, lines)
   proof same_figures_give_same_values(values, figures, source.figures, prices, lines)
 
-  Translation {
+  translated = Translation {
     branch: source.branch,
     currency: source.currency,
     route,
@@ -161,6 +169,12 @@ pub fn translate(
     values,
     prices: proof_only(prices),
   }
+
+  proof if pricing.is_steady(known, source.figures, route) {
+    steady_rates_leave_no_exchange(translated, source, target, known, lines)
+  }
+
+  translated
 }
 
 // Adds together the figures that are on the same line and use the same rates.

@@ -32,3 +32,57 @@ proof fn price_is_whole(prices: [Ratio], price: Ratio) {
     prove cofactor(prices, at) * price.denominator.value() == common_denominator(prices)
   }
 }
+
+proof fn grains_are_at_rate(
+  prices: Prices,
+  basis: Basis,
+  rate: Fraction,
+  source: Decimals,
+  target: Decimals,
+) {
+  require prices.is_at(basis, rate, source, target)
+  claim prices.grains(basis) * smallest_units(source) * rate.bottom
+    == prices.grain().per_unit * smallest_units(target) * rate.top
+
+  if prices.by_basis.get(basis) is some(found) {
+    price = found.fraction()
+    count = prices.grains(basis)
+    per_unit = prices.grain().per_unit
+    left = smallest_units(source) * rate.bottom
+    right = smallest_units(target) * rate.top
+    big.multiply_both_sides(left, price.top * per_unit, count * price.bottom)
+    big.multiply_both_sides(per_unit, price.top * left, price.bottom * right)
+    prove price.bottom * (count * left - per_unit * right) == 0
+  }
+}
+
+pub proof fn equal_rates_have_equal_prices(
+  prices: Prices,
+  a: Basis,
+  a_rate: Fraction,
+  b: Basis,
+  b_rate: Fraction,
+  source: Decimals,
+  target: Decimals,
+) {
+  require prices.is_at(a, a_rate, source, target), prices.is_at(b, b_rate, source, target)
+  require a_rate.is_same_as(b_rate), a_rate.bottom > 0, b_rate.bottom > 0
+  claim prices.grains(a) == prices.grains(b)
+
+  grains_are_at_rate(prices, a, a_rate, source, target)
+  grains_are_at_rate(prices, b, b_rate, source, target)
+  left = smallest_units(source)
+  right = prices.grain().per_unit * smallest_units(target)
+  big.multiply_both_sides(
+    b_rate.bottom,
+    prices.grains(a) * left * a_rate.bottom,
+    right * a_rate.top,
+  )
+  big.multiply_both_sides(
+    a_rate.bottom,
+    prices.grains(b) * left * b_rate.bottom,
+    right * b_rate.top,
+  )
+  big.multiply_both_sides(right, a_rate.top * b_rate.bottom, b_rate.top * a_rate.bottom)
+  prove (left * a_rate.bottom * b_rate.bottom) * (prices.grains(a) - prices.grains(b)) == 0
+}

@@ -298,3 +298,91 @@ proof fn little_is_left(
   per_unit = prices.grain().per_unit
   prove -(posted.size + 1) * per_unit <= 2 * left * per_unit <= (posted.size + 1) * per_unit
 }
+
+spec fn has_one_price(figures: [Figure], prices: Prices, price: Int) -> Bool {
+  every figure in figures {
+    prices.grains(figure.valuation.entry) == price
+      and prices.grains(figure.valuation.carried) == price
+  }
+}
+
+proof fn worth_at_one_price(figures: [Figure], prices: Prices, price: Int) {
+  require has_one_price(figures, prices, price)
+  decreases figures.size
+
+  spec opening = statement.net(figures, :opening)
+  claim worth(figures, none, :opening, prices) == price * opening
+  claim worth(figures, none, :closing, prices)
+    == price * (opening + statement.net(figures, :movement))
+  claim every line: Size { worth(figures, line, :exchange, prices) == 0 }
+
+  if not figures.is_empty() {
+    worth_at_one_price(figures[..figures.size - 1], prices, price)
+  }
+}
+
+proof fn zero_rounds_to_zero(grain: exact.Grain, units: Int) {
+  require grain.rounds_to(0, units)
+  claim units == 0
+}
+
+proof fn steady_rates_leave_no_exchange(
+  translated: Translation,
+  source: Statement,
+  target: Currency,
+  known: Rates,
+  lines: Chart,
+) {
+  require translated.is_priced_by(source, target, known)
+  require are_values_of(translated.values, source.figures, translated.prices, lines)
+  require pricing.is_steady(known, source.figures, translated.route)
+  claim translated.has_no_exchange()
+
+  prices = translated.prices
+  route = translated.route
+  places = source.currency.decimals
+  price = if source.figures.first() is some(figure) {
+    prices.grains(figure.valuation.entry)
+  } else {
+    0
+  }
+
+  prove every figure in source.figures {
+    prices.grains(figure.valuation.entry) == price
+      and prices.grains(figure.valuation.carried) == price
+  } by {
+    Valuation { entry, carried, .. } = figure.valuation
+    first = source.figures[0].valuation.entry
+    rate = known.rate_along(first, route)
+    pricing.equal_rates_have_equal_prices(
+      prices,
+      entry,
+      known.rate_along(entry, route),
+      first,
+      rate,
+      places,
+      target.decimals,
+    )
+    pricing.equal_rates_have_equal_prices(
+      prices,
+      carried,
+      known.rate_along(carried, route),
+      first,
+      rate,
+      places,
+      target.decimals,
+    )
+  }
+
+  worth_at_one_price(source.figures, prices, price)
+  count = translated.values.size - 2
+  prove every value in translated.values[..count] { value.bridge.exchange.value() == 0 } by {
+    prove is_line_of(value, source.figures, prices)
+    zero_rounds_to_zero(prices.grain(), value.bridge.at(:exchange))
+  }
+
+  reserved = translated.values[count].bridge
+  zero_rounds_to_zero(prices.grain(), reserved.opening.value())
+  zero_rounds_to_zero(prices.grain(), reserved.exchange.value())
+  zero_rounds_to_zero(prices.grain(), reserved.closing.value())
+}
