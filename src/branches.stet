@@ -79,8 +79,27 @@ fn read_figure(
   Figure { line, units, valuation: valuation.choose(rule, origin, when, reported) }
 }
 
+spec fn Draft.is_sound(self) -> Bool {
+  not @figures.is_empty()
+    and statement.net(@figures, :opening) == 0
+    and statement.net(@figures, :movement) == 0
+}
+
+spec fn is_as_sent(made: Statement, branch: Text, draft: Draft) -> Bool {
+  made.branch == branch and made.currency == draft.currency and made.figures == draft.figures
+}
+
 // Refuses them all if any doesn't balance, since the group's totals would be wrong without it.
 pub fn Branches.into_statements(take self) -> List<Statement> {
+  claim succeeds == every _, draft in old @drafts { draft.is_sound() }
+
+  // Every branch gets one statement, which has just what it sent.
+  claim if succeeds {
+    result.size == (old @drafts).size and every at, sent in (old @drafts).entry_list() {
+      is_as_sent(result[at], sent.key, sent.value)
+    }
+  }
+
   var statements = List<Statement>(), problems = List<Text>()
   for branch, draft in @drafts {
     if draft.figures.is_empty() { problems.push("{branch}: the statement has no figures") }
@@ -98,6 +117,8 @@ pub fn Branches.into_statements(take self) -> List<Statement> {
 }
 
 fn imbalance(branch: Str, part: Str, net: Integer, currency: Currency) -> List<Text> {
+  claim result.is_empty() == (net.value() == 0)
+
   if net.is_zero() { return [] }
   sides = if net.negative { "credits exceed debits" } else { "debits exceed credits" }
   gap = amount.text(net.abs(), currency.decimals)

@@ -41,8 +41,12 @@ pub fn Currencies.get(self, code: Str) -> read Currency? { @by_code.get(code) }
 
 // The currency, then its `via`, then that one's, and so on, stopping before any repeat.
 fn Currencies.chain(self, code: Str) -> List<Text> {
+  claim result.size > 0 and result[0] == code
+
   var chain = Set<Text>(), next: Text? = code
   while next is some(current) and not chain.has(current) {
+    invariant if chain.size == 0 { next == code } else { chain.keys()[0] == code }
+
     chain.add(current)
     next = @by_code.get(current)?.via
   }
@@ -53,6 +57,8 @@ fn Currencies.chain(self, code: Str) -> List<Text> {
 // Every currency that an amount passes through, including both ends. It doesn't depend on which
 // rates there are, since a change of route between two dates would look like an exchange movement.
 pub fn Currencies.route(self, source: Currency, target: Currency) -> List<Text> {
+  claim result.size > 0 and result[0] == source.code and result[result.size - 1] == target.code
+
   outward = @chain(source.code)
   inward = @chain(target.code)
   for at, code in outward {

@@ -1,10 +1,12 @@
 // Turns the reporting team's files into translated statements, or says why it can't.
 import ./branches
 import ./chart { Chart }
-import ./currencies { Currency }
+import ./currencies { Currencies, Currency }
 import ./period { Period }
-import ./rates
+import ./pricing
+import ./rates { Rates }
 import ./sheet { Refusal }
+import ./statement { Statement }
 import ./translation { Translation }
 
 // The text of each input file.
@@ -29,9 +31,40 @@ pub fn Pack.translate(self, into: Str) -> Group {
   sent.read_figures(:opening, @opening, lines)
   sent.read_figures(:movement, @movements, lines)
   reported = sent.period
+  translated = translate_all(sent.into_statements(), target, known, quotes, lines)
+  Group { period: reported, currency: target, chart: lines, branches: translated }
+}
+
+fn translate_all(
+  statements: [Statement],
+  target: Currency,
+  known: Currencies,
+  quotes: Rates,
+  lines: Chart,
+) -> List<Translation> {
+  // One missing rate refuses the whole run, and nothing else does.
+  claim succeeds == every source in statements {
+    pricing.has_rates(quotes, source.figures, known.route(source.currency, target))
+  }
+
+  // No branch is left out or counted twice.
+  claim if succeeds {
+    result.size == statements.size
+      and every at, source in statements { result[at].translates(source, target, quotes, lines) }
+  }
+
+  claim if succeeds {
+    every at, source in statements { result[at].route == known.route(source.currency, target) }
+  }
 
   var translated = List<Translation>(), problems = List<Text>()
-  for source in sent.into_statements() {
+  for at, source in statements {
+    invariant if problems.is_empty() {
+      translated.size == at and every done, one in translated {
+        one.translates(statements[done], target, quotes, lines)
+      }
+    }
+
     route = known.route(source.currency, target)
     one = translation.translate(source, target, route, quotes, lines) catch missing {
       for key in missing.keys {
@@ -45,6 +78,5 @@ pub fn Pack.translate(self, into: Str) -> Group {
   }
 
   sheet.refuse_if_any(problems)
-
-  Group { period: reported, currency: target, chart: lines, branches: translated }
+  translated
 }

@@ -32,6 +32,10 @@ pub fn Statement.new(
 ) -> Statement {
   claim succeeds == (net(old figures, :opening) == 0 and net(old figures, :movement) == 0)
   claim if succeeds { result.figures == old figures }
+  claim if fails Unbalanced(gap) {
+    gap.opening.value() == net(old figures, :opening)
+      and gap.movements.value() == net(old figures, :movement)
+  }
 
   opening = add_up(figures, :opening)
   movements = add_up(figures, :movement)

@@ -115,6 +115,22 @@ pub spec fn are_values_of(
     and values[count + 1].line == lines.rounding
 }
 
+// Whether this is the statement's translation, by a route from its currency to the target.
+pub spec fn Translation.translates(
+  self,
+  source: Statement,
+  target: Currency,
+  known: Rates,
+  lines: Chart,
+) -> Bool {
+  opaque
+  @branch == source.branch
+    and @route.first() == source.currency.code
+    and @route.last() == target.code
+    and @is_priced_by(source, target, known)
+    and are_values_of(@values, source.figures, @prices, lines)
+}
+
 // Whether no line has an exchange movement, and the reserve is empty.
 pub spec fn Translation.has_no_exchange(self) -> Bool {
   opaque
@@ -123,7 +139,6 @@ pub spec fn Translation.has_no_exchange(self) -> Bool {
     and every column: Column { reserved.bridge.at(column) == 0 }
 }
 
-// `route` leads from the statement's currency to `target`.
 pub fn translate(
   source: Statement,
   target: Currency,
@@ -132,6 +147,7 @@ pub fn translate(
   lines: Chart,
 ) -> Translation {
   require not route.is_empty()
+  proved require route[0] == source.currency.code and route[route.size - 1] == target.code
 
   // It fails just when one of the figures' rates is missing, whatever else the table holds.
   claim succeeds == pricing.has_rates(known, source.figures, route)
