@@ -43,6 +43,10 @@ fn read_pack(folder: Path) -> Pack {
 fn main() -> u8 {
   // Nothing is printed unless every statement was translated.
   claim before io.write_stdout(_) { Pack.translate returned _ }
+  claim never uses Stdout except [io.write_stdout, cli.read, cli.report]  // cli prints --help.
+
+  // Nor does a run that printed no report pass for a good one, unless it only printed the help.
+  claim if result == 0 { io.write_stdout returned _ or cli.report called }
 
   options = cli.read<Options>("translate", reject_repeats: true) catch e { return cli.report(e) }
   input = read_pack(options.folder.path()) catch e {
