@@ -52,6 +52,11 @@ pub fn Period.eve(self) -> Date {
 
 // Returns none if the period is longer than a day.
 pub fn Period.only_day(self) -> Date? {
+  claim match result {
+    some(day) => day == @first and day == @last
+    none => @first.day_number() < @last.day_number()
+  }
+
   if @first == @last { @first } else { none }
 }
 

@@ -15,6 +15,19 @@ test "each form of a period has its days" {
   expect days("9999") == "9999-01-01 9999-12-31"
 }
 
+test "each month and quarter has its days, in a leap year too" {
+  (year, february) = each((2026, 28), (2028, 29), (2100, 28))
+  lengths = [31, february, 31, 30, 31, 30, 31, 31, 30, 31, 30, 31]
+  for at, length in lengths {
+    month = "{year}-{(at + 1).zero_pad(2)}"
+    expect days(month) == "{month}-01 {month}-{length}"
+  }
+
+  for at, (first, last) in [("01", "03-31"), ("04", "06-30"), ("07", "09-30"), ("10", "12-31")] {
+    expect days("{year}-Q{at + 1}") == "{year}-{first}-01 {year}-{last}"
+  }
+}
+
 test "anything else isn't a period" {
   expect Period.read(each("", "26", "0000", "2026-", "2026-Q0", "2026-Q5", "2026-13", "2026-1"))
     is none

@@ -68,3 +68,10 @@ test "bad rates are refused" {
       + "2026, 2026-Q4, 2026-12, 2026-12-31 or 2026-04-01..2027-03-31",
   ]
 }
+
+test "a rate for a longer period never stands in for a day's" {
+  kind = each("closing", "historical")
+  when = each("2026", "2026-12", "2026-12-30..2026-12-31", "2025-12-31..2026-12-31")
+  expect problems("{kind},{when},JPY,EUR,0.006\n")
+    == ["rates.csv:2: a {kind} rate is for one day, such as 2026-12-31"]
+}

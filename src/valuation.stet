@@ -15,8 +15,23 @@ spec fn last_day(basis: Basis) -> Int {
   }
 }
 
+// Whether a figure that's dated like this belongs in the period, and says enough to find its rate.
+spec fn is_well_dated(rule: Rule, origin: Origin, when: Period?, reported: Period) -> Bool {
+  span = when else return rule == :closing or (rule == :average and origin == :movement)
+  is_before = span.last.day_number() < reported.first.day_number()
+  is_within = reported.first.day_number() <= span.first.day_number()
+    and span.last.day_number() <= reported.last.day_number()
+  match (rule, origin) {
+    (:historical, :opening) => span.first == span.last and is_before
+    (:historical, :movement) => span.first == span.last and (is_before or is_within)
+    (_, :opening) => is_before
+    (_, :movement) => is_within
+  }
+}
+
 // `when` is what the figure's row says about when it arose.
 pub fn choose(rule: Rule, origin: Origin, when: Period?, reported: Period) -> Valuation {
+  claim succeeds == is_well_dated(rule, origin, when, reported)
   claim if succeeds {
     result.origin == origin and match rule {
       :closing => result.carried == :closing(reported.last)

@@ -37,7 +37,7 @@ test "an opening figure comes from before the period" {
 test "a movement of another period is refused" {
   expect chosen(each(Rule.all), :movement, "2027-01-01")
     == "a movement dated 2027-01-01 isn't within 2026-Q4"
-  when = each("2026-09-30", "2026")
+  when = each("2026-09-30", "2026", "2026-12-31..2027-01-01")
   expect chosen(each(Rule.closing, Rule.average), :movement, when)
     == "a movement dated {when} isn't within 2026-Q4"
 }
