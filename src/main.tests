@@ -4,6 +4,7 @@ import server/scenarios { CommandResult, read_file, run_command, start_command, 
 
 const example: [(Str, [u8])] = embed "../example/"
 const example_text: Str = embed "../test/example.txt"
+const periods = "2026, 2026-Q4, 2026-12, 2026-12-31 or 2026-04-01..2027-03-31"
 
 fn with_example(scene: fn()) {
   scenarios.run(main, autostart: false, () => {
@@ -42,6 +43,55 @@ test "rates of the wrong period get no report" with scenarios {
       exit_code: 1,
       stderr: "translate: Tokyo: rates.csv has no average 2026-Q4 rate from JPY to EUR\n"
         + "translate: Kuwait: rates.csv has no average 2026-Q4 rate from USD to EUR\n",
+    }
+  })
+}
+
+test "a bad row in any file gets no report, though the other rows would make one" with scenarios {
+  (name, row, problem) = each(
+    ("currencies.csv", "EUR,0,", "EUR is listed twice"),
+    (
+      "rates.csv",
+      "closing,2026-12-31,EUR,JPY,1",
+      "the closing 2026-12-31 rate from EUR to JPY is given twice",
+    ),
+    (
+      "rates.csv",
+      "historical,2019-04-01,EUR,JPY,1",
+      "the historical 2019-04-01 rate from EUR to JPY is given twice",
+    ),
+    ("lines.csv", "1000,Cash,Assets,average", "line 1000 is listed twice"),
+    ("branches.csv", "Tokyo,KWD,2026-Q4", "Tokyo is listed twice"),
+    ("opening.csv", "Osaka,1000,5,", "Osaka isn't in branches.csv"),
+    (
+      "opening.csv",
+      "Tokyo,9999,0,",
+      "line 9999 is worked out by the translation, and takes no figures",
+    ),
+    ("movements.csv", "Tokyo,1001,5,", "line 1001 isn't in lines.csv"),
+    ("movements.csv", "Tokyo,1000,0,01/11/2025", `"01/11/2025" isn't a period such as ` + periods),
+  )
+
+  with_example(() => {
+    // The row is there three times, and each is listed.
+    contents = read_file("in/{name}") else panic("the example has that file")
+    write_file("in/{name}", contents + "{row}\n".repeat(3))
+    var stderr = ""
+    for count in 1..=3 {
+      stderr.add("translate: {name}:{contents.count("\n") + count}: {problem}\n")
+    }
+
+    expect run_command("in --into EUR --format {each("text", "csv")}")
+      == CommandResult { exit_code: 1, stderr }
+  })
+}
+
+test "an unquoted thousands separator can't cut an amount short" with scenarios {
+  with_example(() => {
+    change("movements.csv", "Tokyo,5000,1940000,", "Tokyo,5000,1,940,000,")
+    expect run_command("in --into EUR") == CommandResult {
+      exit_code: 1,
+      stderr: "translate: movements.csv:7: a row has a different number of cells than the header\n",
     }
   })
 }
