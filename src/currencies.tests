@@ -44,3 +44,34 @@ test "a via has to lead somewhere" {
   expect problems("A,2,B\nB,2,C\nC,2,B\n")
     == ["currencies.csv: B goes via itself", "currencies.csv: C goes via itself"]
 }
+
+test "a currency can't go via itself" {
+  expect problems("A,2,A\n") == ["currencies.csv: A goes via itself"]
+}
+
+type Code = a | b | c | d | e
+
+// Only one route meets all these conditions.
+test "a route follows every via, and visits no currency twice" (
+  earlier: [Code?; 5],
+  source: Code,
+  target: Code,
+) {
+  // A currency only goes via an earlier one, so there's no cycle.
+  var vias = Map<Text, Text>(), text = Text(header)
+  for at, code in Code.all {
+    vias[code.name] = if earlier[at] is some(via) and Int(via) < at { via.name } else { "" }
+    text.add("{code.name},2,{vias[code.name]}\n")
+  }
+
+  known = read(text)
+  first = known.get(source.name) else panic("it's listed")
+  last = known.get(target.name) else panic("it's listed")
+  found = known.route(first, last)
+  expect found.first() == source.name and found.last() == target.name
+  expect Set.of(found).size == found.size
+  for at in 1..found.size {
+    (one, other) = (found[at - 1], found[at])
+    expect vias[one] == other or vias[other] == one or (vias[one] == "" and vias[other] == "")
+  }
+}
