@@ -55,6 +55,11 @@ test "the order of lines matches a plain model" (outline: Outline) {
   expect chart_of(outline).lines.map(line => line.code) == codes_under([], outline) + ["fx", "odd"]
 }
 
+test "a no-break space doesn't make a second heading" {
+  expect read(header + "a,,Assets\u{a0}>\u{a0}Liquid,closing\n" + computed).lines[0].headings
+    == ["Assets", "Liquid"]
+}
+
 test "bad lines are refused" {
   expect problems("a,,,closing\na,,,average\nb,,,\nc,,Assets >,closing\n" + computed) == [
     "lines.csv:3: line a is listed twice",

@@ -96,3 +96,15 @@ test "the reporting currency has to be listed" {
   expect problems_of(() => _ = pack_of("USD", moving, brought_forward, posted).translate("CHF"))
     == ["the reporting currency CHF isn't in currencies.csv"]
 }
+
+test "codes are matched exactly, apart from any kind of space around them" {
+  plain = pack_of("USD", moving, brought_forward, posted)
+  spaced = Pack {
+    ..plain,
+    opening: plain.opening.replace("B,cash,110", "\u{a0}B,cash\u{3000}, 110"),
+  }
+
+  expect values(spaced, "EUR") == values(plain, "EUR")
+  expect problems_of(() => _ = pack_of("usd", moving, brought_forward, posted).translate("EUR"))
+    == ["branches.csv:2: usd isn't in currencies.csv"]
+}
