@@ -168,3 +168,45 @@ test "a name can't run as a spreadsheet's formula" with scenarios {
     expect run_command("in --into EUR --format csv").stdout.contains("'=1+1")
   })
 }
+
+test "both reports show every level of a deep heading" with scenarios {
+  with_example(() => {
+    change("lines.csv", "Staff costs,Equity > Profit", "Staff costs,Equity > Profit > Costs > Pay")
+    text = run_command("in --into EUR").stdout
+    labels = text.lines()[16..23].map(row => row.first_bytes(24).trim_end())
+    expect labels == [
+      "    Costs",
+      "      Pay",
+      "        5000 Staff costs",
+      "      Total Pay",
+      "    Total Costs",
+      "  Total Profit",
+      "  3900 Translation reser",
+    ]
+
+    cells = csv.rows(run_command("in --into EUR --format csv").stdout, ',')
+    expect cells[9..13].map(row => "{row[3]} {row[4]} {row[12]}") == [
+      "line Equity > Profit > Costs > Pay 24126.84",
+      "total Equity > Profit > Costs > Pay 24126.84",
+      "total Equity > Profit > Costs 24126.84",
+      "total Equity > Profit -61146.19",
+    ]
+  })
+}
+
+test "the workings show each step of a long route" with scenarios {
+  with_example(() => {
+    write_file("in/currencies.csv", "currency,decimals,via\nEUR,2,\nUSD,2,\nINR,2,USD\nBTN,2,INR\n")
+    write_file("in/branches.csv", "branch,currency,period\nThimphu,BTN,2026\n")
+    rows = "branch,line,amount,when\nThimphu,1500,800,2019-04-01\nThimphu,3000,-800,2019-04-01\n"
+    write_file("in/opening.csv", rows)
+    write_file("in/movements.csv", "branch,line,amount,when\n")
+    quotes =
+      ["BTN,INR,1", "USD,INR,80", "USD,EUR,0.9"].map(quote => "historical,2019-04-01,{quote}\n")
+    write_file("in/rates.csv", "kind,when,from,to,rate\n" + quotes.join(""))
+    report = run_command("in --into EUR").stdout.lines().map(row => row.words().list().join(" "))
+    expect report.has("1500 Premises historical 9.00 0.00 0.00 0.00 9.00")
+    expect report.last_items(2)
+      == ["Rate BTN to INR INR to USD USD to EUR", "historical 2019-04-01 x 1 / 80 x 0.9"]
+  })
+}
