@@ -153,12 +153,11 @@ pub fn translate(
   claim succeeds == pricing.has_rates(known, source.figures, route)
   claim if fails Missing(refusal) { not refusal.keys.is_empty() }
   claim if succeeds {
-    result.route == route and result.is_priced_by(source, target, known)
+    result.route == route and result.translates(source, target, known, lines)
   }
 
-  claim if succeeds {
-    are_values_of(result.values, source.figures, result.prices, lines)
-  }
+  // If no rate moves, nothing is put down to exchange rates, however the amounts round.
+  claim if succeeds and pricing.is_steady(known, source.figures, route) { result.has_no_exchange() }
 
   figures = in_chart_order(merged(source.figures))
   rates_used = pricing.find_rates(figures, route, known)
