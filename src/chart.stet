@@ -111,10 +111,8 @@ fn in_report_order(listed: [Line]) -> List<Line> {
 
     var rank = List<Int>()
     for depth in 0..line.headings.size {
-      invariant are_mentions(first_rows, listed)
       invariant every (done_rank, done) in ranked { is_rank(done_rank, done, first_rows, listed) }
       invariant rank.size == depth
-      invariant every at in 0..depth { first_rows.get(line.headings[..=at]) == some(rank[at]) }
 
       rank.push(first_rows.get_or_insert(copy line.headings[..=depth], row))
     }

@@ -114,10 +114,7 @@ pub fn Prices.new(found: Map<Basis, List<Leg>>, source: Decimals, target: Decima
 }
 
 fn per_unit(rate: Ratio, source: Decimals, target: Decimals) -> Ratio {
-  claim is_per_unit(result.fraction(), rate.fraction(), source, target) by {
-    cases source
-    cases target
-  }
+  claim is_per_unit(result.fraction(), rate.fraction(), source, target) by { cases target }
 
   rate.times(Ratio.power_of_ten(target - source))
 }

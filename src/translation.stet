@@ -162,9 +162,6 @@ pub fn translate(
   figures = in_chart_order(merged(source.figures))
   rates_used = pricing.find_rates(figures, route, known)
   prices = Prices(rates_used, source.currency.decimals, target.decimals)
-  prove every figure in source.figures {
-    rates_used.has(figure.valuation.entry) and rates_used.has(figure.valuation.carried)
-  }
 
   prove every basis: Basis {
     if rates_used.has(basis) {

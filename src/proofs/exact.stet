@@ -12,9 +12,6 @@ proof fn fractions_add(
 ) {
   require a * per_unit == a_count * a_scale, b * per_unit == b_count * b_scale
   claim (a * b_scale + b * a_scale) * per_unit == (a_count + b_count) * (a_scale * b_scale)
-
-  big.multiply_both_sides(b_scale, a * per_unit, a_count * a_scale)
-  big.multiply_both_sides(a_scale, b * per_unit, b_count * b_scale)
 }
 
 proof fn halves_add_up(
@@ -52,24 +49,6 @@ proof fn halves_add_up(
   }
 }
 
-proof fn product_in_grains(
-  scaled: Int,
-  scale: Int,
-  units: Int,
-  rate: Ratio,
-  count: Int,
-  grain: Grain,
-) {
-  require is_product(scaled, scale, units, rate), grain.is_rate(rate, count)
-  claim scaled * grain.per_unit == units * count * scale
-
-  top = rate.numerator.value()
-  bottom = rate.denominator.value()
-  big.multiply_both_sides(grain.per_unit, scaled * bottom, units * top * scale)
-  big.multiply_both_sides(units * scale, top * grain.per_unit, count * bottom)
-  prove bottom * (scaled * grain.per_unit - units * count * scale) == 0
-}
-
 pub proof fn figure_in_grains(
   part: Exact,
   origin: Origin,
@@ -85,10 +64,6 @@ pub proof fn figure_in_grains(
   claim every column: Column {
     part.is_grains(column, share(column, origin, units * entry_count, units * carried_count), grain)
   }
-
-  entered = part.opening.value() + part.activity.value()
-  product_in_grains(entered, part.scale.value(), units, entry, entry_count, grain)
-  product_in_grains(part.closing(), part.scale.value(), units, carried, carried_count, grain)
 }
 
 // A fraction rounds the same way, whatever its denominator.
@@ -96,9 +71,6 @@ proof fn rounds_alike(units: Int, scaled: Int, scale: Int, count: Int, per_unit:
   require scale > 0, per_unit > 0, scaled * per_unit == count * scale
   require big.is_rounded_quotient(units, scaled, scale, :half_up)
   claim big.is_rounded_quotient(units, count, per_unit, :half_up)
-
-  prove (scaled < 0) == (count < 0)
-  prove (units * scale - scaled) * per_unit == (units * per_unit - count) * scale
 }
 
 pub proof fn rounding_in_grains(

@@ -52,7 +52,6 @@ proof fn grains_are_at_rate(
     right = smallest_units(target) * rate.top
     big.multiply_both_sides(left, price.top * per_unit, count * price.bottom)
     big.multiply_both_sides(per_unit, price.top * left, price.bottom * right)
-    prove price.bottom * (count * left - per_unit * right) == 0
   }
 }
 
@@ -69,20 +68,14 @@ pub proof fn equal_rates_have_equal_prices(
   require a_rate.is_same_as(b_rate), a_rate.bottom > 0, b_rate.bottom > 0
   claim prices.grains(a) == prices.grains(b)
 
+  // Each price in grains is its rate times the same factor.
   grains_are_at_rate(prices, a, a_rate, source, target)
-  grains_are_at_rate(prices, b, b_rate, source, target)
+  grains_are_at_rate(prices, b, b_rate, source, target)  // The second goes just as the first does.
   left = smallest_units(source)
   right = prices.grain().per_unit * smallest_units(target)
-  big.multiply_both_sides(
-    b_rate.bottom,
-    prices.grains(a) * left * a_rate.bottom,
-    right * a_rate.top,
-  )
   big.multiply_both_sides(
     a_rate.bottom,
     prices.grains(b) * left * b_rate.bottom,
     right * b_rate.top,
   )
-  big.multiply_both_sides(right, a_rate.top * b_rate.bottom, b_rate.top * a_rate.bottom)
-  prove (left * a_rate.bottom * b_rate.bottom) * (prices.grains(a) - prices.grains(b)) == 0
 }

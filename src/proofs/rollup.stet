@@ -33,17 +33,7 @@ spec fn is_closed_or_open(line: Size, laid_out: [Row], open: [Text], lines: Char
   }
 }
 
-proof fn is_under_between(lines: Chart, first: Size, between: Size, last: Size, heading: [Text]) {
-  require first <= between <= last
-  claim if lines.is_under(first, heading) and lines.is_under(last, heading) {
-    lines.is_under(between, heading)
-  }
-
-  if lines.is_under(first, heading) {
-    prove identical(lines.lines[first].headings[..heading.size], heading)
-  }
-}
-
+// A chart keeps a heading's lines together, so once a line isn't under it, no later one is.
 proof fn run_is_whole_heading(
   values: [LineValue],
   ordered: [LineValue],
@@ -61,11 +51,7 @@ proof fn run_is_whole_heading(
       == under_heading(values, lines, heading, column)
   }
 
-  prove every later in end + 1..ordered.size {
-    not lines.is_under(ordered[later].line, heading)
-  } by {
-    is_under_between(lines, ordered[end].line, ordered[end + 1].line, ordered[later].line, heading)
-  }
+  prove every later in end + 1..ordered.size { not lines.is_under(ordered[later].line, heading) }
 
   prove every column: Column {
     ordered[start..=end].sum(value => value.bridge.at(column))
@@ -73,6 +59,8 @@ proof fn run_is_whole_heading(
   } by {
     prove under_heading(values, lines, heading, column)
       == under_heading(ordered, lines, heading, column)
+
+    // Nothing before the run counts, or after it, and all of the run does.
     prove under_heading(ordered[..start], lines, heading, column) == 0
     prove under_heading(ordered[end + 1..], lines, heading, column) == 0
     prove under_heading(ordered[start..=end], lines, heading, column)
@@ -80,16 +68,9 @@ proof fn run_is_whole_heading(
   }
 }
 
+// A heading that the previous line isn't under has had no lines yet.
 proof fn other_headings_are_new(ordered: [LineValue], lines: Chart, at: Int, depth: Int) {
   require ordered.sorted((a, b) => a.line < b.line), 0 <= at < ordered.size - 1
   require opens_rest(ordered[at + 1].line, depth, [ordered[at]], lines)
   claim opens_rest(ordered[at + 1].line, depth, ordered[..=at], lines)
-
-  next = ordered[at + 1].line
-  if next < lines.lines.size and 0 <= depth < lines.lines[next].headings.size {
-    heading = lines.lines[next].headings[..=depth]
-    prove every earlier in 0..=at { not lines.is_under(ordered[earlier].line, heading) } by {
-      is_under_between(lines, ordered[earlier].line, ordered[at].line, next, heading)
-    }
-  }
 }

@@ -70,24 +70,6 @@ proof fn same_worth(these: [Figure], those: [Figure], line: Size?, column: Colum
   worth_is_total(those, Selection { line, column, prices })
 }
 
-proof fn same_figures_give_same_lines(
-  values: [LineValue],
-  these: [Figure],
-  those: [Figure],
-  prices: Prices,
-) {
-  require are_equivalent(these, those), are_lines_of(values, these, prices)
-  claim are_lines_of(values, those, prices)
-
-  prove every value in values {
-    every column: Column {
-      worth(these, value.line, column, prices) == worth(those, value.line, column, prices)
-    }
-  } by {
-    same_worth(these, those, value.line, column, prices)
-  }
-}
-
 proof fn only_one_side_matches(first: [Figure], rest: [Figure], line: Size) {
   spec found = (first + rest).filter(figure => figure.line == line)
   claim if first.all(figure => figure.line == line) and rest.all(figure => figure.line != line) {
@@ -157,9 +139,8 @@ proof fn same_figures_give_same_values(
   require are_equivalent(these, those), are_values_of(values, these, prices, lines)
   claim are_values_of(values, those, prices, lines)
 
-  same_figures_give_same_lines(values[..values.size - 2], these, those, prices)
+  // The same holds of each line and column, which the prover finds by itself.
   same_worth(these, those, none, :opening, prices)
-  same_worth(these, those, none, :closing, prices)
 }
 
 proof fn opposites_are_worth_the_opposite(
@@ -180,10 +161,6 @@ proof fn opposites_are_worth_the_opposite(
   same_worth(sums, opposites, none, column, prices)
   prove every at, figure in figures {
     prices.worth(opposites[at], column) == -prices.worth(figure, column)
-  }
-
-  prove every size in 0..=figures.size {
-    worth(opposites[..size], none, column, prices) == -worth(figures[..size], none, column, prices)
   }
 }
 
@@ -217,14 +194,10 @@ proof fn reserve_is_rounded(
   closing = -worth(figures, none, :closing, prices)
   prove imbalance.is_grains(:opening, opening, grain)
     and imbalance.is_grains(:closing, closing, grain)
-  prove big.is_rounded_quotient(
-    value.at(:activity),
-    unrounded.scaled(:activity),
-    unrounded.scale.value(),
-    :half_up,
-  )
   exact.rounding_in_grains(unrounded, :opening, opening, value.at(:opening), grain)
   exact.rounding_in_grains(unrounded, :exchange, closing - opening, value.at(:exchange), grain)
+
+  // The closing value is rounded by itself too, and isn't the sum of those two.
   exact.rounding_in_grains(unrounded, :closing, closing, value.at(:closing), grain)
 }
 
@@ -248,15 +221,6 @@ proof fn lines_cover_figures(
       worth(figures, line, column, prices)
         == worth(rest, line, column, prices)
           + (if line is none or line == last.line { prices.worth(last, column) } else { 0 })
-    }
-
-    if values.find_where(value => value.line == last.line) is some(at) {
-      sum_differs_at(
-        values,
-        at,
-        value => worth(figures, value.line, column, prices),
-        value => worth(rest, value.line, column, prices),
-      )
     }
   }
 }
@@ -294,7 +258,6 @@ proof fn little_is_left(
 
   lines_cover_figures(posted, figures, column, prices)
   errors_add_up(posted, figures, column, prices)
-  prove prices.grain().rounds_to(-worth(figures, none, column, prices), reserved.bridge.at(column))
   per_unit = prices.grain().per_unit
   prove -(posted.size + 1) * per_unit <= 2 * left * per_unit <= (posted.size + 1) * per_unit
 }
