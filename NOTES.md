@@ -28,6 +28,7 @@ SPEC.md is silent on these. Each has the answer that the program gives today.
 - A `via` may have a `via` of its own, and the reporting currency's is followed too. A direct quote doesn't cut the route short.
 - A branch that keeps the reporting currency needs no rates.
 - Codes, names and headings are matched exactly, apart from spaces around them. Column names may be in any case and order, and extra columns are ignored.
+- A row with more or fewer cells than its header is refused, and so is a header that names a column twice.
 - Lines appear in the order of lines.csv, with each heading where it's first mentioned. A line with no figures is left out.
 - Totals add up rounded lines, so a heading's or the group's rounding may be more than one unit.
 - In the CSV report, the group's rows have a blank branch, and the grand total has a blank heading. A name that a spreadsheet would run as a formula gets a `'` before it.

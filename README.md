@@ -49,16 +49,35 @@ Otherwise `when` may be blank. One line must have the rule `reserve`, and one `r
 The grand total opens and closes at zero. Its activity isn't zero if the two sides of a movement use different rates, as new capital and the cash for it do. The reserve's exchange movement offsets that.
 
 ## What's proved
+The proofs begin with the figures, rates and lines as they were read, and end with the rows of the report before they're printed.
+
+**Refusals**
+- The branches pass the balance check exactly when each has figures, and its opening figures and its movements each add up to zero. No statement that's out of balance can be translated.
+- A figure's `when` is accepted exactly when it suits the figure's rule and the period. The figure is then assigned the rates that its rule names, and none is dated after the period.
+- Balanced statements are refused exactly when the table lacks a rate that a figure needs, of that kind and date, for some step of its route. Otherwise every branch is translated, once.
+- No report is written unless the translation succeeded. Once the command line is accepted, the exit code is 0 only if the report was written.
+
+**A branch's translation**
+- Each figure is multiplied by the table's own quotes of that kind and date, along a route from the branch's currency to the reporting currency, allowing for their decimal places. A quote is inverted only if its own direction isn't given.
+- Each line that has figures appears once. Its opening value, activity, exchange movement and closing value are each the exact sum over its figures, rounded to the nearest unit with halves away from zero. So figures that keep their rates have no exchange movement.
+- The reserve is what those exact sums are out of balance by, rounded in the same way, and it has no activity.
+- The rounding on each of those lines is at most one unit. The rounding line has no activity or exchange movement, and opens and closes with at most half a unit for each of the branch's other lines.
+- If all of a branch's rates are equal, no line has an exchange movement, and the reserve is zero.
+
+**Totals**
 - For every line, heading and total, opening value plus activity, exchange movement and rounding equals closing value.
-- A statement passes the balance check exactly when its opening figures and its movements each add up to zero, and no other can be translated.
-- A figure that's accepted is assigned the rates that its rule names, and none is dated after the period.
-- A rate lookup returns only quotes of the kind, date and currencies that were asked for, and fails exactly when one is missing.
-- When a branch's line or reserve is rounded, its opening value, activity, exchange movement and closing value are each the nearest unit to the exact amount. Its rounding is at most one unit, and an exact exchange movement of zero stays zero.
-- Figures that keep their rates have no exchange movement, and nor does a branch's rounding line.
+- The group has each of the branches' lines once, and in every column it's the sum of that line in the branches.
+- Each line is laid out once, under its own headings. Every heading that has a line gets a total, which in every column is the sum of the lines under it at any depth. The grand total is the sum of them all.
 - Each branch's translated lines, and the group's, add up to zero at opening and at closing.
-- No report is written unless the translation succeeded.
+
+The claims to read first are on `Translation` and `translate` in [src/translation.stet](src/translation.stet), and on `combine` and `rows` in [src/rollup.stet](src/rollup.stet). The lemmas are in src/proofs/. They don't show that a run ends, or that it can't panic or run out of memory.
 
 ## What's only tested
-Reading the files, choosing routes, multiplying rates along a route, adding up a line's exact amount, the size of the reserve (and so that the rounding line, which takes the rest, is small), which amounts go into each group line and heading, and printing are only tested. The CSV report is compared with a plain model on generated statements, and with Python's fractions on a large group.
+- **Reading the files:** that each row becomes the figure, rate, line or period that it spells, that a bad row stops the run, and that all branches report the same period.
+- **Routes:** which currencies a route passes through between its ends.
+- **Layout:** the order of lines and headings, the headings' title rows, and that no total is shown twice.
+- **Printing:** both reports, the workings and the messages, and the code that hands the proved steps' results from one to the next.
+
+Both reports are compared with a plain model on generated statements, in currencies with zero, two and three places. Routes, the order of lines and the layout of headings are tried on generated input too. The CSV report is also compared with Python's fractions on a large group.
 
 Amounts have no size limit. Everything is held in memory: 2.3 million figures from 200 branches took about 12 seconds and 1.3 GB.
