@@ -193,7 +193,16 @@ pub fn Exact.rounded(self) -> Bridge {
   claim -1 <= result.rounding.value() <= 1
 
   closing = @opening.add(@activity).add(@exchange)
-  Bridge(@round(@opening), @round(@activity), @round(@exchange), @round(closing))
+  bridge = Bridge(@round(@opening), @round(@activity), @round(@exchange), @round(closing))
+
+  // This step keeps the proof of the limit on rounding quick.
+  proof rounding_is_small(
+    [bridge.at(:opening), bridge.at(:activity), bridge.at(:exchange), bridge.at(:closing)],
+    [@opening.value(), @activity.value(), @exchange.value(), closing.value()],
+    @scale.value(),
+  )
+
+  bridge
 }
 
 // Halves go away from zero, so that a debit and an equal credit still cancel.

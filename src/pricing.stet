@@ -166,7 +166,16 @@ pub fn Prices.value_of(self, figures: [Figure]) -> Exact {
     parts.push(@value_of_one(figure))
   }
 
-  exact.total(parts)
+  sum = exact.total(parts)
+
+  // Naming the grain keeps the proof quick.
+  prove every column: Column {
+    sum.is_grains(column, parts.sum(part => part.grains(column, @grain())), @grain())
+  } by {
+    prove exact.is_total(sum, parts, column, @grain())
+  }
+
+  sum
 }
 
 fn Prices.value_of_one(self, figure: Figure) -> Exact {

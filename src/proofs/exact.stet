@@ -86,3 +86,19 @@ pub proof fn rounding_in_grains(
 
   rounds_alike(units, value.scaled(column), value.scale.value(), count, grain.per_unit)
 }
+
+// To be out by two, three halves would have to go one way while their sum went the other.
+proof fn rounding_is_small(units: [Int], scaled: [Int], scale: Int) {
+  require units.size == 4, scaled.size == 4, scale > 0
+  require scaled[3] == scaled[0] + scaled[1] + scaled[2]
+  require big.is_rounded_quotient(units[0], scaled[0], scale, :half_up)
+  require big.is_rounded_quotient(units[1], scaled[1], scale, :half_up)
+  require big.is_rounded_quotient(units[2], scaled[2], scale, :half_up)
+  require big.is_rounded_quotient(units[3], scaled[3], scale, :half_up)
+
+  spec left = units[3] - units[0] - units[1] - units[2]
+  claim -1 <= left <= 1
+
+  // The four errors add up to less than two units.
+  prove -2 * scale < left * scale < 2 * scale
+}
