@@ -210,3 +210,19 @@ test "the workings show each step of a long route" with scenarios {
       == ["Rate BTN to INR INR to USD USD to EUR", "historical 2019-04-01 x 1 / 80 x 0.9"]
   })
 }
+
+test "a row that isn't valid CSV doesn't hide the bad rows after it" with scenarios {
+  with_example(() => {
+    change("movements.csv", "Tokyo,1200,12000000,", "Tokyo,1200,12,000,000,")
+    change("movements.csv", "Tokyo,5000,1940000,", "Tokyo,5000,1940000\",")
+    change("movements.csv", "Kuwait,1200,35000.000,", "Kuwait,1200,35000.000")
+    change("movements.csv", "Kuwait,5000", "Kuwait,5001")
+    expect run_command("in --into EUR") == CommandResult {
+      exit_code: 1,
+      stderr: "translate: movements.csv:3: a row has a different number of cells than the header\n"
+        + "translate: movements.csv:7: an unquoted cell contains a quote\n"
+        + "translate: movements.csv:9: a row has a different number of cells than the header\n"
+        + "translate: movements.csv:12: line 5001 isn't in lines.csv\n",
+    }
+  })
+}
