@@ -22,3 +22,41 @@ test "every bad row is listed, with its line" {
     "a.csv:6: a quote isn't closed",
   ]
 }
+
+// What a row of a file with the columns `name` and `note` can be like.
+table Sample   | written: Str   | name: Str | is_bad: Bool {
+  plain        | "Ann,x"        | "Ann"     | false
+  quoted       | "\"Bo, Jr\",x" | "Bo, Jr"  | false
+  two_lines    | "\"Cy\nDi\",x" | "Cy\nDi"  | false
+  empty        | ""             | ""        | false
+  only_commas  | ","            | ""        | false
+  no_name      | ",x"           | ""        | true
+  short        | "Ann"          | ""        | true
+  long         | "Ann,1,000"    | ""        | true
+  stray_quote  | "Ann,5\" disk" | ""        | true
+  after_quote  | "\"Ann\"e,x"   | ""        | true
+  unclosed     | "\"Ann,x"      | ""        | true
+  stray_return | "An\rn,x"      | ""        | true
+}
+
+test "each row is read or listed as bad, whatever comes before it" (
+  samples: List<Sample>,
+  is_crlf: Bool,
+  has_last_ending: Bool,
+) {
+  ending = if is_crlf { "\r\n" } else { "\n" }
+  var text = "name,note", bad_places = List<Text>()
+  for sample in samples {
+    text.add(ending)
+    if sample.is_bad { bad_places.push("a.csv:{text.count("\n") + 1}:") }
+    text.add(sample.written)
+  }
+
+  if has_last_ending { text.add(ending) }
+
+  var found = List<Text>()
+  problems =
+    problems_of(() => each_row("a.csv", text, ["name"], row => found.push(row.required("name"))))
+  expect problems.map(problem => Text(problem.cut(' ').0)) == bad_places
+  expect found == samples.map(sample => Text(sample.name)).filter(name => not name.is_empty())
+}
