@@ -8,13 +8,14 @@ pub data Refusal { problems: List<Text> }
 // What's wrong with the row that's being read.
 pub data BadRow { message: Text }
 
-pub type Row { reader: read csv.Reader }
+pub type Row { names: [Text], cells: [Text] }
 
 // The cell in one of the columns that `each_row` was given, without the spaces around it.
 pub fn Row.cell(self, column: Str) -> Str {
   from self
 
-  unicode.trim(@reader.get(column) else panic("the header was checked"))
+  at = @names.find(column) else panic("the header was checked")
+  unicode.trim(@cells[at])
 }
 
 pub fn Row.required(self, column: Str) -> Str {
@@ -31,23 +32,55 @@ pub fn refuse_if_any(take problems: List<Text>) {
   if not problems.is_empty() { fail Refusal { problems } }
 }
 
-// Passes each row to `handle`, and then refuses the file if any row was bad, so that one run lists
-// them all. Every column has to be there, or a misspelled one would pass for a blank one.
-pub fn each_row(file: Str, text: Str, columns: [Str], handle: fn(Row) fails BadRow) {
-  var problems = List<Text>()
-  {
+// Returns the file's column names. Each of `columns` has to be there, or a misspelled one would
+// pass for a blank one.
+fn read_header(file: Str, text: Str, columns: [Str]) -> List<Text> {
+  names = {
     var reader = csv.named_reader(text, ',')
     reader.rename_columns(name => unicode.trim(name).lower_ascii())
-    missing = columns.filter(column => not reader.names.has(column))
-    refuse_if_any(missing.map(column => "{file}: the column \"{column}\" is missing"))
+    reader.names
+  } catch e {
+    fail Refusal { problems: ["{file}:{e.line}: {e.kind.message()}"] }
+  }
 
-    while reader.next() {
-      // A spreadsheet saves an empty row as a line of commas.
-      if reader.row.all(cell => cell.is_blank()) { continue }
-      handle(Row { reader }) catch bad { problems.push("{file}:{reader.line}: {bad.message}") }
+  missing = columns.filter(column => not names.has(column))
+  refuse_if_any(missing.map(column => "{file}: the column \"{column}\" is missing"))
+  names
+}
+
+// Passes each row to `handle`, and then refuses the file if any row was bad, so that one run lists
+// them all.
+pub fn each_row(file: Str, text: Str, columns: [Str], handle: fn(Row) fails BadRow) {
+  names = read_header(file, text, columns)
+
+  // Unlike csv.Reader, this one can go on after a row that isn't valid CSV.
+  var reader = csv.named_line_reader(',')
+  reader.reread_after_error = true
+  reader.max_row_bytes = text.size  // The whole file is in memory anyway.
+
+  var lines = Deque.of(text.split_inclusive('\n')), problems = List<Text>()
+  loop {
+    step = if reader.reread_next() is some(again) {
+      again
+    } else if lines.pop_front() is some(line) {
+      reader.add_line(line)
+    } else if reader.is_mid_row() {
+      reader.end()
+    } else {
+      break
     }
-  } catch csv.ParseError(e) {
-    problems.push("{file}:{e.line}: {e.kind.message()}")
+
+    match step {
+      :need_input => {}
+      :invalid(kind) => problems.push("{file}:{reader.line}: {kind.message()}")
+      :row => {
+        // A spreadsheet saves an empty row as a line of commas.
+        if reader.row.all(cell => cell.is_blank()) { continue }
+        handle(Row { names, cells: reader.row }) catch bad {
+          problems.push("{file}:{reader.line}: {bad.message}")
+        }
+      }
+    }
   }
 
   refuse_if_any(problems)

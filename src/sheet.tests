@@ -60,3 +60,7 @@ test "each row is read or listed as bad, whatever comes before it" (
   expect problems.map(problem => Text(problem.cut(' ').0)) == bad_places
   expect found == samples.map(sample => Text(sample.name)).filter(name => not name.is_empty())
 }
+
+test "a row may be of any length" {
+  expect names("name,note\nAnn," + "x".repeat(2_000_000)) == ["Ann"]
+}
