@@ -226,3 +226,19 @@ test "a row that isn't valid CSV doesn't hide the bad rows after it" with scenar
     }
   })
 }
+
+test "a spreadsheet can't take a code or a name for a number or a date" with scenarios {
+  label = each("0100", "1.10", "1-2", "1E5", "1234567890123456789")
+  with_example(() => {
+    change("lines.csv", "1000,Cash,Assets", "{label},{label},{label}")
+    write_file("in/branches.csv", "branch,currency,period\n{label},EUR,2026\n")
+    write_file("in/opening.csv", "branch,line,amount,when\n{label},{label},-5,\n{label},2000,5,\n")
+    write_file("in/movements.csv", "branch,line,amount,when\n")
+
+    // The labels are marked as text, and the amounts are still numbers.
+    kept = "'{label}"
+    rows = csv.rows(run_command("in --into EUR --format csv").stdout, ',')
+    expect rows.map(cells => cells.join(",")).filter(row => row.contains("{label},line")).first()
+      == "2026,EUR,{kept},line,{kept},{kept},{kept},closing,-5.00,0.00,0.00,0.00,-5.00"
+  })
+}
