@@ -6,12 +6,27 @@ import ./pack { Group }
 import ./rollup
 import ./translation { LineValue }
 
-const header = "period,currency,branch,row,heading,line,name,rule,"
-  + "opening,activity,exchange,rounding,closing"
+// In a column of words, a code such as 0100 or 1.10 is marked as text, or a spreadsheet would turn
+// it into another number.
+table Column | format: csv.ColumnFormat {
+  period     | :general
+  currency   | :words
+  branch     | :words
+  row        | :words
+  heading    | :words
+  line       | :words
+  name       | :words
+  rule       | :words
+  opening    | :general
+  activity   | :general
+  exchange   | :general
+  rounding   | :general
+  closing    | :general
+}
 
 pub fn write(group: Group) -> Text {
-  var out = csv.Writer.for_people(',', line_ending: :lf)
-  for name in header.split(',') { out.write_cell(name) }
+  var out = csv.Writer.for_people(',', Column.all.map(column => column.format), line_ending: :lf)
+  for column in Column.all { out.write_cell(column.name) }
   out.end_row()
 
   // No branch has a blank name, so that stands for the group.
