@@ -242,3 +242,16 @@ test "a spreadsheet can't take a code or a name for a number or a date" with sce
       == "2026,EUR,{kept},line,{kept},{kept},{kept},closing,-5.00,0.00,0.00,0.00,-5.00"
   })
 }
+
+test "a CSV report that isn't all ASCII says that it's UTF-8" with scenarios {
+  name = each("Trésorerie", "現金")
+  with_example(() => {
+    plain = run_command("in --into EUR --format csv").stdout
+    expect plain.starts_with("period,")
+
+    change("lines.csv", "Cash", name)
+    report = run_command("in --into EUR --format csv").stdout
+    expect report.starts_with("\u{feff}period,")
+    expect csv.rows(report, ',') == csv.rows(plain.replace("Cash", name), ',')
+  })
+}
