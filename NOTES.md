@@ -32,3 +32,4 @@ SPEC.md is silent on these. Each has the answer that the program gives today.
 - Lines appear in the order of lines.csv, with each heading where it's first mentioned. A line with no figures is left out.
 - Totals add up rounded lines, so a heading's or the group's rounding may be more than one unit.
 - In the CSV report, the group's rows have a blank branch, and the grand total has a blank heading. A code or name that a spreadsheet would run as a formula, or change as it would `0100`, `1.10` or `1-2`, gets a `'` before it.
+- A CSV report that has any character outside ASCII begins with a byte-order mark, which Excel needs.

@@ -35,7 +35,10 @@ pub fn write(group: Group) -> Text {
     write_statement(edit out, branch.branch, branch.values, group)
   }
 
-  out.take_text()
+  // Excel needs a byte-order mark to read UTF-8. It's left off where it makes no difference, since
+  // some other programs take it for part of the first column's name.
+  report = out.take_text()
+  if report.is_ascii() { report } else { "\u{feff}" + report }
 }
 
 fn write_statement(edit out: csv.Writer, branch: Str, values: [LineValue], group: Group) {
