@@ -46,6 +46,8 @@ Otherwise `when` may be blank. One line must have the rule `reserve`, and one `r
 - **Rounding** is what's left once the other four amounts have each been rounded.
 - **The reserve line** balances the effect of translating different lines at different rates, and **the rounding line** balances the effect of rounding them.
 
+Each line of each branch is rounded by itself, and the group's lines and all totals add up those rounded amounts. So their activity and exchange movement can be off by up to half a unit for each branch line that they cover.
+
 The grand total opens and closes at zero. Its activity isn't zero if the two sides of a movement use different rates, as new capital and the cash for it do. The reserve's exchange movement offsets that.
 
 ## What's proved
@@ -70,14 +72,16 @@ The proofs begin with the figures, rates and lines as they were read, and end wi
 - Each line is laid out once, under its own headings. Every heading that has a line gets a total, which in every column is the sum of the lines under it at any depth. The grand total is the sum of them all.
 - Each branch's translated lines, and the group's, add up to zero at opening and at closing.
 
+These are sums of rounded amounts. Exchange and rounding are only proved to stay apart on a branch's own lines.
+
 The claims to read first are on `Translation` and `translate` in [src/translation.stet](src/translation.stet), and on `combine` and `rows` in [src/rollup.stet](src/rollup.stet). The lemmas are in src/proofs/. They don't show that a run ends, or that it can't panic or run out of memory.
 
 ## What's only tested
-- **Reading the files:** that each row becomes the figure, rate, line or period that it spells, that a bad row stops the run, and that all branches report the same period.
-- **Routes:** which currencies a route passes through between its ends.
+- **Reading the files:** that each row becomes the figure, rate, line or period that it spells, that any bad row is listed and refuses the run, and that all branches report the same period.
+- **Routes:** that an amount goes through each `via`, and through no other currency.
 - **Layout:** the order of lines and headings, the headings' title rows, and that no total is shown twice.
 - **Printing:** both reports, the workings and the messages, and the code that hands the proved steps' results from one to the next.
 
-Both reports are compared with a plain model on generated statements, in currencies with zero, two and three places. Routes, the order of lines and the layout of headings are tried on generated input too. The CSV report is also compared with Python's fractions on a large group.
+Both reports are compared with a plain model on generated statements, in currencies with zero, two and three places. Malformed rows, routes, the order of lines and the layout of headings are tried on generated input too. The CSV report is also compared with Python's fractions on a large group.
 
 Amounts have no size limit. Everything is held in memory: 2.3 million figures from 200 branches took about 12 seconds and 1.3 GB.
