@@ -24,7 +24,18 @@ pub data Key { basis: Basis, source: Text, target: Text }
 // One unit of the source currency buys `ratio` of the target.
 pub data Quote { ratio: Ratio, written: Text }
 
-pub data Rates { quotes: Map<Key, Quote> }
+pub type Rates { pub readonly quotes: Map<Key, Quote> }
+  // No two rates contradict each other, so it hardly matters which direction is used.
+  claim every key, there in @quotes {
+    if @quotes.get(key.opposite()) is some(back) { is_round_trip_fair(there.ratio, back.ratio) }
+  }
+
+// Whether money that's changed at one rate, and back at the other, gains or loses at most a
+// thousandth.
+spec fn is_round_trip_fair(there: Ratio, back: Ratio) -> Bool {
+  trip = there.fraction().times(back.fraction())
+  1000 * (trip.top - trip.bottom).abs() <= trip.bottom
+}
 
 // One step of a route. It's inverted if the table only quotes the opposite direction.
 pub data Leg { quote: Quote, is_inverted: Bool }

@@ -1,4 +1,5 @@
 import ./helpers { fraction, period_of, problems_of }
+import ./model { written }
 
 const header = "kind,when,from,to,rate\n"
 
@@ -74,4 +75,40 @@ test "a rate for a longer period never stands in for a day's" {
   when = each("2026", "2026-12", "2026-12-30..2026-12-31", "2025-12-31..2026-12-31")
   expect problems("{kind},{when},JPY,EUR,0.006\n")
     == ["rates.csv:2: a {kind} rate is for one day, such as 2026-12-31"]
+}
+
+// A row of a table with two kinds of rate and three currencies. Its rate is close to 1, so that two
+// directions often agree and often don't.
+data Sample { is_average: Bool, is_spelled_out: Bool, pair: Pair, ten_thousandths: NearOne }
+type NearOne = Int where 9985 <= it <= 10_015
+
+table Pair | source: Str | target: Str {
+  eur_usd  | "EUR"       | "USD"
+  usd_eur  | "USD"       | "EUR"
+  usd_chf  | "USD"       | "CHF"
+  chf_usd  | "CHF"       | "USD"
+}
+
+fn Sample.row(self) -> Text {
+  kind = if @is_average { "average" } else { "closing" }
+  when = if @is_spelled_out { "2026-12-31..2026-12-31" } else { "2026-12-31" }
+  "{kind},{when},{@pair.source},{@pair.target},{written(@ten_thousandths, 4)}\n"
+}
+
+test "a row is bad just when it repeats or contradicts an earlier one" (samples: List<Sample>) {
+  var bad_places = List<Text>()
+  for at, this in samples {
+    earlier = samples[..at].filter(that => that.is_average == this.is_average)
+    opposite = earlier.first_where(
+      that => (that.pair.source, that.pair.target) == (this.pair.target, this.pair.source)
+    )
+    contradicts = opposite is some(that)
+      and not (99_900_000 <= this.ten_thousandths * that.ten_thousandths <= 100_100_000)
+    if contradicts or earlier.any(that => that.pair == this.pair) {
+      bad_places.push("rates.csv:{at + 2}:")
+    }
+  }
+
+  found = problems(samples.map(sample => sample.row()).join(""))
+  expect found.map(problem => Text(problem.cut(' ').0)) == bad_places
 }
