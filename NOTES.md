@@ -21,6 +21,7 @@ SPEC.md is silent on these. Each has the answer that the program gives today.
 5. Nothing is lost or counted twice on the way up: a heading is the sum of its lines, and the group is the sum of its branches.
 6. The translated statement still balances.
 7. A refused run prints no report.
+8. No report is made from a table in which the two directions of a rate contradict each other.
 
 ## Other rules
 - One refused branch refuses the whole run. So does a listed branch with no figures: a dormant one sends a row of zero.
@@ -29,7 +30,8 @@ SPEC.md is silent on these. Each has the answer that the program gives today.
 - Rows for the same branch and line add up. A row of zero needs its rates like any other.
 - An opening figure's `when` has to end before the period. A movement's has to be within it, except that one on a historical line may be earlier, as depreciation of an old asset is.
 - A movement on a closing or average line uses the whole period's average, even if its `when` names one month.
-- A rate that's given twice in the same direction is refused.
+- A rate that's given twice in the same direction is refused, even if the first row is itself refused for contradicting the other direction.
+- Where two directions contradict each other, the later row is the bad one, even if no figure needs the rate. Two ways of writing one period are the same date.
 - A `via` may have a `via` of its own, and the reporting currency's is followed too. A direct quote doesn't cut the route short.
 - A branch that keeps the reporting currency needs no rates.
 - Codes, names and headings are matched exactly, apart from spaces around them. Column names may be in any case and order, and extra columns are ignored.

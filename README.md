@@ -25,7 +25,7 @@ The folder holds six CSV files in UTF-8, as [example/](example) does.
 | File | Columns | |
 |-|-|-|
 | currencies.csv | currency, decimals, via | `decimals` is 0, 2 or 3. A currency with a `via` is always exchanged through that one. |
-| rates.csv | kind, when, from, to, rate | One `from` buys `rate` of `to`. A `closing` or `historical` rate is for a day, and an `average` for a period. If only the opposite direction is quoted, the program divides by that. |
+| rates.csv | kind, when, from, to, rate | One `from` buys `rate` of `to`. A `closing` or `historical` rate is for a day, and an `average` for a period. If only the opposite direction is quoted, the program divides by that. If both are quoted for the same kind and date, the two rates multiplied together must be from 0.999 to 1.001. |
 | lines.csv | line, name, heading, rule | `heading` is a path, such as `Equity > Profit`. The rules are below. |
 | branches.csv | branch, currency, period | Every branch reports the same period. |
 | opening.csv, movements.csv | branch, line, amount, when | Amounts are written as `-1234.50`, with debits positive and credits negative. Each branch's amounts add up to zero in each file. |

@@ -44,24 +44,55 @@ pub data Leg { quote: Quote, is_inverted: Bool }
 pub data Missing { keys: List<Key> }
 
 pub fn read(text: Str) -> Rates {
-  var quotes = Map<Key, Quote>()
+  // A row that contradicts another is left out of the table, but it still counts as given.
+  var known = Rates { quotes: Map() }, contradicting = Set<Key>()
   sheet.each_row(file, text, ["kind", "when", "from", "to", "rate"], row => {
     key = Key { basis: read_basis(row), source: row.required("from"), target: row.required("to") }
     if key.source == key.target {
       fail BadRow { message: "a rate needs two different currencies" }
     }
 
-    if quotes.has(key) {
+    if known.quotes.has(key) or contradicting.has(key) {
       fail BadRow { message: "the {key.description()} is given twice" }
     }
 
     written = row.required("rate")
     ratio = Ratio.read(written)
       else fail BadRow { message: "\"{written}\" isn't a plain number above zero" }
-    quotes[key] = Quote { ratio, written }
+    known.add(key, Quote { ratio, written }) catch bad {
+      contradicting.add(key)
+      fail bad
+    }
   })
 
-  Rates { quotes }
+  known
+}
+
+fn Rates.add(edit self, key: Key, take quote: Quote) {
+  require key.source != key.target
+
+  // Only a contradiction keeps a rate out.
+  claim fails
+    == ((old @quotes).get(key.opposite()) is some(back)
+      and not is_round_trip_fair(old quote.ratio, back.ratio))
+
+  if @quotes.get(key.opposite()) is some(back) and not agree(quote.ratio, back.ratio) {
+    fail BadRow {
+      message: "the {key.description()} is {quote.written}, "
+        + "but from {key.target} to {key.source} it's {back.written}: "
+        + "multiplied together, they must be from 0.999 to 1.001",
+    }
+  }
+
+  @quotes[key] = quote
+}
+
+// One direction is often a rounded inverse of the other, so their product needn't be exactly 1.
+fn agree(there: Ratio, back: Ratio) -> Bool {
+  trip = there.times(back)
+  thousandths = trip.numerator.mul_int(1000)
+  thousandths.compare(trip.denominator.mul_int(999)) >= 0
+    and thousandths.compare(trip.denominator.mul_int(1001)) <= 0
 }
 
 fn read_basis(row: Row) -> Basis {

@@ -18,7 +18,8 @@ test "a rate is inverted only if its own direction isn't quoted" {
   day = closing("2026-12-31")
   opposite = "closing,2026-12-31,EUR,JPY,163\n"
   expect rate(opposite, day, ["JPY", "EUR"]) == "1/163"
-  expect rate(opposite + "closing,2026-12-31,JPY,EUR,0.006\n", day, ["JPY", "EUR"]) == "6/1000"
+  expect rate(opposite + "closing,2026-12-31,JPY,EUR,0.00613\n", day, ["JPY", "EUR"])
+    == "613/100000"
 }
 
 test "a route's rates are multiplied, and a direct rate doesn't cut it short" {
