@@ -1,9 +1,7 @@
 // Runs generated statements from the input files to the report.
-import ./model { World, written }
-import ./model_files { files_of }
+import ./model { Account, World, written }
+import ./model_files { files_of, group_of }
 import ./pack { Pack }
-
-fn report_of(files: Pack, world: World) -> Text { write(files.translate(world.into.code)) }
 
 // The cells of one column, in all rows or just those with this rule.
 fn column(report: Str, name: Str, rule: Str? = none) -> List<Text> {
@@ -17,14 +15,24 @@ fn column(report: Str, name: Str, rule: Str? = none) -> List<Text> {
   cells
 }
 
-test "the report matches a plain model" (world: World) {
-  rows = csv.rows(report_of(files_of(world), world), ',')
+fn compare_with_model(world: World) {
+  group = group_of(files_of(world), world) else return
+  rows = csv.rows(write(group), ',')
   expect rows[1..].map(cells => cells.join(",")).sorted() == world.expected().sorted()
+}
+
+test "the report matches a plain model" (world: World) { compare_with_model(world) }
+
+test "a line that's emptied is refused or reported as the model says" (
+  world: World,
+  account: Account,
+) {
+  compare_with_model(world.emptied(account))
 }
 
 test "if no rate ever moves, there's no exchange movement and no reserve" (world: World) {
   steady = World { ..world, markets: [world.markets[0]; 6] }
-  report = report_of(files_of(steady), steady)
+  report = write(files_of(steady).translate(world.into.code))
   zero = written(0, world.into.places)
   expect column(report, "exchange").all(cell => cell == zero)
   expect column(report, "closing", rule: "reserve").all(cell => cell == zero)
@@ -43,5 +51,7 @@ test "the next period opens where this one closed" (world: World) {
     next.opening.add(if row.ends_with(",") { "{row}2026-Q4\n" } else { "{row}\n" })
   }
 
-  expect column(report_of(next, world), "opening") == column(report_of(this, world), "closing")
+  // Value that's left on an emptied line refuses both periods.
+  opening = group_of(next, world).map(group => column(write(group), "opening"))
+  expect opening == group_of(this, world).map(group => column(write(group), "closing"))
 }

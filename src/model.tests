@@ -41,6 +41,14 @@ pub fn World.branches(self) -> List<Money> {
   Money.all.filter(money => @postings().any(posting => posting.books == money))
 }
 
+// The same world, after every branch has reversed all its postings to the account in November.
+pub fn World.emptied(self, account: Account) -> World {
+  reversals = @postings()
+    .filter(one => one.debit == account or one.credit == account)
+    .map(one => Posting { ..one, is_opening: false, debit: one.credit, credit: one.debit })
+  World { ..self, others: @others + reversals }
+}
+
 pub fn written(units: Int, places: Int) -> Text {
   if places == 0 { return "{units}" }
   sign = if units < 0 { "-" } else { "" }
@@ -89,14 +97,20 @@ fn World.convert(self, units: Int, source: Money, fixing: Fixing) -> Fraction {
     .times(Int(10).pow(@into.places), 1)
 }
 
-// An account's exact opening value, activity and closing value.
-fn World.exact(self, books: Money, account: Account) -> (Fraction, Fraction, Fraction) {
+// An account's opening figure and movement, in the branch's own currency.
+fn World.booked(self, books: Money, account: Account) -> (Int, Int) {
   var opening = 0, moved = 0
   for posting in @postings().filter(one => one.books == books) {
     units = (Int(posting.debit == account) - Int(posting.credit == account)) * posting.units
     if posting.is_opening { opening += units } else { moved += units }
   }
 
+  (opening, moved)
+}
+
+// An account's exact opening value, activity and closing value.
+fn World.exact(self, books: Money, account: Account) -> (Fraction, Fraction, Fraction) {
+  (opening, moved) = @booked(books, account)
   fixings: (Fixing, Fixing) = match account.rule {
     "closing" => (:q3_closing, :q4_average)
     "average" => (:q3_average, :q4_average)
@@ -107,6 +121,25 @@ fn World.exact(self, books: Money, account: Account) -> (Fraction, Fraction, Fra
   activity = @convert(moved, books, fixings.1)
   if account.rule != "closing" { return (start, activity, start.plus(activity)) }
   (start, activity, @convert(opening + moved, books, :q4_closing))
+}
+
+// Why the run is refused, in no particular order. It's empty if there's a report.
+pub fn World.problems(self) -> List<Text> {
+  var problems = List<Text>()
+  for books in @branches() {
+    for account in Account.all.filter(one => one.rule == "historical") {
+      (opening, moved) = @booked(books, account)
+      left = @exact(books, account).2.nearest()
+      if opening + moved != 0 or left == 0 { continue }
+      problems.push(
+        "{books.name}: line {account.name} closes with no {books.code}, "
+          + "but {written(left, @into.places)} {@into.code} is left: "
+          + "a disposal needs the day of the figure that it reverses"
+      )
+    }
+  }
+
+  problems
 }
 
 data Row { heading: Text, labels: Text, amounts: [Int; 5] }

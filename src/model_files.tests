@@ -1,6 +1,6 @@
 // Writes a generated world as the files that the program reads.
 import ./model { Account, Fixing, World, written }
-import ./pack { Pack }
+import ./pack { Group, Pack }
 
 pub fn files_of(world: World) -> Pack {
   var files = Pack {
@@ -33,6 +33,18 @@ pub fn files_of(world: World) -> Pack {
   }
 
   files
+}
+
+// Checks that the files are refused just as the model refuses the world, and then returns none.
+pub fn group_of(files: Pack, world: World) -> Group? {
+  group = files.translate(world.into.code) catch refusal {
+    expect refusal.problems.sorted() == world.problems().sorted()
+    expect not refusal.problems.is_empty()
+    return none
+  }
+
+  expect world.problems() == []
+  group
 }
 
 table when(rule: Str, is_opening: Bool) -> Str {

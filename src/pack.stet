@@ -19,7 +19,17 @@ pub data Pack {
   movements: Text,
 }
 
-pub data Group { period: Period, currency: Currency, chart: Chart, branches: List<Translation> }
+// What a report is made from.
+pub type Group {
+  pub readonly period: Period,
+  pub readonly currency: Currency,
+  pub readonly chart: Chart,
+  pub readonly branches: List<Translation>,
+}
+  // What a branch has wholly disposed of doesn't stay in its statement.
+  claim every branch in @branches {
+    every value in branch.values { not branch.is_leftover(value, @chart) }
+  }
 
 pub fn Pack.translate(self, into: Str) -> Group {
   known = currencies.read(@currencies)

@@ -23,6 +23,11 @@ pub spec fn net(figures: [Figure], origin: Origin) -> Int {
   figures.sum(figure => if figure.valuation.origin == origin { figure.units.value() } else { 0 })
 }
 
+// What a line closes with in the branch's own currency.
+pub spec fn held(figures: [Figure], line: Size) -> Int {
+  figures.sum(figure => if figure.line == line { figure.units.value() } else { 0 })
+}
+
 // The opening figures and the movements each have to balance, so that an error in one can't make up
 // for an error in the other.
 pub fn Statement.new(

@@ -1,6 +1,6 @@
 // Reads the text report's statements back, as a person would, and compares them with the model.
 import ./model { World }
-import ./model_files { files_of }
+import ./model_files { files_of, group_of }
 
 // Rewrites a statement's rows as the model writes them. A row's headings come from its indentation.
 fn rows_of(statement: Str, prefix: Str) -> List<Text> {
@@ -26,7 +26,8 @@ fn rows_of(statement: Str, prefix: Str) -> List<Text> {
 }
 
 test "the text report matches a plain model, in every reporting currency" (world: World) {
-  sections = write(files_of(world).translate(world.into.code)).split_text("\n\n").list()
+  group = group_of(files_of(world), world) else return
+  sections = write(group).split_text("\n\n").list()
   expect sections[0].starts_with("Group statement for 2026-Q4, in {world.into.code}\n")
 
   var found = List<Text>()

@@ -129,6 +129,17 @@ pub spec fn Translation.translates(
     and @route.last() == target.code
     and @is_priced_by(source, target, known)
     and are_values_of(@values, source.figures, @prices, lines)
+    and every line: Size {
+      statement.held(@figures, line) == statement.held(source.figures, line)
+    }
+}
+
+// Whether this is a historical line that closes empty in the branch's own currency, but not at zero
+// in the reporting currency.
+pub spec fn Translation.is_leftover(self, value: LineValue, lines: Chart) -> Bool {
+  lines.lines.get(value.line)?.role == :posted(:historical)
+    and statement.held(@figures, value.line) == 0
+    and value.bridge.closing.value() != 0
 }
 
 // Whether no line has an exchange movement, and the reserve is empty.
@@ -171,6 +182,11 @@ pub fn translate(
 
   values = all_values(figures, prices, lines)
   proof same_figures_give_same_values(values, figures, source.figures, prices, lines)
+  prove every line: Size {
+    statement.held(figures, line) == statement.held(source.figures, line)
+  } by {
+    same_holding(figures, source.figures, line)
+  }
 
   translated = Translation {
     branch: source.branch,

@@ -1,18 +1,19 @@
 // Why merging, sorting and splitting a statement's figures loses none of their worth.
 part of translation
 
-// A column of one line, or of all of them, at some prices.
-spec data Selection { line: Size?, column: Column, prices: Prices }
+// A column of one line, or of all of them, at some prices. With none, it counts the branch's units.
+spec data Selection { line: Size?, column: Column, prices: Prices? }
 
 // What one unit of a figure adds to the selection.
 spec fn Selection.weight(self, line: Size, valuation: Valuation) -> Int {
   opaque
   if @line is some(chosen) and chosen != line { return 0 }
+  prices = @prices else return 1
   exact.share(
     @column,
     valuation.origin,
-    @prices.grains(valuation.entry),
-    @prices.grains(valuation.carried),
+    prices.grains(valuation.entry),
+    prices.grains(valuation.carried),
   )
 }
 
@@ -48,8 +49,13 @@ proof fn adding_a_figure(
   )
 }
 
-proof fn worth_is_total(figures: [Figure], part: Selection) {
-  claim worth(figures, part.line, part.column, part.prices) == part.total(figures)
+proof fn worth_is_total(figures: [Figure], line: Size?, column: Column, prices: Prices) {
+  claim worth(figures, line, column, prices) == Selection { line, column, prices }.total(figures)
+}
+
+proof fn held_is_total(figures: [Figure], line: Size) {
+  claim statement.held(figures, line)
+    == Selection { line, column: :closing, prices: none }.total(figures)
 }
 
 spec fn are_alike(a: Figure, b: Figure) -> Bool { a.line == b.line and a.valuation == b.valuation }
@@ -66,8 +72,16 @@ proof fn same_worth(these: [Figure], those: [Figure], line: Size?, column: Colum
   require are_equivalent(these, those)
   claim worth(these, line, column, prices) == worth(those, line, column, prices)
 
-  worth_is_total(these, Selection { line, column, prices })
-  worth_is_total(those, Selection { line, column, prices })
+  worth_is_total(these, line, column, prices)
+  worth_is_total(those, line, column, prices)
+}
+
+proof fn same_holding(these: [Figure], those: [Figure], line: Size) {
+  require are_equivalent(these, those)
+  claim statement.held(these, line) == statement.held(those, line)
+
+  held_is_total(these, line)
+  held_is_total(those, line)
 }
 
 proof fn only_one_side_matches(first: [Figure], rest: [Figure], line: Size) {
