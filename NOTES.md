@@ -22,10 +22,13 @@ SPEC.md is silent on these. Each has the answer that the program gives today.
 6. The translated statement still balances.
 7. A refused run prints no report.
 8. No report is made from a table in which the two directions of a rate contradict each other.
+9. In any report, a branch's historical line that closes empty in its own currency closes at zero in the reporting currency.
+10. Once the files are sound and balanced, a run is refused only for a missing rate or for value left on such a line. They aren't sound if they lack the reporting currency, or any figures for a listed branch.
 
 ## Other rules
 - One refused branch refuses the whole run. So does a listed branch with no figures: a dormant one sends a row of zero.
-- A run lists all the bad rows of the first file that has any. A file's vias, or its reserve and rounding lines, are checked once it has none. Once the files are sound it lists every imbalance, and after that every missing rate.
+- A run lists all the bad rows of the first file that has any. A file's vias, or its reserve and rounding lines, are checked once it has none. Once the files are sound it lists every imbalance, after that every missing rate, and after that every emptied historical line that has value left.
+- Value that's left is judged by the line's rounded closing value in each branch's own report. One unit is refused, even if the line had no movements or another branch's remainder cancels it. Less than half a unit is accepted.
 - An amount with more decimal places than its currency has is refused, even if they're zeros. So are exponents, plus signs and thousands separators.
 - Rows for the same branch and line add up. A row of zero needs its rates like any other.
 - An opening figure's `when` has to end before the period. A movement's has to be within it, except that one on a historical line may be earlier, as depreciation of an old asset is.

@@ -40,6 +40,8 @@ A period is written as `2026`, `2026-Q4`, `2026-12`, `2026-12-31` or `2026-04-01
 
 Otherwise `when` may be blank. One line must have the rule `reserve`, and one `rounding`. The program fills those in.
 
+A disposal on a historical line needs the day of the figure that it reverses, and not the day of the sale. The run is refused if a branch's figures on such a line add up to zero in its own currency, but the line wouldn't close at zero in the reporting currency.
+
 ## Reading the report
 - **Activity** is the period's movements, at the rates above.
 - **Exchange** is the change in value that comes from rates, worked out in exact fractions before anything is rounded.

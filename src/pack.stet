@@ -1,4 +1,5 @@
 // Turns the reporting team's files into translated statements, or says why it can't.
+import ./amount
 import ./branches
 import ./chart { Chart }
 import ./currencies { Currencies, Currency }
@@ -32,6 +33,11 @@ pub type Group {
   }
 
 pub fn Pack.translate(self, into: Str) -> Group {
+  // Once the files are sound and balanced, only a missing rate or a leftover refuses the run.
+  claim if fails {
+    not branches.Branches.into_statements returned _ or translate_all failed or Group.new failed
+  }
+
   known = currencies.read(@currencies)
   target = known.get(into)
     else fail Refusal { problems: ["the reporting currency {into} isn't in {currencies.file}"] }
@@ -42,6 +48,35 @@ pub fn Pack.translate(self, into: Str) -> Group {
   sent.read_figures(:movement, @movements, lines)
   reported = sent.period
   translated = translate_all(sent.into_statements(), target, known, quotes, lines)
+  Group(reported, target, lines, translated)
+}
+
+fn Group.new(
+  reported: Period,
+  take target: Currency,
+  take lines: Chart,
+  take translated: List<Translation>,
+) -> Group {
+  // Each branch is judged by itself, so one's leftover can't cancel another's.
+  claim fails == any branch in old translated {
+    any value in branch.values { branch.is_leftover(value, old lines) }
+  }
+
+  claim if succeeds { identical(result.branches, old translated) }
+
+  var problems = List<Text>()
+  for branch in translated {
+    for value in branch.leftovers(lines) {
+      left = amount.text(value.bridge.closing, target.decimals)
+      problems.push(
+        "{branch.branch}: line {lines.lines[value.line].code} closes with no "
+          + "{branch.currency.code}, but {left} {target.code} is left: "
+          + "a disposal needs the day of the figure that it reverses"
+      )
+    }
+  }
+
+  sheet.refuse_if_any(problems)
   Group { period: reported, currency: target, chart: lines, branches: translated }
 }
 
@@ -52,7 +87,7 @@ fn translate_all(
   quotes: Rates,
   lines: Chart,
 ) -> List<Translation> {
-  // One missing rate refuses the whole run, and nothing else does.
+  // One missing rate refuses them all, and nothing else does.
   claim succeeds == every source in statements {
     pricing.has_rates(quotes, source.figures, known.route(source.currency, target))
   }
