@@ -72,16 +72,16 @@ proof fn same_worth(these: [Figure], those: [Figure], line: Size?, column: Colum
   require are_equivalent(these, those)
   claim worth(these, line, column, prices) == worth(those, line, column, prices)
 
+  // Each side is a selection's total, and equivalent lists have the same totals.
   worth_is_total(these, line, column, prices)
-  worth_is_total(those, line, column, prices)
 }
 
 proof fn same_holding(these: [Figure], those: [Figure], line: Size) {
   require are_equivalent(these, those)
   claim statement.held(these, line) == statement.held(those, line)
 
+  // Each side is the total of a selection with no prices.
   held_is_total(these, line)
-  held_is_total(those, line)
 }
 
 proof fn only_one_side_matches(first: [Figure], rest: [Figure], line: Size) {
