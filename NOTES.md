@@ -1,23 +1,13 @@
 # Notes
 
 ## Open questions
-SPEC.md is silent on these. Each has the answer that the program gives today.
-
-1. **When is an intermediate currency "required"?** When currencies.csv says so. The program never picks a route from the rates that happen to be there, since a change of route between two dates would look like an exchange movement.
-2. **Which rate does an opening figure on an average line use?** The average of the earlier period in which it arose, which the figure has to name. Earlier income is never translated again at a later average.
-3. **Where does the difference go when lines use different rates?** To a translation reserve line, whose whole change is exchange movement. What rounding leaves over goes to a separate line. So the grand total opens and closes at zero, but its three middle columns only add up to zero together.
-4. **How are amounts rounded?** To the nearest unit of the reporting currency, with halves away from zero, once for each line of each branch. Nothing is rounded in an intermediate currency.
-5. **May a total's Activity and Exchange include rounding?** They do, by up to half a unit for each branch line that it covers, since totals and the group's lines add up rounded amounts. A branch with only 24, 24 and -48 yen on closing lines has no exposure, yet at the example's rates its total shows 0.01 of exchange and -0.01 of rounding. Rounding each total's exact amount would keep the two strictly apart, but those columns would no longer add up.
-6. **Should the two directions of a rate have to agree?** They aren't compared, and the one from the branch's side is used. Adding `JPY,EUR,168.09` beside the example's closing `EUR,JPY,168.09` turns 4.8 million of assets into 65 billion, with no warning. Refusing that needs a tolerance, or a rule of one direction only.
-7. **Should a reversal have to use the rate of what it reverses?** Nothing checks that. If the example's premises are sold, and the row has the day of the sale, the line closes with no yen but 49,956.25 euros. A new historical movement that's given an old date gets the old rate. And earlier income can only be moved off an average line at this period's average, which leaves a remainder too. The alternatives are to refuse such rows, or to move the remainder to the reserve.
-8. **Should input that looks incomplete or repeated be refused?** It's accepted if it balances. That includes a branch with movements but no opening figures, a branch's rows pasted in twice, and a rates.csv that's cut short inside its last rate. Catching those needs more input, such as each branch's own closing figures.
-9. **How far should the CSV report go to suit a spreadsheet?** A code such as `0100` is kept by a `'`, which Excel shows and other programs have to strip. A spreadsheet may still take `MAR12` or the period `2026-12` for a date, and keeps only 15 digits of an amount. An xlsx report would avoid all of that.
+None.
 
 ## Rules that must always hold
 1. On every line, heading and total, opening value plus activity, exchange movement and rounding equals closing value.
 2. A statement that doesn't balance is refused, even if it's out by one unit.
 3. A missing rate is never replaced by one from another period, or of another kind.
-4. On a branch's line, rounding never shows up as an exchange movement, and an exchange movement never hides in rounding. For totals and the group's lines, see question 5.
+4. On a branch's line, rounding never shows up as an exchange movement, and an exchange movement never hides in rounding. Totals and the group's lines are sums of the printed amounts, because every column has to add up.
 5. Nothing is lost or counted twice on the way up: a heading is the sum of its lines, and the group is the sum of its branches.
 6. The translated statement still balances.
 7. A refused run prints no report.
@@ -30,17 +20,20 @@ SPEC.md is silent on these. Each has the answer that the program gives today.
 - A run lists all the bad rows of the first file that has any. A file's vias, or its reserve and rounding lines, are checked once it has none. Once the files are sound it lists every imbalance, after that every missing rate, and after that every emptied historical line that has value left.
 - Value that's left is judged by the line's rounded closing value in each branch's own report. One unit is refused, even if the line had no movements or another branch's remainder cancels it. Less than half a unit is accepted.
 - An amount with more decimal places than its currency has is refused, even if they're zeros. So are exponents, plus signs and thousands separators.
+- A branch may have movements and no opening figures, as a new one does.
 - Rows for the same branch and line add up. A row of zero needs its rates like any other.
 - An opening figure's `when` has to end before the period. A movement's has to be within it, except that one on a historical line may be earlier, as depreciation of an old asset is.
-- A movement on a closing or average line uses the whole period's average, even if its `when` names one month.
+- A movement on a closing or average line uses the whole period's average, even if its `when` names one month. So does earlier income that's moved off an average line, which can leave value on the emptied line.
 - A rate that's given twice in the same direction is refused, even if the first row is itself refused for contradicting the other direction.
 - Where two directions contradict each other, the later row is the bad one, even if no figure needs the rate. Two ways of writing one period are the same date.
 - A `via` may have a `via` of its own, and the reporting currency's is followed too. A direct quote doesn't cut the route short.
+- Only currencies.csv decides a route, and never the rates that happen to be there, since a change of route between two dates would look like an exchange movement. Nothing is rounded in an intermediate currency.
 - A branch that keeps the reporting currency needs no rates.
 - Codes, names and headings are matched exactly, apart from spaces around them. Column names may be in any case and order, and extra columns are ignored.
 - A row with more or fewer cells than its header is refused, and so is a header that names a column twice.
 - An input file that's a link to somewhere outside the folder can't be read. The folder itself may be a link.
 - Lines appear in the order of lines.csv, with each heading where it's first mentioned. A line with no figures is left out.
 - A heading's or the group's rounding may be more than one unit.
-- In the CSV report, the group's rows have a blank branch, and the grand total has a blank heading. A code or name that a spreadsheet would run as a formula, or change as it would `0100`, `1.10` or `1-2`, gets a `'` before it.
+- In the CSV report, the group's rows have a blank branch, and the grand total has a blank heading. A code or name that a spreadsheet would run as a formula, or change as it would `0100`, `1.10` or `1-2`, gets a `'` before it, which other programs have to strip.
+- There's no xlsx report. A spreadsheet may still take `MAR12` or the period `2026-12` for a date, and keeps only 15 digits of an amount.
 - A CSV report that has any character outside ASCII begins with a byte-order mark, which Excel needs.
