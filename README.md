@@ -42,6 +42,15 @@ Otherwise `when` may be blank. One line must have the rule `reserve`, and one `r
 
 A disposal on a historical line needs the day of the figure that it reverses, and not the day of the sale. The run is refused if a branch's figures on such a line add up to zero in its own currency, but the line wouldn't close at zero in the reporting currency.
 
+## Mistakes that it can't catch
+The program can't tell when:
+- a rate that's given in one direction only is backwards
+- a part disposal, or a new movement on a historical line, has the wrong day
+- balanced rows are pasted in twice
+- a file is cut short in a way that still reads
+
+Each of those gives a report with wrong amounts, and no warning.
+
 ## Reading the report
 - **Activity** is the period's movements, at the rates above.
 - **Exchange** is the change in value that comes from rates, worked out in exact fractions before anything is rounded.
@@ -58,7 +67,10 @@ The proofs begin with the figures, rates and lines as they were read, and end wi
 **Refusals**
 - The branches pass the balance check exactly when each has figures, and its opening figures and its movements each add up to zero. No statement that's out of balance can be translated.
 - A figure's `when` is accepted exactly when it suits the figure's rule and the period. The figure is then assigned the rates that its rule names, and none is dated after the period.
-- Balanced statements are refused exactly when the table lacks a rate that a figure needs, of that kind and date, for some step of its route. Otherwise every branch is translated, once.
+- No table of rates holds two directions, of the same kind and date, whose product is outside 0.999 to 1.001. Once a rate has been read, it's kept out of the table exactly when it would break that rule.
+- Balanced statements can't be translated exactly when the table lacks a rate that a figure needs, of that kind and date, for some step of its route. Otherwise every branch is translated, once.
+- The translated branches are refused exactly when one has a historical line whose figures add up to zero in its own currency, but whose closing value isn't zero. No report is made with such a line.
+- Once the files have been read and the branches balance, only a missing rate or such a line refuses a run.
 - No report is written unless the translation succeeded. Once the command line is accepted, the exit code is 0 only if the report was written.
 
 **A branch's translation**
@@ -76,14 +88,14 @@ The proofs begin with the figures, rates and lines as they were read, and end wi
 
 These are sums of rounded amounts. Exchange and rounding are only proved to stay apart on a branch's own lines.
 
-The claims to read first are on `Translation` and `translate` in [src/translation.stet](src/translation.stet), and on `combine` and `rows` in [src/rollup.stet](src/rollup.stet). The lemmas are in src/proofs/. They don't show that a run ends, or that it can't panic or run out of memory.
+The claims to read first are on `Translation` and `translate` in [src/translation.stet](src/translation.stet), on `Rates` in [src/rates.stet](src/rates.stet), on `Group` in [src/pack.stet](src/pack.stet), and on `combine` and `rows` in [src/rollup.stet](src/rollup.stet). The lemmas are in src/proofs/. They don't show that a run ends, or that it can't panic or run out of memory.
 
 ## What's only tested
-- **Reading the files:** that each row becomes the figure, rate, line or period that it spells, that any bad row is listed and refuses the run, and that all branches report the same period.
+- **Reading the files:** that each row becomes the figure, rate, line or period that it spells, that any bad row, including a rate that contradicts another, is listed and refuses the run, and that all branches report the same period.
 - **Routes:** that an amount goes through each `via`, and through no other currency.
 - **Layout:** the order of lines and headings, the headings' title rows, and that no total is shown twice.
-- **Printing:** both reports, the workings and the messages, and the code that hands the proved steps' results from one to the next.
+- **Printing:** both reports, the workings and the messages, that every line with value left is listed, and the code that hands the proved steps' results from one to the next.
 
-Both reports are compared with a plain model on generated statements, in currencies with zero, two and three places. Malformed rows, routes, the order of lines and the layout of headings are tried on generated input too. The CSV report is also compared with Python's fractions on a large group.
+Both reports are compared with a plain model on generated statements, in currencies with zero, two and three places. So is the refusal of emptied lines. Malformed rows, contradicting rates, routes, the order of lines and the layout of headings are tried on generated input too. The CSV report is also compared with Python's fractions on a large group.
 
 Amounts have no size limit. Everything is held in memory: 2.3 million figures from 200 branches took about 12 seconds and 1.3 GB.
