@@ -27,8 +27,12 @@ pub data Quote { ratio: Ratio, written: Text }
 pub type Rates { pub readonly quotes: Map<Key, Quote> }
   // No two rates contradict each other, so it hardly matters which direction is used.
   claim every key, there in @quotes {
-    if @quotes.get(key.opposite()) is some(back) { is_round_trip_fair(there.ratio, back.ratio) }
+    if quote_back(@quotes, key) is some(back) { is_round_trip_fair(there.ratio, back.ratio) }
   }
+
+spec fn quote_back(quotes: Map<Key, Quote>, key: Key) -> Quote? {
+  try quotes.get(Key { basis: key.basis, source: key.target, target: key.source })
+}
 
 // Whether money that's changed at one rate, and back at the other, gains or loses at most a
 // thousandth.
@@ -73,7 +77,7 @@ fn Rates.add(edit self, key: Key, take quote: Quote) {
 
   // Only a contradiction keeps a rate out.
   claim fails
-    == ((old @quotes).get(key.opposite()) is some(back)
+    == (quote_back(old @quotes, key) is some(back)
       and not is_round_trip_fair(old quote.ratio, back.ratio))
 
   if @quotes.get(key.opposite()) is some(back) and not agree(quote.ratio, back.ratio) {
