@@ -49,7 +49,7 @@ The program can't tell when:
 - balanced rows are pasted in twice
 - a file is cut short in a way that still reads
 
-Each of those gives a report with wrong amounts, and no warning.
+Each of those can give a report with wrong amounts, and no warning.
 
 ## Reading the report
 - **Activity** is the period's movements, at the rates above.
@@ -68,7 +68,7 @@ The proofs begin with the figures, rates and lines as they were read, and end wi
 - The branches pass the balance check exactly when each has figures, and its opening figures and its movements each add up to zero. No statement that's out of balance can be translated.
 - A figure's `when` is accepted exactly when it suits the figure's rule and the period. The figure is then assigned the rates that its rule names, and none is dated after the period.
 - No table of rates holds two directions, of the same kind and date, whose product is outside 0.999 to 1.001. Once a rate has been read, it's kept out of the table exactly when it would break that rule.
-- Balanced statements can't be translated exactly when the table lacks a rate that a figure needs, of that kind and date, for some step of its route. Otherwise every branch is translated, once.
+- Translating balanced statements fails exactly when the table lacks a rate that a figure needs, of that kind and date, for some step of its route. Otherwise every branch is translated, once.
 - The translated branches are refused exactly when one has a historical line whose figures add up to zero in its own currency, but whose closing value isn't zero. No report is made with such a line.
 - Once the files have been read and the branches balance, only a missing rate or such a line refuses a run.
 - No report is written unless the translation succeeded. Once the command line is accepted, the exit code is 0 only if the report was written.
