@@ -13,17 +13,22 @@ None.
 7. A refused run prints no report.
 8. No report is made from a table in which the two directions of a rate contradict each other.
 9. In any report, a branch's historical line that closes empty in its own currency closes at zero in the reporting currency.
-10. Once the files are sound and balanced, a run is refused only for a missing rate or for value left on such a line. They aren't sound if they lack the reporting currency, or any figures for a listed branch.
+10. Once the files are sound and balanced, a run is refused only for a missing rate, for value left on such a line, for a `--next` period that doesn't begin the day after this one ends, or for `--year-end` with no retained line. They aren't sound if they lack the reporting currency, or any figures for a listed branch.
+11. A figure on the retained line keeps its rate for good, so that line has no exchange movement.
+12. With the same reporting currency and old rates, every line of every branch opens in the new folder where it closed, the reserve included. After `--year-end`, the average lines open at zero, the retained line gains exactly their unrounded value, and only the rounding line may otherwise differ.
+13. The new folder, translated untouched into the same currency, is refused for nothing but a missing rate.
+14. No existing file is ever changed, and a refused run creates nothing. A new folder that wasn't finished can't be translated.
 
 ## Other rules
 - One refused branch refuses the whole run. So does a listed branch with no figures: a dormant one sends a row of zero.
-- A run lists all the bad rows of the first file that has any. A file's vias, or its reserve and rounding lines, are checked once it has none. Once the files are sound it lists every imbalance, after that every missing rate, and after that every emptied historical line that has value left.
+- A run lists all the bad rows of the first file that has any. A file's vias, or its reserve, rounding and retained lines, are checked once it has none. Once the files are sound it lists every imbalance, after that every missing rate, and after that every emptied historical line that has value left. What's wrong with `--next` and `--year-end` is listed last, but a new folder that already exists is noticed before any file is read.
 - Value that's left is judged by the line's rounded closing value in each branch's own report. One unit is refused, even if the line had no movements or another branch's remainder cancels it. Less than half a unit is accepted.
 - An amount with more decimal places than its currency has is refused, even if they're zeros. So are exponents, plus signs and thousands separators.
 - A branch may have movements and no opening figures, as a new one does.
 - Rows for the same branch and line add up. A row of zero needs its rates like any other.
-- An opening figure's `when` has to end before the period. A movement's has to be within it, except that one on a historical line may be earlier, as depreciation of an old asset is.
-- A movement on a closing or average line uses the whole period's average, even if its `when` names one month. So does earlier income that's moved off an average line, which can leave value on the emptied line.
+- An opening figure's `when` has to end before the period. A movement's has to be within it, except that one on a historical line may be earlier, as depreciation of an old asset is. One on the retained line only has to end by the period's last day, so `average 2026` is accepted in 2026-Q4.
+- On the retained line, `when` is `average` or `historical` in lower case, one space, and a date in any of the usual forms.
+- A movement on a closing or average line uses the whole period's average, even if its `when` names one month. So does earlier income that's moved off an average line, which can leave value on the emptied line. `--year-end` leaves none.
 - A rate that's given twice in the same direction is refused, even if the first row is itself refused for contradicting the other direction.
 - Where two directions contradict each other, the later row is the bad one, even if no figure needs the rate. Two ways of writing one period are the same date.
 - A `via` may have a `via` of its own, and the reporting currency's is followed too. A direct quote doesn't cut the route short.
@@ -37,3 +42,8 @@ None.
 - In the CSV report, the group's rows have a blank branch, and the grand total has a blank heading. A code or name that a spreadsheet would run as a formula, or change as it would `0100`, `1.10` or `1-2`, gets a `'` before it, which other programs have to strip.
 - There's no xlsx report. A spreadsheet may still take `MAR12` or the period `2026-12` for a date, and keeps only 15 digits of an amount.
 - A CSV report that has any character outside ASCII begins with a byte-order mark, which Excel needs.
+- The new opening.csv goes by branch, then by line as in the report, then by first day and last day. Where those are the same, an average comes before a historical rate. Dates take their shortest form.
+- Its rows of zero are left out, once `--year-end` has moved the average lines. A branch that would have no row keeps its first.
+- The new branches.csv, opening.csv and movements.csv have only the standard columns, with no byte-order mark and no `'` before a code. So a spreadsheet that saves them may change `0100`.
+- The folder that is to hold the new one has to exist, or the run exits with 3. An empty folder or a broken link counts as a new folder that already exists.
+- If the new folder was written but the report then couldn't be, the run exits with 3 and the folder stays.
