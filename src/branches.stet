@@ -64,8 +64,9 @@ fn read_figure(
 ) -> Figure {
   code = row.required("line")
   line = lines.position(code) else fail BadRow { message: "line {code} isn't in {chart.file}" }
-  :posted(rule) = lines.lines[line].role else fail BadRow {
-    message: "line {code} is worked out by the translation, and takes no figures",
+  role = lines.lines[line].role
+  if role is :reserve | :rounding {
+    fail BadRow { message: "line {code} is worked out by the translation, and takes no figures" }
   }
 
   written = row.required("amount")
@@ -75,6 +76,9 @@ fn read_figure(
   }
 
   dated = row.cell("when")
+  :posted(rule) = role
+    else return Figure { line, units, valuation: valuation.retained(origin, dated, reported) }
+
   when: Period? = if dated.is_empty() { none } else { period.read_cell(dated) }
   Figure { line, units, valuation: valuation.choose(rule, origin, when, reported) }
 }

@@ -8,9 +8,10 @@ pub const file = "lines.csv"
 
 pub type Rule = closing | average | historical
 
-// Branches post figures to most lines. The other two take what's needed to balance the translation:
+// Branches post figures to most lines, whose rule decides their rates, and to the retained line,
+// where each figure names its own. The other two take what's needed to balance the translation:
 // `reserve` the effect of using different rates, and `rounding` the effect of rounding.
-pub type Role = posted(Rule) | reserve | rounding
+pub type Role = posted(Rule) | retained | reserve | rounding
 
 // `headings` goes from the outermost to the innermost.
 pub data Line { code: Text, name: Text, headings: List<Text>, role: Role }
@@ -48,6 +49,7 @@ pub spec fn is_gathered(lines: [Line]) -> Bool {
 pub fn Role.word(self) -> Str {
   match self {
     :posted(rule) => rule.name
+    :retained => "retained"
     :reserve => "reserve"
     :rounding => "rounding"
   }
@@ -68,15 +70,20 @@ pub fn read(text: Str) -> Chart {
   for at, line in lines { positions[line.code] = at }
   reserve = only_line(lines, :reserve)
   rounding = only_line(lines, :rounding)
+  if lines.count(line => line.role == :retained) > 1 {
+    fail sheet.Refusal { problems: ["{file}: at most one line may have the rule retained"] }
+  }
+
   Chart { lines, reserve, rounding, positions }
 }
 
 fn read_role(row: Row) -> Role {
   word = row.cell("rule")
+  if word == "retained" { return :retained }
   if word == "reserve" { return :reserve }
   if word == "rounding" { return :rounding }
   rule = Rule.from_name(word) else fail BadRow {
-    message: "the rule must be closing, average, historical, reserve or rounding",
+    message: "the rule must be closing, average, historical, retained, reserve or rounding",
   }
 
   :posted(rule)

@@ -63,7 +63,7 @@ test "a no-break space doesn't make a second heading" {
 test "bad lines are refused" {
   expect problems("a,,,closing\na,,,average\nb,,,\nc,,Assets >,closing\n" + computed) == [
     "lines.csv:3: line a is listed twice",
-    "lines.csv:4: the rule must be closing, average, historical, reserve or rounding",
+    "lines.csv:4: the rule must be closing, average, historical, retained, reserve or rounding",
     `lines.csv:5: "Assets >" has a blank heading`,
   ]
 }
@@ -72,4 +72,10 @@ test "there's one line for the reserve, and one for rounding" {
   expect problems("odd,,,rounding\n") == ["lines.csv: exactly one line must have the rule reserve"]
   expect problems(computed + "more,,,rounding\n")
     == ["lines.csv: exactly one line must have the rule rounding"]
+}
+
+test "there's at most one retained line" {
+  expect problems(computed + "kept,,,retained\n") == []
+  expect problems(computed + "kept,,,retained\nmore,,,retained\n")
+    == ["lines.csv: at most one line may have the rule retained"]
 }

@@ -430,3 +430,87 @@ test "a part disposal, an emptied average line and a sale in euros are accepted"
     ]
   })
 }
+
+// Two branches that keep lira, with last year's profit and a dividend on the retained line.
+fn with_lira(scene: fn()) {
+  with_example(() => {
+    write_file("in/branches.csv", "branch,currency,period\nIstanbul,TRY,2026\nIzmir,TRY,2026\n")
+    write_file("in/currencies.csv", "currency,decimals,via\nEUR,2,\nTRY,2,\n")
+    write_file("in/lines.csv", "line,name,heading,rule\n")
+    add_rows("lines.csv", [
+      "1000,Cash,,closing",
+      "3000,Capital,,historical",
+      "3100,Retained earnings,,retained",
+      "4000,Fees,,average",
+      "5000,Costs,,average",
+      "3900,Reserve,,reserve",
+      "9999,Rounding,,rounding",
+    ])
+    write_file("in/rates.csv", "kind,when,from,to,rate\n")
+    add_rows("rates.csv", [
+      "historical,2020-01-02,EUR,TRY,8",
+      "historical,2026-05-15,EUR,TRY,44",
+      "average,2025,EUR,TRY,36",
+      "average,2026,EUR,TRY,45",
+      "closing,2025-12-31,EUR,TRY,40",
+      "closing,2026-12-31,EUR,TRY,50",
+      "closing,2027-12-31,EUR,TRY,55",
+    ])
+    write_file("in/opening.csv", "branch,line,amount,when\n")
+    add_rows("opening.csv", [
+      "Istanbul,1000,44000000.00,",
+      "Istanbul,3000,-8000000.00,2020-01-02",
+      "Istanbul,3100,-36000000.00,average 2025",
+      "Izmir,1000,4400000.00,",
+      "Izmir,3000,-800000.00,2020-01-02",
+      "Izmir,3100,-3600000.00,average 2025",
+    ])
+    write_file("in/movements.csv", "branch,line,amount,when\n")
+    add_rows("movements.csv", [
+      "Istanbul,1000,79000000.30,",
+      "Istanbul,3100,11000000.00,historical 2026-05-15",
+      "Istanbul,4000,-135000000.15,",
+      "Istanbul,5000,44999999.85,2026-03",
+      "Izmir,1000,-3600000.00,",
+      "Izmir,5000,3600000.00,",
+    ])
+    scene()
+  })
+}
+
+test "the retained line has no exchange movement" with scenarios {
+  with_lira(() => {
+    expect branch_lines() == [
+      "Istanbul 1000 1100000.00 1755555.56 -395555.56 0.01 2460000.01",
+      "Istanbul 3000 -1000000.00 0.00 0.00 0.00 -1000000.00",
+      "Istanbul 3100 -1000000.00 250000.00 0.00 0.00 -750000.00",
+      "Istanbul 4000 0.00 -3000000.00 0.00 0.00 -3000000.00",
+      "Istanbul 5000 0.00 1000000.00 0.00 0.00 1000000.00",
+      "Istanbul 3900 900000.00 0.00 390000.00 0.00 1290000.00",
+      "Istanbul 9999 0.00 0.00 0.00 -0.01 -0.01",
+      "Izmir 1000 110000.00 -80000.00 -14000.00 0.00 16000.00",
+      "Izmir 3000 -100000.00 0.00 0.00 0.00 -100000.00",
+      "Izmir 3100 -100000.00 0.00 0.00 0.00 -100000.00",
+      "Izmir 5000 0.00 80000.00 0.00 0.00 80000.00",
+      "Izmir 3900 90000.00 0.00 14000.00 0.00 104000.00",
+      "Izmir 9999 0.00 0.00 0.00 0.00 0.00",
+    ]
+  })
+}
+
+test "a bare date on the retained line is a bad row" with scenarios {
+  with_lira(() => {
+    change("opening.csv", "-36000000.00,average 2025", "-36000000.00,2025")
+    expect run_command("in --into EUR") == refusal([
+      "opening.csv:4: a figure on the retained line needs its rate, "
+        + "such as average 2025 or historical 2026-11-16",
+    ])
+  })
+}
+
+test "the retained line may be empty and still have value" with scenarios {
+  with_lira(() => {
+    add_rows("movements.csv", ["Izmir,3100,3600000,average 2026", "Izmir,1000,-3600000,"])
+    expect branch_lines().has("Izmir 3100 -100000.00 80000.00 0.00 0.00 -20000.00")
+  })
+}

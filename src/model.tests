@@ -13,6 +13,7 @@ pub table Account | heading: Str      | rule: Str {
   debt            | "Claims"          | "closing"
   capital         | "Claims > Equity" | "historical"
   fees            | "Claims > Equity" | "average"
+  earnings        | "Claims > Equity" | "retained"
 }
 
 pub table Fixing | cells: Str {
@@ -114,6 +115,7 @@ fn World.exact(self, books: Money, account: Account) -> (Fraction, Fraction, Fra
   fixings: (Fixing, Fixing) = match account.rule {
     "closing" => (:q3_closing, :q4_average)
     "average" => (:q3_average, :q4_average)
+    "retained" => (:q3_average, :november)
     else => (:founding, :november)
   }
 

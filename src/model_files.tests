@@ -51,5 +51,7 @@ table when(rule: Str, is_opening: Bool) -> Str {
   "historical" | true  => "2020-01-15"
   "historical" | false => "2026-11-02"
   "average"    | true  => "2026-Q3"
+  "retained"   | true  => "average 2026-Q3"
+  "retained"   | false => "historical 2026-11-02"
   _            | _     => ""
 }

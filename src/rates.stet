@@ -19,6 +19,14 @@ pub Basis is Shown {
   }
 }
 
+// The first and last days that the rate is for.
+pub fn Basis.days(self) -> (Date, Date) {
+  match self {
+    :closing(day) | :historical(day) => (day, day)
+    :average(span) => (span.first, span.last)
+  }
+}
+
 pub data Key { basis: Basis, source: Text, target: Text }
 
 // One unit of the source currency buys `ratio` of the target.

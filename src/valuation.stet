@@ -88,3 +88,38 @@ fn check_timing(rule: Rule, origin: Origin, when: Period, reported: Period) {
     }
   }
 }
+
+// A figure on the retained line names its rate in `when`, and keeps it for good.
+pub fn retained(origin: Origin, when: Str, reported: Period) -> Valuation {
+  rate = read_rate(when) else fail BadRow {
+    message: "a figure on the retained line needs its rate, "
+      + "such as average 2025 or historical 2026-11-16",
+  }
+
+  keep(rate, origin, reported)
+}
+
+// Reads an average or a historical rate's name, as the workings write it.
+fn read_rate(text: Str) -> Basis? {
+  (kind, dated) = text.cut(' ')
+  span = try Period.read(try dated)
+  match kind {
+    "average" => :average(span)
+    "historical" => :historical(try span.only_day())
+    else => none
+  }
+}
+
+fn keep(rate: Basis, origin: Origin, reported: Period) -> Valuation {
+  ends = rate.days().1
+  match origin {
+    :opening => if ends >= reported.first {
+      fail BadRow { message: "an opening figure at {rate} isn't from before {reported}" }
+    }
+    :movement => if ends > reported.last {
+      fail BadRow { message: "a movement at {rate} ends after {reported}" }
+    }
+  }
+
+  Valuation { origin, entry: rate, carried: rate }
+}

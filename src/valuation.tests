@@ -41,3 +41,43 @@ test "a movement of another period is refused" {
   expect chosen(each(Rule.closing, Rule.average), :movement, when)
     == "a movement dated {when} isn't within 2026-Q4"
 }
+
+// The same, for a figure on the retained line.
+fn named(origin: Origin, when: Str) -> Text {
+  found = retained(origin, when, period_of("2026-Q4")) catch e { return e.message }
+  "{found.entry}, {found.carried}"
+}
+
+test "a retained figure keeps the rate that it names" {
+  rate = each("average 2025", "average 2026-Q3", "average 2026-09-30", "historical 2026-09-30")
+  expect named(each(Origin.all), rate) == "{rate}, {rate}"
+  expect named(:opening, "average 2025-01-01..2025-12-31") == "average 2025, average 2025"
+}
+
+test "a retained figure has to name an average or a historical rate" {
+  when = each(
+    "",
+    "2025",
+    "2025-12-31",
+    "average",
+    "Average 2025",
+    "average  2025",
+    "average 2025 2026",
+    "historical 2025",
+    "closing 2025-12-31",
+  )
+  expect named(each(Origin.all), when)
+    == "a figure on the retained line needs its rate, such as average 2025 or historical 2026-11-16"
+}
+
+test "only a retained movement may end within the period" {
+  rate = each("average 2026", "average 2026-11", "historical 2026-10-01", "historical 2026-12-31")
+  expect named(:movement, rate) == "{rate}, {rate}"
+  expect named(:opening, rate) == "an opening figure at {rate} isn't from before 2026-Q4"
+}
+
+test "no retained figure ends after the period" {
+  rate = each("average 2026-12-01..2027-01-01", "average 9999", "historical 2027-01-01")
+  expect named(:movement, rate) == "a movement at {rate} ends after 2026-Q4"
+  expect named(:opening, rate) == "an opening figure at {rate} isn't from before 2026-Q4"
+}
