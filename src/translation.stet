@@ -227,7 +227,7 @@ pub fn translate(
 }
 
 // Adds together the figures that are on the same line and use the same rates.
-fn merged(figures: [Figure]) -> List<Figure> {
+pub fn merged(figures: [Figure]) -> List<Figure> {
   claim are_equivalent(result, figures)
 
   var sums = Map<(Size, Valuation), Integer>()
