@@ -13,6 +13,9 @@ pub const file = "branches.csv"
 pub const opening_file = "opening.csv"
 pub const movements_file = "movements.csv"
 
+pub const columns: [Str] = ["branch", "currency", "period"]
+pub const figure_columns: [Str] = ["branch", "line", "amount", "when"]
+
 // A statement that hasn't been checked yet.
 data Draft { currency: Currency, figures: List<Figure> = [] }
 
@@ -21,7 +24,7 @@ pub type Branches { pub readonly period: Period, drafts: Map<Text, Draft> }
 
 pub fn read(text: Str, known: Currencies) -> Branches {
   var drafts = Map<Text, Draft>(), first_period: Period? = none
-  sheet.each_row(file, text, ["branch", "currency", "period"], row => {
+  sheet.each_row(file, text, columns, row => {
     branch = row.required("branch")
     if drafts.has(branch) { fail BadRow { message: "{branch} is listed twice" } }
     code = row.required("currency")
@@ -48,7 +51,7 @@ pub fn Branches.read_figures(edit self, origin: Origin, text: Str, lines: Chart)
   }
 
   reported = @period
-  sheet.each_row(name, text, ["branch", "line", "amount", "when"], row => {
+  sheet.each_row(name, text, figure_columns, row => {
     branch = row.required("branch")
     edit draft = @drafts.get(branch) else fail BadRow { message: "{branch} isn't in {file}" }
     draft.figures.push(read_figure(row, origin, draft.currency, reported, lines))

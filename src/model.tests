@@ -205,3 +205,46 @@ fn World.summed(self, branch: Str, rows: [Row]) -> List<Text> {
     "2026-Q4,{@into.code},{branch},{key},{cells}"
   })
 }
+
+// The next period's opening.csv.
+pub fn World.next_opening(self) -> Text {
+  var file = "branch,line,amount,when\n"
+  for books in @branches() {
+    rows = @balances(books)
+    kept = rows.filter(row => row.units != 0)
+    for row in if kept.is_empty() { [rows[0]] } else { kept } {
+      file.add("{books.name},{row.account.name},{written(row.units, books.places)},{row.when}\n")
+    }
+  }
+
+  file
+}
+
+data Balance { account: Account, when: Text, units: Int }
+
+table next_when(rule: Str, is_opening: Bool) -> Str {
+  "historical" | true  => "2020-01-15"
+  "historical" | false => "2026-11-02"
+  "average"    | true  => "2026-Q3"
+  "average"    | false => "2026-Q4"
+  "retained"   | true  => "average 2026-Q3"
+  "retained"   | false => "historical 2026-11-02"
+  _            | _     => ""
+}
+
+// A branch's rows, zeros included.
+fn World.balances(self, books: Money) -> List<Balance> {
+  var sums = Map<(Account, Text), Int>()
+  for posting in @postings().filter(one => one.books == books) {
+    for (account, sign) in [(posting.debit, 1), (posting.credit, -1)] {
+      when = next_when(account.rule, posting.is_opening)
+      sums.get_or_insert((account, when), 0) += sign * posting.units
+    }
+  }
+
+  // The report begins with equity, which the reserve's row of lines.csv mentions first. These few
+  // dates sort as they're spelled.
+  order: [Account] = [:capital, :fees, :earnings, :debt, :cash, :land]
+  rows = sums.map(((account, when), units) => Balance { account, when, units })
+  order.flat_map(account => rows.filter(row => row.account == account).sorted_by(row => row.when))
+}

@@ -1,0 +1,62 @@
+// Writes the next period's input files, from this period's.
+import csv
+import ./amount
+import ./branches
+import ./carry
+import ./chart { Role }
+import ./pack { Group, Pack }
+import ./period { Period }
+import ./rates { Basis }
+import ./sheet
+
+// `group` is the translation of `input`.
+pub fn make(input: Pack, group: Group, next: Period) -> Pack {
+  var problems = List<Text>()
+  if next.eve() != group.period.last { problems.push(wrong_start(group.period, next)) }
+  sheet.refuse_if_any(problems)
+
+  var listed = new_file(branches.columns), opening = new_file(branches.figure_columns)
+  for branch in group.branches {
+    listed.write_row([branch.branch, branch.currency.code, "{next}"])
+    for figure in carry.forward(branch.figures, next) {
+      line = group.chart.lines[figure.line]
+      units = amount.text(figure.units, branch.currency.decimals)
+      opening.write_row([branch.branch, line.code, units, when(line.role, figure.valuation.entry)])
+    }
+  }
+
+  var movements = new_file(branches.figure_columns)
+  Pack {
+    currencies: input.currencies,
+    rates: input.rates,
+    lines: input.lines,
+    branches: listed.take_text(),
+    opening: opening.take_text(),
+    movements: movements.take_text(),
+  }
+}
+
+fn wrong_start(reported: Period, next: Period) -> Text {
+  day = reported.last.plus_days(1)
+    else return "no period can follow {reported}, as it would have to begin on 10000-01-01"
+  "the period after {reported} has to begin on {day}, but {next} begins on {next.first}"
+}
+
+// This program reads these files back, so a code gets no mark for a spreadsheet, as it does in the
+// CSV report.
+fn new_file(columns: [Str]) -> csv.Writer {
+  var out = csv.Writer.for_programs(',', line_ending: :lf)
+  for column in columns { out.write_cell(column) }
+  out.end_row()
+  out
+}
+
+// What an opening figure's row has to say to be given this rate.
+fn when(role: Role, rate: Basis) -> Text {
+  if role == :retained { return "{rate}" }
+  match rate {
+    :closing(_) => ""
+    :average(span) => "{span}"
+    :historical(day) => "{day}"
+  }
+}

@@ -1,0 +1,105 @@
+import unicode
+import ./helpers { period_of, problems_of }
+import ./model { Account, World }
+import ./model_files { files_of, group_of }
+
+// The rates that 2027-Q1 closes at.
+const later_rates = "closing,2027-03-31,JPY,EUR,3\nclosing,2027-03-31,EUR,KWD,7\n"
+
+// Each line of each branch that isn't zero in this column.
+fn amounts(group: Group, column: Int) -> Map<(Text, Text), Text> {
+  var found = Map<(Text, Text), Text>()
+  for branch in group.branches {
+    for value in branch.values {
+      units = value.bridge.columns()[column]
+      if units.is_zero() { continue }
+      found[(branch.branch, group.chart.lines[value.line].code)] = "{units}"
+    }
+  }
+
+  found
+}
+
+fn openings(group: Group) -> Map<(Text, Text), Text> { amounts(group, 0) }
+
+fn closings(group: Group) -> Map<(Text, Text), Text> { amounts(group, 4) }
+
+fn check_next(world: World) {
+  this = files_of(world)
+  group = group_of(this, world) else return
+  var next = make(this, group, period_of("2027-Q1"))
+  expect next == Pack {
+    ..this,
+    branches: this.branches.replace("2026-Q4", "2027-Q1"),
+    opening: world.next_opening(),
+    movements: "branch,line,amount,when\n",
+  }
+
+  next.rates.add(later_rates)
+  expect openings(next.translate(world.into.code)) == closings(group)
+}
+
+test "the next pack matches a plain model, and opens where this one closed" (world: World) {
+  check_next(world)
+}
+
+test "so it does after a line has been emptied" (world: World, account: Account) {
+  check_next(world.emptied(account))
+}
+
+fn quoted(cell: Str) -> Text { "\"{cell.replace("\"", "\"\"")}\"" }
+
+// A pack that needs no rates. Its branch, its currency and its only line are all called `name`.
+fn pack_of(name: Str, reported: Str) -> Pack {
+  cell = quoted(name)
+  Pack {
+    currencies: "currency,decimals,via\n{cell},2,\n",
+    rates: "kind,when,from,to,rate\n",
+    lines: "line,name,heading,rule\n{cell},,,closing\n{quoted("{name}1")},,,reserve\n"
+      + "{quoted("{name}2")},,,rounding\n",
+    branches: "branch,currency,period\n{cell},{cell},{reported}\n",
+    opening: "branch,line,amount,when\n{cell},{cell},0,\n",
+    movements: "branch,line,amount,when\n",
+  }
+}
+
+fn check_name(name: Str) {
+  this = pack_of(name, "2026")
+  group = make(this, this.translate(name), period_of("2027")).translate(name)
+  branch = group.branches[0]
+  expect [branch.branch, branch.currency.code, group.chart.lines[branch.figures[0].line].code]
+    == [name, name, name]
+}
+
+test "a name that a spreadsheet or CSV treats specially reads back as it was" {
+  check_name(
+    each("0100", "'0100", "=1+1", "a, b", "\"a\"", "a\nb", "a\r\nb", "a\rb", "\u{feff}現金")
+  )
+}
+
+test "any name reads back as it was" (text: Text) {
+  name = unicode.trim(text)
+  check_name(if name.is_empty() { "blank" } else { name })
+}
+
+fn problems_after(reported: Str, next: Str) -> List<Text> {
+  this = pack_of("B", reported)
+  problems_of(() => _ = make(this, this.translate("B"), period_of(next)))
+}
+
+test "the next period may have any length" {
+  next = each("2027", "2027-Q1", "2027-01", "2027-01-01", "2027-01-01..2028-03-31")
+  expect problems_after(each("2026", "2026-12-31"), next) == []
+  expect problems_after("2028-02-28", "2028-02-29") == []
+}
+
+test "a gap or an overlap between the periods is refused" {
+  day = each("2027-01-02", "2026-12-31", "2026-01-01", "0001-01-01")
+  expect problems_after("2026", day)
+    == ["the period after 2026 has to begin on 2027-01-01, but {day} begins on {day}"]
+}
+
+test "nothing follows the calendar's last day" {
+  expect problems_after("9999", "9999-12-31")
+    == ["no period can follow 9999, as it would have to begin on 10000-01-01"]
+}
