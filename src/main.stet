@@ -1,17 +1,23 @@
-// Reads the input files, and prints the report. Nothing else uses the outside world.
+// Reads the input files, writes the next period's, and prints the report. Nothing else uses the
+// outside world.
 import cli
+import file_trees
 import io
 import system
 import ./branches
 import ./chart
 import ./csv_report
 import ./currencies
+import ./next_pack
 import ./pack { Pack }
+import ./period { Period }
 import ./rates
+import ./sheet { Refusal }
 import ./text_report
 
 const refused: u8 = 1
 const unreadable: u8 = 2
+const already_exists: u8 = 2
 const output_lost: u8 = 3
 
 type Format = text | csv
@@ -23,10 +29,16 @@ data Options {
   folder: cli.File,        // where the input files are
   into: Text,              // the reporting currency
   format: Format = :text,  // how to write the report
-}
+  next: Period?,           // the period after this one, such as 2027-Q1
+  to: cli.File?,           // a new folder for that period's input files
+} where (next is none) == (to is none), "--next and --to go together"
 
 Options is cli.Cli {
-  folder as "FOLDER", into as "--into CURRENCY", format as "--format"
+  folder as "FOLDER",
+  into as "--into CURRENCY",
+  format as "--format",
+  next as "--next PERIOD",
+  to as "--to NEW"
 }
 
 fn read_pack(folder: Path) -> Pack {
@@ -40,6 +52,24 @@ fn read_pack(folder: Path) -> Pack {
   }
 }
 
+// The folder appears whole or not at all, and never in place of anything else.
+fn save_pack(files: Pack, folder: Path) {
+  options = system.TreeOptions { max_total_bytes: Size.largest(), mode: 0o666 }
+  file_trees.save_tree_with(folder, options, (edit tree) => {
+    tree.add_file(currencies.file, add => add(files.currencies))
+    tree.add_file(rates.file, add => add(files.rates))
+    tree.add_file(chart.file, add => add(files.lines))
+    tree.add_file(branches.file, add => add(files.branches))
+    tree.add_file(branches.opening_file, add => add(files.opening))
+    tree.add_file(branches.movements_file, add => add(files.movements))
+  })
+}
+
+fn refuse(refusal: Refusal) -> u8 {
+  for problem in refusal.problems { Log.line("translate: {system.unquoted_line(problem)}") }
+  refused
+}
+
 fn main() -> u8 {
   // Nothing is printed unless every statement was translated.
   claim before io.write_stdout(_) { Pack.translate returned _ }
@@ -49,13 +79,28 @@ fn main() -> u8 {
   claim if result == 0 { io.write_stdout returned _ or cli.report called }
 
   options = cli.read<Options>("translate", reject_repeats: true) catch e { return cli.report(e) }
+  if options.to is some(new) {
+    is_taken = io.exists(new.path()) catch e { return io.report(output_lost, "translate: {e}") }
+    if is_taken {
+      return io.report(already_exists, "translate: {new} already exists")
+    }
+  }
+
   input = read_pack(options.folder.path()) catch e {
     return io.report(unreadable, "translate: {e}")
   }
 
-  group = input.translate(options.into) catch refusal {
-    for problem in refusal.problems { Log.line("translate: {system.unquoted_line(problem)}") }
-    return refused
+  group = input.translate(options.into) catch refusal { return refuse(refusal) }
+  if options.next is some(next) and options.to is some(new) {
+    files = next_pack.make(input, group, next) catch refusal { return refuse(refusal) }
+    save_pack(files, new.path()) catch e {
+      // Another run may have made it in the meantime.
+      if e.code == "exists" {
+        return io.report(already_exists, "translate: {new} already exists")
+      }
+
+      return io.report(output_lost, "translate: {new} couldn't be written: {e}")
+    }
   }
 
   report = match options.format {

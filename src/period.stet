@@ -21,22 +21,26 @@ fn number(text: Str, digits: Int) -> Int? {
   Int.of(try text.parse_digits(10))
 }
 
-// Reads any of the forms in `examples`.
-pub fn Period.read(text: Str) -> Period? {
-  if text.cut_text("..") is (first, some(last)) {
-    return between(try Date.parse(first), try Date.parse(last))
+pub Period is FromText {
+  misfit = "must be a period such as {examples}"
+
+  // Reads any of the forms in `examples`.
+  fn read(text: Str) -> Period? {
+    if text.cut_text("..") is (first, some(last)) {
+      return between(try Date.parse(first), try Date.parse(last))
+    }
+
+    if Date.parse(text) is some(day) { return between(day, day) }
+
+    (year_digits, rest) = text.cut('-')
+    year = try number(year_digits, 4)
+    part = rest else return months(year, 1, 12)
+    if part.strip_prefix("Q") is some(quarter) {
+      return months(year, 3 * (try number(quarter, 1)) - 2, 3)
+    }
+
+    months(year, try number(part, 2), 1)
   }
-
-  if Date.parse(text) is some(day) { return between(day, day) }
-
-  (year_digits, rest) = text.cut('-')
-  year = try number(year_digits, 4)
-  part = rest else return months(year, 1, 12)
-  if part.strip_prefix("Q") is some(quarter) {
-    return months(year, 3 * (try number(quarter, 1)) - 2, 3)
-  }
-
-  months(year, try number(part, 2), 1)
 }
 
 pub fn read_cell(text: Str) -> Period {
