@@ -1,5 +1,6 @@
 // Carries a branch's figures into the next period, in the branch's own currency.
 import time { Date }
+import ./chart { Chart }
 import ./period { Period }
 import ./rates { Basis }
 import ./statement { Figure }
@@ -11,6 +12,14 @@ pub fn forward(figures: [Figure], next: Period) -> List<Figure> {
   var sums = translation.merged(figures.map(figure => reopened(figure, next)))
   sums.sort_by(figure => (figure.line, rank(figure.valuation.entry)))
   without_zeros(sums)
+}
+
+// Moves the average lines' figures to the retained line. Each keeps its rate, and so its value.
+pub fn close_year(figures: [Figure], lines: Chart, retained: Size) -> List<Figure> {
+  figures.map(figure => {
+    is_profit = lines.lines[figure.line].role == :posted(:average)
+    Figure { ..figure, line: if is_profit { retained } else { figure.line } }
+  })
 }
 
 // A figure opens at the rate that it closed at, which is why its value doesn't jump.

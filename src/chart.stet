@@ -22,6 +22,7 @@ pub type Chart {
   pub readonly lines: List<Line>,
   pub readonly reserve: Size,
   pub readonly rounding: Size,
+  pub readonly retained: Size?,
   positions: Map<Text, Size>,
 }
   claim is_gathered(@lines)
@@ -74,7 +75,8 @@ pub fn read(text: Str) -> Chart {
     fail sheet.Refusal { problems: ["{file}: at most one line may have the rule retained"] }
   }
 
-  Chart { lines, reserve, rounding, positions }
+  retained = lines.find_where(line => line.role == :retained)
+  Chart { lines, reserve, rounding, retained, positions }
 }
 
 fn read_role(row: Row) -> Role {

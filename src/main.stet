@@ -31,7 +31,10 @@ data Options {
   format: Format = :text,  // how to write the report
   next: Period?,           // the period after this one, such as 2027-Q1
   to: cli.File?,           // a new folder for that period's input files
-} where (next is none) == (to is none), "--next and --to go together"
+  year_end: Bool,          // move the average lines to the retained line there
+}
+  where (next is none) == (to is none), "--next and --to go together",
+    not year_end or next is not none, "--year-end needs --next and --to"
 
 Options is cli.Cli {
   folder as "FOLDER",
@@ -92,7 +95,10 @@ fn main() -> u8 {
 
   group = input.translate(options.into) catch refusal { return refuse(refusal) }
   if options.next is some(next) and options.to is some(new) {
-    files = next_pack.make(input, group, next) catch refusal { return refuse(refusal) }
+    files = next_pack.make(input, group, next, options.year_end) catch refusal {
+      return refuse(refusal)
+    }
+
     save_pack(files, new.path()) catch e {
       // Another run may have made it in the meantime.
       if e.code == "exists" {

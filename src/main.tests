@@ -285,8 +285,8 @@ fn with_round_rates(scene: fn()) {
 }
 
 // Each line of each branch in the CSV report, with its five amounts in euros.
-fn branch_lines() -> List<Text> {
-  run = run_command("in --into EUR --format csv")
+fn branch_lines(folder: Str = "in") -> List<Text> {
+  run = run_command("{folder} --into EUR --format csv")
   expect (run.exit_code, run.stderr) == (0, "")
   rows = csv.rows(run.stdout, ',').filter(row => row[3] == "line" and not row[2].is_empty())
   rows.map(row => "{row[2]} {row[5]} {row[8..].join(" ")}")
@@ -574,7 +574,14 @@ test "the new folder needs no new rate, and has exact copies of three files" wit
 }
 
 test "options that don't go together, or a bad period, exit with 2" with scenarios {
-  options = each("--next 2027-Q1", "--to next", "--next 2027-Q5 --to next")
+  options = each(
+    "--next 2027-Q1",
+    "--to next",
+    "--next 2027-Q5 --to next",
+    "--year-end",
+    "--year-end --next 2027-Q1",
+    "--year-end --to next",
+  )
   with_example(() => {
     run = run_in_vain("in --into EUR {options}")
     expect (run.exit_code, run.stdout) == (2, "")
@@ -633,5 +640,50 @@ test "the new folder is whole or missing, whenever the run is cut short" with sc
 test "two runs that name the same new folder don't mix their files" with scenarios {
   with_example(() => {
     scenarios.check_concurrent(start_next, "in --into EUR --next 2027 --to next", busy: ["busy"])
+  })
+}
+
+const end_year = "in --into EUR --next 2027 --to next --year-end"
+
+test "the year's profit goes to the retained line, and keeps its value" with scenarios {
+  with_lira(() => {
+    expect run_command("{end_year} --format csv") == run_command("in --into EUR --format csv")
+    expect branch_lines("next") == [
+      "Istanbul 1000 2460000.01 0.00 -223636.36 -0.01 2236363.64",
+      "Istanbul 3000 -1000000.00 0.00 0.00 0.00 -1000000.00",
+      "Istanbul 3100 -2750000.01 0.00 0.00 0.00 -2750000.01",
+      "Istanbul 3900 1290000.00 0.00 223636.36 0.00 1513636.36",
+      "Istanbul 9999 0.00 0.00 0.00 0.01 0.01",
+      "Izmir 1000 16000.00 0.00 -1454.55 0.00 14545.45",
+      "Izmir 3000 -100000.00 0.00 0.00 0.00 -100000.00",
+      "Izmir 3100 -20000.00 0.00 0.00 0.00 -20000.00",
+      "Izmir 3900 104000.00 0.00 1454.55 0.00 105454.55",
+      "Izmir 9999 0.00 0.00 0.00 0.00 0.00",
+    ]
+  })
+}
+
+test "profit joins the retained rows at its rate, before zeros are left out" with scenarios {
+  with_lira(() => {
+    add_rows("opening.csv", ["Izmir,5000,3600000,2025", "Izmir,1000,-3600000,"])
+    expect run_command(end_year).exit_code == 0
+    expect read_file("next/opening.csv")?.lines() == [
+      "branch,line,amount,when",
+      "Istanbul,1000,123000000.30,",
+      "Istanbul,3000,-8000000.00,2020-01-02",
+      "Istanbul,3100,-36000000.00,average 2025",
+      "Istanbul,3100,-90000000.30,average 2026",
+      "Istanbul,3100,11000000.00,historical 2026-05-15",
+      "Izmir,1000,-2800000.00,",
+      "Izmir,3000,-800000.00,2020-01-02",
+      "Izmir,3100,3600000.00,average 2026",
+    ]
+  })
+}
+
+test "a year can't be closed without a retained line" with scenarios {
+  with_example(() => {
+    expect run_in_vain("{start_next} --year-end")
+      == refusal(["--year-end needs a line with the rule retained in lines.csv"])
   })
 }

@@ -206,11 +206,16 @@ fn World.summed(self, branch: Str, rows: [Row]) -> List<Text> {
   })
 }
 
+// What a branch's retained line opens at after the year end, which is rounded only once.
+pub fn World.retained_with_profit(self, books: Money) -> Int {
+  @exact(books, :earnings).2.plus(@exact(books, :fees).2).nearest()
+}
+
 // The next period's opening.csv.
-pub fn World.next_opening(self) -> Text {
+pub fn World.next_opening(self, is_year_end: Bool) -> Text {
   var file = "branch,line,amount,when\n"
   for books in @branches() {
-    rows = @balances(books)
+    rows = @balances(books, is_year_end)
     kept = rows.filter(row => row.units != 0)
     for row in if kept.is_empty() { [rows[0]] } else { kept } {
       file.add("{books.name},{row.account.name},{written(row.units, books.places)},{row.when}\n")
@@ -233,12 +238,18 @@ table next_when(rule: Str, is_opening: Bool) -> Str {
 }
 
 // A branch's rows, zeros included.
-fn World.balances(self, books: Money) -> List<Balance> {
+fn World.balances(self, books: Money, is_year_end: Bool) -> List<Balance> {
   var sums = Map<(Account, Text), Int>()
   for posting in @postings().filter(one => one.books == books) {
     for (account, sign) in [(posting.debit, 1), (posting.credit, -1)] {
       when = next_when(account.rule, posting.is_opening)
-      sums.get_or_insert((account, when), 0) += sign * posting.units
+      key: (Account, Text) = if is_year_end and account == :fees {
+        (:earnings, "average {when}")
+      } else {
+        (account, when)
+      }
+
+      sums.get_or_insert(key, 0) += sign * posting.units
     }
   }
 

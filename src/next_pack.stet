@@ -10,15 +10,25 @@ import ./rates { Basis }
 import ./sheet
 
 // `group` is the translation of `input`.
-pub fn make(input: Pack, group: Group, next: Period) -> Pack {
+pub fn make(input: Pack, group: Group, next: Period, is_year_end: Bool) -> Pack {
   var problems = List<Text>()
   if next.eve() != group.period.last { problems.push(wrong_start(group.period, next)) }
+  if is_year_end and group.chart.retained is none {
+    problems.push("--year-end needs a line with the rule retained in {chart.file}")
+  }
+
   sheet.refuse_if_any(problems)
 
   var listed = new_file(branches.columns), opening = new_file(branches.figure_columns)
   for branch in group.branches {
     listed.write_row([branch.branch, branch.currency.code, "{next}"])
-    for figure in carry.forward(branch.figures, next) {
+    closed = if is_year_end and group.chart.retained is some(retained) {
+      carry.close_year(branch.figures, group.chart, retained)
+    } else {
+      branch.figures
+    }
+
+    for figure in carry.forward(closed, next) {
       line = group.chart.lines[figure.line]
       units = amount.text(figure.units, branch.currency.decimals)
       opening.write_row([branch.branch, line.code, units, when(line.role, figure.valuation.entry)])

@@ -24,27 +24,37 @@ fn openings(group: Group) -> Map<(Text, Text), Text> { amounts(group, 0) }
 
 fn closings(group: Group) -> Map<(Text, Text), Text> { amounts(group, 4) }
 
-fn check_next(world: World) {
+fn check_next(world: World, is_year_end: Bool) {
   this = files_of(world)
   group = group_of(this, world) else return
-  var next = make(this, group, period_of("2027-Q1"))
+  var next = make(this, group, period_of("2027-Q1"), is_year_end)
   expect next == Pack {
     ..this,
     branches: this.branches.replace("2026-Q4", "2027-Q1"),
-    opening: world.next_opening(),
+    opening: world.next_opening(is_year_end),
     movements: "branch,line,amount,when\n",
   }
 
   next.rates.add(later_rates)
-  expect openings(next.translate(world.into.code)) == closings(group)
+  var opened = openings(next.translate(world.into.code)), expected = closings(group)
+  if is_year_end {
+    opened.retain((key, _) => key.1 != "odd")
+    expected.retain((key, _) => not ["fees", "earnings", "odd"].has(key.1))
+    for books in world.branches() {
+      kept = world.retained_with_profit(books)
+      if kept != 0 { expected[(books.name, "earnings")] = "{kept}" }
+    }
+  }
+
+  expect opened == expected
 }
 
 test "the next pack matches a plain model, and opens where this one closed" (world: World) {
-  check_next(world)
+  check_next(world, is_year_end: each(false, true))
 }
 
 test "so it does after a line has been emptied" (world: World, account: Account) {
-  check_next(world.emptied(account))
+  check_next(world.emptied(account), is_year_end: each(false, true))
 }
 
 fn quoted(cell: Str) -> Text { "\"{cell.replace("\"", "\"\"")}\"" }
@@ -65,7 +75,7 @@ fn pack_of(name: Str, reported: Str) -> Pack {
 
 fn check_name(name: Str) {
   this = pack_of(name, "2026")
-  group = make(this, this.translate(name), period_of("2027")).translate(name)
+  group = make(this, this.translate(name), period_of("2027"), is_year_end: false).translate(name)
   branch = group.branches[0]
   expect [branch.branch, branch.currency.code, group.chart.lines[branch.figures[0].line].code]
     == [name, name, name]
@@ -82,9 +92,9 @@ test "any name reads back as it was" (text: Text) {
   check_name(if name.is_empty() { "blank" } else { name })
 }
 
-fn problems_after(reported: Str, next: Str) -> List<Text> {
+fn problems_after(reported: Str, next: Str, is_year_end: Bool = false) -> List<Text> {
   this = pack_of("B", reported)
-  problems_of(() => _ = make(this, this.translate("B"), period_of(next)))
+  problems_of(() => _ = make(this, this.translate("B"), period_of(next), is_year_end))
 }
 
 test "the next period may have any length" {
@@ -102,4 +112,11 @@ test "a gap or an overlap between the periods is refused" {
 test "nothing follows the calendar's last day" {
   expect problems_after("9999", "9999-12-31")
     == ["no period can follow 9999, as it would have to begin on 10000-01-01"]
+}
+
+test "a wrong period and a missing retained line are both listed" {
+  expect problems_after("2026", "2028", is_year_end: true) == [
+    "the period after 2026 has to begin on 2027-01-01, but 2028 begins on 2028-01-01",
+    "--year-end needs a line with the rule retained in lines.csv",
+  ]
 }
