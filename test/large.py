@@ -1,6 +1,7 @@
 #!/usr/bin/env python3
 """Runs the built program, $PROGRAM, on a large group, and checks each line of each branch against
-Python's own fractions. One line of each branch has ten years of daily historical rates.
+Python's own fractions. One line of each branch has ten years of daily historical rates. Then it
+starts the next year, and checks that each line opens where it closed.
 
 Usage: large.py [BRANCHES]. It writes its input in the current folder."""
 import csv
@@ -97,14 +98,28 @@ for name, rows in files.items():
     with open(f"{name}.csv", "w") as file:
         file.write("\n".join(rows) + "\n")
 
-command = [os.environ["PROGRAM"], ".", "--into", "EUR"]
-subprocess.run(command, check=True, stdout=subprocess.DEVNULL)
-report = subprocess.run(command + ["--format", "csv"], check=True, stdout=subprocess.PIPE, text=True)
-found = {}
-for row in csv.DictReader(io.StringIO(report.stdout)):
-    amounts = [int(row[column].replace(".", "")) for column in COLUMNS]
-    assert sum(amounts[:4]) == amounts[4], row
-    if row["branch"] and row["row"] == "line":
-        found[row["branch"], row["line"]] = amounts
+
+def run(folder, *options):
+    command = [os.environ["PROGRAM"], folder, "--into", "EUR", *options]
+    return subprocess.run(command, check=True, stdout=subprocess.PIPE, text=True).stdout
+
+
+def branch_lines(folder):
+    found = {}
+    for row in csv.DictReader(io.StringIO(run(folder, "--format", "csv"))):
+        amounts = [int(row[column].replace(".", "")) for column in COLUMNS]
+        assert sum(amounts[:4]) == amounts[4], row
+        if row["branch"] and row["row"] == "line":
+            found[row["branch"], row["line"]] = amounts
+    return found
+
+
+run(".", "--next", "2027", "--to", "next")
+found = branch_lines(".")
 for key in found.keys() | expected.keys():
     assert found.get(key) == expected.get(key), (key, found.get(key), expected.get(key))
+
+with open("next/rates.csv", "a") as file:
+    file.writelines(f"closing,2027-12-31,{code},USD,1.5\n" for code in ["EUR", *PLACES])
+opened = {key: row[0] for key, row in branch_lines("next").items() if row[0]}
+assert opened == {key: row[4] for key, row in expected.items() if row[4]}

@@ -7,6 +7,18 @@ cp -R "$tests/../example" in
 "$PROGRAM" in --into EUR > out
 diff "$tests/example.txt" out
 
+# A file can't grow past the limit, so the new folder can't be written, and nothing is left of it.
+code=0
+(ulimit -f 0; "$PROGRAM" in --into EUR --next 2027-Q1 --to next > /dev/null 2>&1) || code=$?
+test "$code" = 3
+test "$(ls -A | tr "\n" " ")" = "in out "
+
+# The rest of the team can read the new folder.
+(umask 022; "$PROGRAM" in --into EUR --next 2027-Q1 --to next > out)
+diff "$tests/example.txt" out
+ls -ld next | grep -q '^drwxr-.r-x'
+ls -l next/opening.csv | grep -q '^-rw-r--r--'
+
 echo 'Tokyo,1000,1,' >> in/movements.csv
 code=0
 "$PROGRAM" in --into EUR > out 2> err || code=$?
