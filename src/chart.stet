@@ -28,6 +28,10 @@ pub type Chart {
   claim is_gathered(@lines)
   claim @reserve < @lines.size and @lines[@reserve].role == :reserve
   claim @rounding < @lines.size and @lines[@rounding].role == :rounding
+  claim match @retained {
+    some(at) => at < @lines.size and @lines[at].role == :retained
+    none => every line in @lines { line.role != :retained }
+  }
   claim every code, at in @positions { at < @lines.size and @lines[at].code == code }
 
 // Whether the line is under this heading, or under one of its subheadings.

@@ -81,6 +81,11 @@ fn main() -> u8 {
   // Nor does a run that printed no report pass for a good one, unless it only printed the help.
   claim if result == 0 { io.write_stdout returned _ or cli.report called }
 
+  // A refused run creates nothing, and no report follows a new folder that couldn't be written.
+  claim before save_pack(_, _) { Pack.translate returned _ and next_pack.make returned _ }
+  claim if next_pack.make failed or save_pack failed { io.write_stdout never called }
+  claim never uses files except [files.read, save_pack]
+
   options = cli.read<Options>("translate", reject_repeats: true) catch e { return cli.report(e) }
   if options.to is some(new) {
     is_taken = io.exists(new.path()) catch e { return io.report(output_lost, "translate: {e}") }

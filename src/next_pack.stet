@@ -11,6 +11,15 @@ import ./sheet
 
 // `group` is the translation of `input`.
 pub fn make(input: Pack, group: Group, next: Period, is_year_end: Bool) -> Pack {
+  spec follows = next.first.day_number() == group.period.last.day_number() + 1
+  spec has_retained = any line in group.chart.lines { line.role == :retained }
+  claim succeeds == (follows and (has_retained or not is_year_end))
+  claim if succeeds {
+    result.currencies == input.currencies
+      and result.rates == input.rates
+      and result.lines == input.lines
+  }
+
   var problems = List<Text>()
   if next.eve() != group.period.last { problems.push(wrong_start(group.period, next)) }
   if is_year_end and group.chart.retained is none {

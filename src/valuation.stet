@@ -91,6 +91,13 @@ fn check_timing(rule: Rule, origin: Origin, when: Period, reported: Period) {
 
 // A figure on the retained line names its rate in `when`, and keeps it for good.
 pub fn retained(origin: Origin, when: Str, reported: Period) -> Valuation {
+  // It's never translated again, and no rate comes from after the period.
+  claim if succeeds {
+    result.carried == result.entry and result.entry is not :closing(_)
+  }
+
+  claim if succeeds { last_day(result.entry) <= reported.last.day_number() }
+
   rate = read_rate(when) else fail BadRow {
     message: "a figure on the retained line needs its rate, "
       + "such as average 2025 or historical 2026-11-16",
@@ -111,6 +118,13 @@ fn read_rate(text: Str) -> Basis? {
 }
 
 fn keep(rate: Basis, origin: Origin, reported: Period) -> Valuation {
+  claim succeeds == match origin {
+    :opening => last_day(rate) < reported.first.day_number()
+    :movement => last_day(rate) <= reported.last.day_number()
+  }
+
+  claim if succeeds { result == Valuation { origin, entry: rate, carried: rate } }
+
   ends = rate.days().1
   match origin {
     :opening => if ends >= reported.first {
