@@ -1,21 +1,97 @@
 // Carries a branch's figures into the next period, in the branch's own currency.
+part proofs/carry
+
 import time { Date }
 import ./chart { Chart }
 import ./period { Period }
+import ./pricing { Prices }
 import ./rates { Basis }
 import ./statement { Figure }
-import ./translation
+import ./translation { worth }
 import ./valuation { Valuation }
 
 // The next period's opening figures: one for each line and rate, by line and then by date.
 pub fn forward(figures: [Figure], next: Period) -> List<Figure> {
-  var sums = translation.merged(figures.map(figure => reopened(figure, next)))
-  sums.sort_by(figure => (figure.line, rank(figure.valuation.entry)))
-  without_zeros(sums)
+  // Whatever the rates are, each line opens with exactly the value that it closed with. So do all
+  // of them together, which is what the reserve is worked out from.
+  claim every prices: Prices {
+    every line: Size? {
+      worth(result, line, :opening, prices) == worth(figures, line, :closing, prices)
+    }
+  }
+
+  // In its own currency the branch has what it had, and still has a statement that balances.
+  claim every line: Size {
+    statement.held(result, line) == statement.held(figures, line)
+  }
+
+  claim statement.balance(result) == statement.balance(figures)
+  claim result.is_empty() == figures.is_empty()
+
+  opening = figures.map(figure => reopened(figure, next))
+  sums = translation.merged(opening)
+  spec unordered = sums
+  ordered = sums.sorted_by(figure => (figure.line, rank(figure.valuation.entry)))
+  kept = without_zeros(ordered)
+  prove every prices: Prices {
+    every line: Size? {
+      worth(kept, line, :opening, prices) == worth(figures, line, :closing, prices)
+    }
+  } by {
+    reopening_keeps_worth(opening, figures, line, prices)
+    translation.same_worth(unordered, opening, line, :opening, prices)
+    prove worth(ordered, line, :opening, prices) == worth(unordered, line, :opening, prices)
+  }
+
+  prove every line: Size { statement.held(kept, line) == statement.held(figures, line) } by {
+    translation.same_holding(unordered, opening, line)
+  }
+
+  prove statement.balance(kept) == statement.balance(figures) by {
+    prove statement.balance(opening) == statement.balance(figures)
+    translation.same_balance(unordered, opening)
+    prove statement.balance(ordered) == statement.balance(unordered)
+  }
+
+  kept
+}
+
+// What the average lines close with before any rounding, in grains.
+spec fn profit(figures: [Figure], lines: Chart, prices: Prices) -> Int {
+  figures.sum(figure => if is_average(figure.line, lines) {
+    prices.worth(figure, :closing)
+  } else {
+    0
+  })
+}
+
+spec fn is_average(line: Size, lines: Chart) -> Bool {
+  lines.lines.get(line)?.role == :posted(:average)
 }
 
 // Moves the average lines' figures to the retained line. Each keeps its rate, and so its value.
 pub fn close_year(figures: [Figure], lines: Chart, retained: Size) -> List<Figure> {
+  proved require lines.lines.get(retained)?.role == :retained
+
+  // The average lines are emptied, and the retained line gains exactly their value. No other line
+  // changes, and nor does the reserve.
+  claim every figure in result { not is_average(figure.line, lines) }
+  claim every prices: Prices {
+    worth(result, retained, :closing, prices)
+      == worth(figures, retained, :closing, prices) + profit(figures, lines, prices)
+  }
+
+  claim every prices: Prices {
+    every line: Size? {
+      if line is none
+          or (line is some(other) and other != retained and not is_average(other, lines)) {
+        worth(result, line, :closing, prices) == worth(figures, line, :closing, prices)
+      }
+    }
+  }
+
+  claim result.size == figures.size and statement.balance(result) == statement.balance(figures)
+
   figures.map(figure => {
     is_profit = lines.lines[figure.line].role == :posted(:average)
     Figure { ..figure, line: if is_profit { retained } else { figure.line } }
@@ -37,6 +113,19 @@ fn rank(rate: Basis) -> (Date, Date, Bool) {
 
 // A branch with no figures would be refused, so it keeps its first.
 fn without_zeros(figures: [Figure]) -> List<Figure> {
+  claim every prices: Prices {
+    every line: Size? {
+      worth(result, line, :opening, prices) == worth(figures, line, :opening, prices)
+    }
+  }
+
+  claim every line: Size {
+    statement.held(result, line) == statement.held(figures, line)
+  }
+
+  claim statement.balance(result) == statement.balance(figures)
+  claim result.is_empty() == figures.is_empty()
+
   kept = figures.filter(figure => not figure.units.is_zero())
   if kept.is_empty() { figures.first_items(1) } else { kept }
 }

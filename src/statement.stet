@@ -23,6 +23,9 @@ pub spec fn net(figures: [Figure], origin: Origin) -> Int {
   figures.sum(figure => if figure.valuation.origin == origin { figure.units.value() } else { 0 })
 }
 
+// How far all the debits are above all the credits.
+pub spec fn balance(figures: [Figure]) -> Int { figures.sum(figure => figure.units.value()) }
+
 // What a line closes with in the branch's own currency.
 pub spec fn held(figures: [Figure], line: Size) -> Int {
   figures.sum(figure => if figure.line == line { figure.units.value() } else { 0 })

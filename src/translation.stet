@@ -129,6 +129,7 @@ pub spec fn Translation.translates(
     and @route.last() == target.code
     and @is_priced_by(source, target, known)
     and are_values_of(@values, source.figures, @prices, lines)
+    and are_equivalent(@figures, source.figures)
     and every line: Size {
       statement.held(@figures, line) == statement.held(source.figures, line)
     }

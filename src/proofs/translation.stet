@@ -58,17 +58,25 @@ proof fn held_is_total(figures: [Figure], line: Size) {
     == Selection { line, column: :closing, prices: none }.total(figures)
 }
 
-spec fn are_alike(a: Figure, b: Figure) -> Bool { a.line == b.line and a.valuation == b.valuation }
+pub spec fn are_alike(a: Figure, b: Figure) -> Bool {
+  a.line == b.line and a.valuation == b.valuation
+}
 
 // Whether the two lists use the same lines and rates, and are worth the same at any prices.
-spec fn are_equivalent(these: [Figure], those: [Figure]) -> Bool {
+pub spec fn are_equivalent(these: [Figure], those: [Figure]) -> Bool {
   opaque
   these.all(this => those.any(that => are_alike(this, that)))
     and those.all(that => these.any(this => are_alike(this, that)))
     and every part: Selection { part.total(these) == part.total(those) }
 }
 
-proof fn same_worth(these: [Figure], those: [Figure], line: Size?, column: Column, prices: Prices) {
+pub proof fn same_worth(
+  these: [Figure],
+  those: [Figure],
+  line: Size?,
+  column: Column,
+  prices: Prices,
+) {
   require are_equivalent(these, those)
   claim worth(these, line, column, prices) == worth(those, line, column, prices)
 
@@ -76,12 +84,21 @@ proof fn same_worth(these: [Figure], those: [Figure], line: Size?, column: Colum
   worth_is_total(these, line, column, prices)
 }
 
-proof fn same_holding(these: [Figure], those: [Figure], line: Size) {
+pub proof fn same_holding(these: [Figure], those: [Figure], line: Size) {
   require are_equivalent(these, those)
   claim statement.held(these, line) == statement.held(those, line)
 
   // Each side is the total of a selection with no prices.
   held_is_total(these, line)
+}
+
+pub proof fn same_balance(these: [Figure], those: [Figure]) {
+  require are_equivalent(these, those)
+  claim statement.balance(these) == statement.balance(those)
+
+  all = Selection { line: none, column: :closing, prices: none }
+  prove statement.balance(these) == all.total(these)
+  prove statement.balance(those) == all.total(those)
 }
 
 proof fn only_one_side_matches(first: [Figure], rest: [Figure], line: Size) {
