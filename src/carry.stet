@@ -20,7 +20,7 @@ pub fn forward(figures: [Figure], next: Period) -> List<Figure> {
     }
   }
 
-  // In its own currency the branch has what it had, and still has a statement that balances.
+  // In its own currency the branch has just what it had, and it isn't left without figures.
   claim every line: Size {
     statement.held(result, line) == statement.held(figures, line)
   }
@@ -29,31 +29,10 @@ pub fn forward(figures: [Figure], next: Period) -> List<Figure> {
   claim result.is_empty() == figures.is_empty()
 
   opening = figures.map(figure => reopened(figure, next))
-  sums = translation.merged(opening)
-  spec unordered = sums
-  ordered = sums.sorted_by(figure => (figure.line, rank(figure.valuation.entry)))
-  kept = without_zeros(ordered)
-  prove every prices: Prices {
-    every line: Size? {
-      worth(kept, line, :opening, prices) == worth(figures, line, :closing, prices)
-    }
-  } by {
-    reopening_keeps_worth(opening, figures, line, prices)
-    translation.same_worth(unordered, opening, line, :opening, prices)
-    prove worth(ordered, line, :opening, prices) == worth(unordered, line, :opening, prices)
-  }
-
-  prove every line: Size { statement.held(kept, line) == statement.held(figures, line) } by {
-    translation.same_holding(unordered, opening, line)
-  }
-
-  prove statement.balance(kept) == statement.balance(figures) by {
-    prove statement.balance(opening) == statement.balance(figures)
-    translation.same_balance(unordered, opening)
-    prove statement.balance(ordered) == statement.balance(unordered)
-  }
-
-  kept
+  var sums = translation.merged(opening)
+  sums.sort_by(figure => (figure.line, rank(figure.valuation.entry)))
+  proof reopening_loses_nothing(sums, opening, figures)
+  without_zeros(sums)
 }
 
 // What the average lines close with before any rounding, in grains.

@@ -1,14 +1,29 @@
-// Why moving figures and leaving out zeros loses none of their worth.
+// Why reopening figures, and then merging and sorting them, loses none of their worth.
 part of carry
 
-proof fn reopening_keeps_worth(reopened: [Figure], figures: [Figure], line: Size?, prices: Prices) {
-  require reopened.size == figures.size
+proof fn reopening_loses_nothing(sums: [Figure], opening: [Figure], figures: [Figure]) {
+  require translation.are_equivalent(sums, opening), opening.size == figures.size
   require every at, figure in figures {
-    reopened[at].line == figure.line
-      and reopened[at].units == figure.units
-      and reopened[at].valuation.origin == :opening
-      and reopened[at].valuation.entry == figure.valuation.carried
+    opening[at].line == figure.line
+      and opening[at].units == figure.units
+      and opening[at].valuation.origin == :opening
+      and opening[at].valuation.entry == figure.valuation.carried
   }
 
-  claim worth(reopened, line, :opening, prices) == worth(figures, line, :closing, prices)
+  claim every prices: Prices {
+    every line: Size? {
+      worth(sums, line, :opening, prices) == worth(figures, line, :closing, prices)
+    }
+  } by {
+    translation.same_worth(sums, opening, line, :opening, prices)
+    prove worth(opening, line, :opening, prices) == worth(figures, line, :closing, prices)
+  }
+
+  claim every line: Size { statement.held(sums, line) == statement.held(figures, line) } by {
+    translation.same_holding(sums, opening, line)
+  }
+
+  claim statement.balance(sums) == statement.balance(figures) by {
+    translation.same_balance(sums, opening)
+  }
 }
