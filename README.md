@@ -17,7 +17,7 @@ Assets
 Total Assets                             4,561,304.99   249,361.42   8,229.85      0.01   4,818,896.27
 ```
 
-It exits with 1 if the input is refused, and then lists the problems and prints no report. It exits with 2 for a wrong command line or a file that can't be read, and with 3 if the report couldn't be written.
+It exits with 1 if the input is refused, and then lists the problems and prints no report. It exits with 2 for a wrong command line, a file that can't be read or a new folder that already exists, and with 3 if the new folder or the report couldn't be written.
 
 ## Input
 The folder holds six CSV files in UTF-8, as [example/](example) does.
@@ -37,15 +37,40 @@ A period is written as `2026`, `2026-Q4`, `2026-12`, `2026-12-31` or `2026-04-01
 | `closing` | the closing rate of the day before the period | the period's average | the closing rate of the period's last day |
 | `average` | the average of the earlier period in its `when` | the period's average | the same rates |
 | `historical` | the historical rate of the day in its `when` | the same | the same rates |
+| `retained` | the rate that its `when` names | the same | the same rates |
 
 Otherwise `when` may be blank. One line must have the rule `reserve`, and one `rounding`. The program fills those in.
 
+At most one line may have the rule `retained`. A figure on it names its rate as the workings do: `average 2025` for a year's profit, or `historical 2026-11-16` for a dividend. An opening figure's date ends before the period, and a movement's can't end after it. The line has no exchange movement, and may still have value when it's empty in the branch's currency.
+
 A disposal on a historical line needs the day of the figure that it reverses, and not the day of the sale. The run is refused if a branch's figures on such a line add up to zero in its own currency, but the line wouldn't close at zero in the reporting currency.
+
+## From one period to the next
+    out/translate 2026-q3 --into EUR --next 2026-Q4 --to 2026-q4
+
+This writes the next period's input to the new folder 2026-q4, and then prints the usual report for 2026-q3. The next period has to begin the day after this one ends, but may have another length. None of its rates is needed yet.
+
+| In the new folder | |
+|-|-|
+| currencies.csv, rates.csv, lines.csv | Exact copies. Add the new period's rates, and keep the old ones. |
+| branches.csv | The same branches, with the new period. |
+| opening.csv | Each branch's opening figures and movements, added up in its own currency, with a row for each line and rate that isn't zero. |
+| movements.csv | Only the header. Add the new period's movements. |
+
+With the same reporting currency and old rates, every line of every branch opens where it closed. The folder appears whole or not at all, and nothing that exists is written over. A run that's killed may leave a hidden folder beside it, `.partial-tree-of-NAME`, which the next try removes.
+
+To close the year, add `--year-end`, which needs a retained line in lines.csv:
+
+    out/translate 2026-q4 --into EUR --next 2027-Q1 --to 2027-q1 --year-end
+
+**Every average line counts as profit or loss.** In the new folder, all their figures, including earlier quarters', are on the retained line, each at its own average. So the average lines open at zero, and the retained line gains exactly their unrounded value. Only the rounding line may otherwise differ. Don't move the profit with a movement, which would use this period's average and leave value behind.
 
 ## Mistakes that it can't catch
 The program can't tell when:
 - a rate that's given in one direction only is backwards
 - a part disposal, or a new movement on a historical line, has the wrong day
+- a figure on the retained line names the wrong rate
+- `--year-end` is left out at the end of a year, or given in the middle of one
 - balanced rows are pasted in twice
 - a file is cut short in a way that still reads
 
@@ -62,16 +87,18 @@ Each line of each branch is rounded by itself, and the group's lines and all tot
 The grand total opens and closes at zero. Its activity isn't zero if the two sides of a movement use different rates, as new capital and the cash for it do. The reserve's exchange movement offsets that.
 
 ## What's proved
-The proofs begin with the figures, rates and lines as they were read, and end with the rows of the report before they're printed.
+The proofs begin with the figures, rates and lines as they were read, and end with the rows of the report, and the next period's figures, before they're written.
 
 **Refusals**
 - The branches pass the balance check exactly when each has figures, and its opening figures and its movements each add up to zero. No statement that's out of balance can be translated.
-- A figure's `when` is accepted exactly when it suits the figure's rule and the period. The figure is then assigned the rates that its rule names, and none is dated after the period.
+- On a closing, average or historical line, a figure's `when` is accepted exactly when it suits the figure's rule and the period. The figure is then assigned the rates that its rule names, and none is dated after the period.
+- Once the rate that a retained figure names has been read, it's accepted exactly when its date suits the period. The figure then enters and closes at that rate.
 - No table of rates holds two directions, of the same kind and date, whose product is outside 0.999 to 1.001. Once a rate has been read, it's kept out of the table exactly when it would break that rule.
 - Translating balanced statements fails exactly when the table lacks a rate that a figure needs, of that kind and date, for some step of its route. Otherwise every branch is translated, once.
 - The translated branches are refused exactly when one has a historical line whose figures add up to zero in its own currency, but whose closing value isn't zero. No report is made with such a line.
-- Once the files have been read and the branches balance, only a missing rate or such a line refuses a run.
+- Once the files have been read and the branches balance, only a missing rate or such a line refuses the translation. After that, the next period is refused exactly when it doesn't begin the day after this one ends, or `--year-end` finds no retained line.
 - No report is written unless the translation succeeded. Once the command line is accepted, the exit code is 0 only if the report was written.
+- Nothing on disk is created or changed until both the translation and the next period have been accepted. No report is written if the next period is refused, or its folder couldn't be saved.
 
 **A branch's translation**
 - Each figure is multiplied by the table's own quotes of that kind and date, along a route from the branch's currency to the reporting currency, allowing for their decimal places. A quote is inverted only if its own direction isn't given.
@@ -88,14 +115,22 @@ The proofs begin with the figures, rates and lines as they were read, and end wi
 
 These are sums of rounded amounts. Exchange and rounding are only proved to stay apart on a branch's own lines.
 
-The claims to read first are on `Translation` and `translate` in [src/translation.stet](src/translation.stet), on `Rates` in [src/rates.stet](src/rates.stet), on `Group` in [src/pack.stet](src/pack.stet), and on `combine` and `rows` in [src/rollup.stet](src/rollup.stet). The lemmas are in src/proofs/. They don't show that a run ends, or that it can't panic or run out of memory.
+**The next period**
+- At any one set of rates, each line's figures that are carried forward open with exactly the unrounded value that the line closed with. So do all the lines together, which is what the reserve is worked out from.
+- In the branch's own currency, each line keeps its amount, and so does their total. A branch that had figures still has at least one.
+- Closing the year leaves no figure on an average line, and the retained line gains exactly those lines' unrounded value. The other lines' values, and the total, stay the same.
+
+Writing those figures as rows, and so that the next report opens with the same printed amounts, is only tested.
+
+The claims to read first are on `Translation` and `translate` in [src/translation.stet](src/translation.stet), on `Rates` in [src/rates.stet](src/rates.stet), on `Group` in [src/pack.stet](src/pack.stet), on `combine` and `rows` in [src/rollup.stet](src/rollup.stet), and on `forward` and `close_year` in [src/carry.stet](src/carry.stet). The lemmas are in src/proofs/. They don't show that a run ends, or that it can't panic or run out of memory.
 
 ## What's only tested
-- **Reading the files:** that each row becomes the figure, rate, line or period that it spells, that any bad row, including a rate that contradicts another, is listed and refuses the run, and that all branches report the same period.
+- **Reading the files:** that each row becomes the figure, rate, line or period that it spells, that any bad row, including a rate that contradicts another, is listed and refuses the run, that at most one line is retained, and that all branches report the same period.
 - **Routes:** that an amount goes through each `via`, and through no other currency.
 - **Layout:** the order of lines and headings, the headings' title rows, and that no total is shown twice.
+- **The new folder:** its rows and their order, that they read back as they were and are refused only for a missing rate, that it replaces nothing, and that it's whole or missing after a kill, a power cut, a failing disk or another run at the same time.
 - **Printing:** both reports, the workings and the messages, that every line with value left is listed, and the code that hands the proved steps' results from one to the next.
 
-Both reports are compared with a plain model on generated statements, in currencies with zero, two and three places. So is the refusal of emptied lines. Malformed rows, contradicting rates, routes, the order of lines and the layout of headings are tried on generated input too. The CSV report is also compared with Python's fractions on a large group.
+Both reports are compared with a plain model on generated statements, in currencies with zero, two and three places. So are the refusal of emptied lines, and the next period's files, with and without `--year-end`. Malformed rows, contradicting rates, routes, the order of lines and the layout of headings are tried on generated input too. The CSV report is also compared with Python's fractions on a large group.
 
-Amounts have no size limit. Everything is held in memory: 2.3 million figures from 200 branches took about 12 seconds and 1.3 GB.
+Amounts have no size limit. Everything is held in memory: 2.3 million figures from 200 branches took about 12 seconds and 1.3 GB, and starting the next period adds about a second.
