@@ -339,7 +339,7 @@ fn reserve(figures: [Figure], prices: Prices, line: Size) -> LineValue {
 }
 
 // With the reserve among `values`, only rounding is left to unbalance them.
-fn rounding_difference(values: [LineValue], line: Size) -> LineValue {
+pub fn rounding_difference(values: [LineValue], line: Size) -> LineValue {
   claim result.line == line
   claim result.bridge.activity.value() == 0 and result.bridge.exchange.value() == 0
   claim result.bridge.opening.value() == -values.sum(value => value.bridge.opening.value())
