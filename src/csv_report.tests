@@ -1,5 +1,5 @@
 // Runs generated statements from the input files to the report.
-import ./model { Account, World, written }
+import ./model { Account, Magnitude, World, written }
 import ./model_files { files_of, group_of }
 import ./pack { Pack }
 
@@ -22,6 +22,17 @@ fn compare_with_model(world: World) {
 }
 
 test "the report matches a plain model" (world: World) { compare_with_model(world) }
+
+test "a scaled report matches the model, and has the full report's rows" (
+  world: World,
+  unit: Magnitude,
+) {
+  group = group_of(files_of(world), world) else return
+  rows = csv.rows(write(group, Scale.from_name(unit.name)), ',')
+  expect rows[1..].map(cells => cells.join(",")).sorted() == world.expected(unit).sorted()
+  expect rows.map(cells => cells[2..8].join(","))
+    == csv.rows(write(group), ',').map(cells => cells[2..8].join(","))
+}
 
 test "a line that's emptied is refused or reported as the model says" (
   world: World,

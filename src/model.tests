@@ -1,4 +1,5 @@
 // A slow, plain translation of generated statements. It shares no code with the program.
+import arrays
 import big { Integer }
 
 pub table Money | code: Str | places: Int {
@@ -23,6 +24,11 @@ pub table Fixing | cells: Str {
   q3_closing     | "closing,2026-09-30"
   q4_average     | "average,2026-Q4"
   q4_closing     | "closing,2026-12-31"
+}
+
+pub table Magnitude | size: Int {
+  thousands         | 1_000
+  millions          | 1_000_000
 }
 
 pub type Hundredths = Int where 1 <= it <= 999
@@ -152,7 +158,14 @@ fn shown(start: Fraction, activity: Fraction, end: Fraction) -> [Int; 5] {
   [start.nearest(), activity.nearest(), exchange, rounding, end.nearest()]
 }
 
-fn World.rows(self, books: Money) -> List<Row> {
+// Rounds a row of the full report, and puts down to rounding whatever then doesn't add up.
+fn in_steps(full: [Int; 5], step: Int) -> [Int; 5] {
+  var amounts = arrays.map(full, units => fraction(units, step).nearest())
+  amounts[3] = amounts[4] - amounts[0] - amounts[1] - amounts[2]
+  amounts
+}
+
+fn World.rows(self, books: Money, magnitude: Magnitude?) -> List<Row> {
   own = @postings().filter(one => one.books == books)
   var rows = List<Row>(), start = fraction(0, 1), end = fraction(0, 1)
   for account in Account.all {
@@ -166,6 +179,11 @@ fn World.rows(self, books: Money) -> List<Row> {
 
   reserve = shown(start, fraction(0, 1), end)
   rows.push(Row { heading: "Claims > Equity", labels: "fx,,reserve", amounts: reserve })
+  if magnitude is some(unit) {
+    step = unit.size * Int(10).pow(@into.places)
+    for edit row in rows { row.amounts = in_steps(row.amounts, step) }
+  }
+
   before = -rows.sum(row => row.amounts[0])
   after = -rows.sum(row => row.amounts[4])
   rows.push(Row {
@@ -178,14 +196,17 @@ fn World.rows(self, books: Money) -> List<Row> {
 }
 
 // The CSV report's rows, in no particular order.
-pub fn World.expected(self) -> List<Text> {
-  var report = @summed("", @branches().flat_map(books => @rows(books)))
-  for books in @branches() { report.extend(@summed(books.name, @rows(books))) }
+pub fn World.expected(self, magnitude: Magnitude? = none) -> List<Text> {
+  var report = @summed("", @branches().flat_map(books => @rows(books, magnitude)), magnitude)
+  for books in @branches() {
+    report.extend(@summed(books.name, @rows(books, magnitude), magnitude))
+  }
+
   report
 }
 
 // Adds each row to its own line, to every heading above it, and to the grand total.
-fn World.summed(self, branch: Str, rows: [Row]) -> List<Text> {
+fn World.summed(self, branch: Str, rows: [Row], magnitude: Magnitude?) -> List<Text> {
   var sums = Map<Text, [Int; 5]>()
   for row in rows {
     var keys: List<Text> = ["line,{row.heading},{row.labels}"]
@@ -200,9 +221,11 @@ fn World.summed(self, branch: Str, rows: [Row]) -> List<Text> {
     }
   }
 
+  places = if magnitude is none { @into.places } else { 0 }
+  currency = if magnitude is some(unit) { "{@into.code} {unit.name}" } else { "{@into.code}" }
   sums.map((key, amounts) => {
-    cells = amounts.map(units => written(units, @into.places)).join(",")
-    "2026-Q4,{@into.code},{branch},{key},{cells}"
+    cells = amounts.map(units => written(units, places)).join(",")
+    "2026-Q4,{currency},{branch},{key},{cells}"
   })
 }
 

@@ -4,7 +4,7 @@ part proofs/rollup
 
 import ./bridge { Bridge, Column }
 import ./chart { Chart }
-import ./translation { LineValue, Translation }
+import ./translation { LineValue }
 
 // A heading comes before its lines, and its total comes after them.
 pub type Entry = heading | line(LineValue) | total(Bridge)
@@ -18,36 +18,41 @@ spec fn on_line(values: [LineValue], line: Size, column: Column) -> Int {
   values.sum(value => if value.line == line { value.bridge.at(column) } else { 0 })
 }
 
+pub spec fn is_balanced(values: [LineValue]) -> Bool {
+  values.sum(value => value.bridge.opening.value()) == 0
+    and values.sum(value => value.bridge.closing.value()) == 0
+}
+
 // Each line that any branch has, added up over all of them.
-pub fn combine(branches: [Translation]) -> List<LineValue> {
+pub fn combine(branches: [List<LineValue>]) -> List<LineValue> {
+  proved require every branch in branches { is_balanced(branch) }
+
   // The group has each of the branches' lines once, and no others.
   claim result.all_distinct(value => value.line)
   claim every line: Size {
     result.any(value => value.line == line)
-      == branches.any(branch => branch.values.any(value => value.line == line))
+      == branches.any(branch => branch.any(value => value.line == line))
   }
 
   // In every column, a line of the group is the sum of that line in the branches.
   claim every value in result {
     every column: Column {
-      value.bridge.at(column) == branches.sum(branch => on_line(branch.values, value.line, column))
+      value.bridge.at(column) == branches.sum(branch => on_line(branch, value.line, column))
     }
   }
 
   // The group balances too.
-  claim result.sum(value => value.bridge.opening.value()) == 0
-  claim result.sum(value => value.bridge.closing.value()) == 0
+  claim is_balanced(result)
 
   var sums = Map<Size, Bridge>()
   for count, branch in branches {
     invariant every line: Size {
-      sums.has(line) == branches[..count].any(done => done.values.any(value => value.line == line))
+      sums.has(line) == branches[..count].any(done => done.any(value => value.line == line))
     }
 
     invariant every line: Size {
       every column: Column {
-        so_far(sums, line, column)
-          == branches[..count].sum(done => on_line(done.values, line, column))
+        so_far(sums, line, column) == branches[..count].sum(done => on_line(done, line, column))
       }
     }
 
@@ -55,22 +60,22 @@ pub fn combine(branches: [Translation]) -> List<LineValue> {
     invariant sums.values().sum(sum => sum.closing.value()) == 0
 
     spec earlier = sums
-    for at, value in branch.values {
+    for at, value in branch {
       invariant every line: Size {
-        sums.has(line) == (earlier.has(line) or branch.values[..at].any(done => done.line == line))
+        sums.has(line) == (earlier.has(line) or branch[..at].any(done => done.line == line))
       }
 
       invariant every line: Size {
         every column: Column {
           so_far(sums, line, column)
-            == so_far(earlier, line, column) + on_line(branch.values[..at], line, column)
+            == so_far(earlier, line, column) + on_line(branch[..at], line, column)
         }
       }
 
       invariant sums.values().sum(sum => sum.opening.value())
-        == branch.values[..at].sum(done => done.bridge.opening.value())
+        == branch[..at].sum(done => done.bridge.opening.value())
       invariant sums.values().sum(sum => sum.closing.value())
-        == branch.values[..at].sum(done => done.bridge.closing.value())
+        == branch[..at].sum(done => done.bridge.closing.value())
 
       edit sum = sums.get_or_insert(value.line, Bridge.zero())
       sum = sum.plus(value.bridge)

@@ -104,7 +104,7 @@ test "the group's line is the sum of the branches' rounded lines" {
   }
 
   group = input.translate("EUR")
-  expect combine(group.branches)
+  expect combine(group.branches.map(branch => branch.values))
       .map(value => "{group.chart.lines[value.line].code} {shown(value.bridge)}")
     == ["cash 2 0 0 0 2", "debt -1 0 0 0 -1", "fx 0 0 0 0 0", "odd 0 0 0 0 0", "land -1 0 0 0 -1"]
 }

@@ -1,22 +1,29 @@
 // The report for people to read: the group, and then each branch with its workings.
 import unicode
-import ./amount
+import ./amount { Decimals }
 import ./bridge { Bridge }
+import ./chart { Chart }
 import ./pack { Group }
+import ./presentation { Presentation }
 import ./rollup { Row }
+import ./scale { Scale }
 import ./translation { LineValue }
 import ./workings
 
-pub fn write(group: Group) -> Text {
+pub fn write(group: Group, scaled_to: Scale? = none) -> Text {
+  shown = Presentation(group, scaled_to)
+  before_currency = if scaled_to is some(unit) { "{unit.name} of " } else { "" }
+  after_route = if scaled_to is some(unit) { ", in {unit.name}" } else { "" }
+
   var sections = List<Text>()
   sections.push(
-    sentence("Group statement for {group.period}, in {group.currency.code}")
+    sentence("Group statement for {group.period}, in {before_currency}{group.currency.code}")
       + sentence("Debits are positive. Opening + Activity + Exchange + Rounding = Closing.")
   )
-  sections.push(statement_table(rollup.combine(group.branches), group))
-  for branch in group.branches {
-    sections.push(sentence("{branch.branch}: {branch.route.join(" to ")}"))
-    sections.push(statement_table(branch.values, group))
+  sections.push(statement_table(shown.combined, group.chart, shown.decimals))
+  for at, branch in group.branches {
+    sections.push(sentence("{branch.branch}: {branch.route.join(" to ")}{after_route}"))
+    sections.push(statement_table(shown.branches[at], group.chart, shown.decimals))
     sections.push(workings.figures_table(branch, group.chart))
     if branch.route.size > 1 { sections.push(workings.rates_table(branch)) }
   }
@@ -27,25 +34,25 @@ pub fn write(group: Group) -> Text {
 // Names come from the input, and a table's cell is made safe for a terminal.
 fn sentence(text: Str) -> Text { unicode.format_table([[text]], []) }
 
-fn statement_table(values: [LineValue], group: Group) -> Text {
+fn statement_table(values: [LineValue], lines: Chart, decimals: Decimals) -> Text {
   var cells: List<List<Text>> = [
     ["Line", "Rule", "Opening", "Activity", "Exchange", "Rounding", "Closing"],
   ]
-  for row in rollup.rows(values, group.chart) { cells.push(row_cells(row, group)) }
+  for row in rollup.rows(values, lines) { cells.push(row_cells(row, lines, decimals)) }
   unicode.format_table(cells, [:left, :left, :right, :right, :right, :right, :right])
 }
 
-fn row_cells(row: Row, group: Group) -> List<Text> {
+fn row_cells(row: Row, lines: Chart, decimals: Decimals) -> List<Text> {
   depth = row.headings.size
   match row.entry {
     :heading => [indented(depth - 1, row.headings[depth - 1])]
     :line(value) => {
-      line = group.chart.lines[value.line]
+      line = lines.lines[value.line]
       with_amounts(
         indented(depth, "{line.code} {line.name}"),
         line.role.word(),
         value.bridge,
-        group,
+        decimals,
       )
     }
     :total(sum) => {
@@ -55,14 +62,14 @@ fn row_cells(row: Row, group: Group) -> List<Text> {
         "Total"
       }
 
-      with_amounts(label, "", sum, group)
+      with_amounts(label, "", sum, decimals)
     }
   }
 }
 
 fn indented(depth: Size, label: Str) -> Text { "  ".repeat(depth) + label }
 
-fn with_amounts(label: Str, rule: Str, value: Bridge, group: Group) -> List<Text> {
+fn with_amounts(label: Str, rule: Str, value: Bridge, decimals: Decimals) -> List<Text> {
   labels: List<Text> = [label, rule]
-  labels + value.columns().map(units => amount.text(units, group.currency.decimals).with_commas())
+  labels + value.columns().map(units => amount.text(units, decimals).with_commas())
 }

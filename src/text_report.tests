@@ -1,5 +1,5 @@
 // Reads the text report's statements back, as a person would, and compares them with the model.
-import ./model { World }
+import ./model { Magnitude, World }
 import ./model_files { files_of, group_of }
 
 // Rewrites a statement's rows as the model writes them. A row's headings come from its indentation.
@@ -25,17 +25,41 @@ fn rows_of(statement: Str, prefix: Str) -> List<Text> {
   found
 }
 
-test "the text report matches a plain model, in every reporting currency" (world: World) {
-  group = group_of(files_of(world), world) else return
-  sections = write(group).split_text("\n\n").list()
-  expect sections[0].starts_with("Group statement for 2026-Q4, in {world.into.code}\n")
-
+fn statements_of(sections: [Str], currency: Str) -> List<Text> {
   var found = List<Text>()
   for at, section in sections {
     if section.words().get(1) != "Rule" { continue }
     branch = if at == 1 { "" } else { sections[at - 1].cut(':').0 }
-    found.extend(rows_of(section, "2026-Q4,{world.into.code},{branch}"))
+    found.extend(rows_of(section, "2026-Q4,{currency},{branch}"))
   }
 
-  expect found.sorted() == world.expected().sorted()
+  found.sorted()
+}
+
+test "the text report matches a plain model, in every reporting currency" (world: World) {
+  group = group_of(files_of(world), world) else return
+  sections = write(group).split_text("\n\n").list()
+  expect sections[0].starts_with("Group statement for 2026-Q4, in {world.into.code}\n")
+  expect statements_of(sections, world.into.code) == world.expected().sorted()
+}
+
+test "a scaled report matches the model, and keeps its workings in full" (
+  world: World,
+  unit: Magnitude,
+) {
+  group = group_of(files_of(world), world) else return
+  sections = write(group, Scale.from_name(unit.name)).split_text("\n\n").list()
+  code = world.into.code
+  expect sections[0].starts_with("Group statement for 2026-Q4, in {unit.name} of {code}\n")
+  expect statements_of(sections, "{code} {unit.name}") == world.expected(unit).sorted()
+
+  full = write(group).split_text("\n\n").list()
+  expect sections.size == full.size
+  for at in 1..full.size {
+    if full[at].contains(":") {
+      expect sections[at] == "{full[at]}, in {unit.name}"
+    } else if full[at].words().get(1) != "Rule" {
+      expect sections[at] == full[at]
+    }
+  }
 }
