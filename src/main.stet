@@ -12,6 +12,7 @@ import ./next_pack
 import ./pack { Pack }
 import ./period { Period }
 import ./rates
+import ./scale { Scale }
 import ./sheet { Refusal }
 import ./text_report
 
@@ -29,6 +30,7 @@ data Options {
   folder: cli.File,        // where the input files are
   into: Text,              // the reporting currency
   format: Format = :text,  // how to write the report
+  scale: Scale?,           // show the statements in whole thousands or millions
   next: Period?,           // the period after this one, such as 2027-Q1
   to: cli.File?,           // a new folder for that period's input files
   year_end: Bool,          // move the average lines to the retained line there
@@ -40,6 +42,7 @@ Options is cli.Cli {
   folder as "FOLDER",
   into as "--into CURRENCY",
   format as "--format",
+  scale as "--scale",
   next as "--next PERIOD",
   to as "--to NEW"
 }
@@ -115,8 +118,8 @@ fn main() -> u8 {
   }
 
   report = match options.format {
-    :text => text_report.write(group)
-    :csv => csv_report.write(group)
+    :text => text_report.write(group, options.scale)
+    :csv => csv_report.write(group, options.scale)
   }
 
   io.write_stdout(report) catch e {

@@ -8,6 +8,8 @@ import server/scenarios {
 const example: [(Str, [u8])] = embed "../example/"
 const example_text: Str = embed "../test/example.txt"
 const next_text: Str = embed "../test/example_next.txt"
+const thousands_text: Str = embed "../test/thousands.txt"
+const millions_text: Str = embed "../test/millions.txt"
 const periods = "2026, 2026-Q4, 2026-12, 2026-12-31 or 2026-04-01..2027-03-31"
 
 fn with_example(scene: fn()) {
@@ -685,5 +687,263 @@ test "a year can't be closed without a retained line" with scenarios {
   with_example(() => {
     expect run_in_vain("{start_next} --year-end")
       == refusal(["--year-end needs a line with the rule retained in lines.csv"])
+  })
+}
+
+// A group with a short chart, whose branches have these figures.
+fn with_figures(listed: [Str], opening: [Str], movements: [Str], scene: fn()) {
+  with_example(() => {
+    write_file("in/lines.csv", "line,name,heading,rule\n")
+    add_rows("lines.csv", [
+      "1000,Cash,Assets,closing",
+      "1500,Premises,Assets,historical",
+      "2000,Deposits,Liabilities,closing",
+      "3000,Capital,Equity,historical",
+      "4000,Fees,Equity > Profit,average",
+      "3900,Reserve,Equity,reserve",
+      "9999,Rounding,,rounding",
+    ])
+    write_file("in/rates.csv", "kind,when,from,to,rate\n")
+    add_rows("rates.csv", [
+      "historical,2019-04-01,EUR,JPY,125",
+      "closing,2026-09-30,EUR,JPY,160",
+      "average,2026-Q4,EUR,JPY,165",
+      "closing,2026-12-31,EUR,JPY,170",
+      "historical,2019-04-01,KWD,USD,3.32",
+      "closing,2026-09-30,KWD,USD,3.27",
+      "average,2026-Q4,KWD,USD,3.26",
+      "closing,2026-12-31,KWD,USD,3.25",
+      "historical,2019-04-01,EUR,USD,1.12",
+      "closing,2026-09-30,EUR,USD,1.1",
+      "average,2026-Q4,EUR,USD,1.09",
+      "closing,2026-12-31,EUR,USD,1.07",
+    ])
+    write_file("in/branches.csv", "branch,currency,period\n")
+    add_rows("branches.csv", listed)
+    write_file("in/opening.csv", "branch,line,amount,when\n")
+    add_rows("opening.csv", opening)
+    write_file("in/movements.csv", "branch,line,amount,when\n")
+    add_rows("movements.csv", movements)
+    scene()
+  })
+}
+
+// Checks each row's currency, and returns the cells after it.
+fn scaled_rows(arguments: Str, currency: Str) -> List<Text> {
+  run = run_command("{arguments} --format csv")
+  expect (run.exit_code, run.stderr) == (0, "")
+  rows = csv.rows(run.stdout, ',')
+  expect rows[1..].all(row => row[1] == currency)
+  rows[1..].map(row => row[2..].join(","))
+}
+
+test "the text report in thousands" with scenarios {
+  opening: [Str] = [
+    "Tokyo,1000,770000000,", "Tokyo,2000,-650000000,", "Tokyo,3000,-120000000,2019-04-01",
+  ]
+  movements: [Str] = ["Tokyo,1000,59600000,", "Tokyo,4000,-59600000,"]
+  with_figures(["Tokyo,JPY,2026-Q4"], opening, movements, () => {
+    expect run_command("in --into EUR --scale thousands")
+      == CommandResult { stdout: thousands_text }
+  })
+}
+
+test "the text report in millions, of a currency with no decimal places" with scenarios {
+  opening: [Str] = [
+    "Paris,1000,41000000.00,", "Paris,2000,-29000000.00,", "Paris,3000,-12000000.00,2019-04-01",
+  ]
+  movements: [Str] = ["Paris,1000,3610000.00,", "Paris,4000,-3610000.00,"]
+  with_figures(["Paris,EUR,2026-Q4"], opening, movements, () => {
+    expect run_command("in --into JPY --scale millions") == CommandResult { stdout: millions_text }
+    expect run_command("in --into EUR --scale millions").stdout
+      .contains("\nParis: EUR, in millions\n")
+  })
+}
+
+test "the CSV report in thousands, with two branches" with scenarios {
+  opening: [Str] = [
+    "Tokyo,1000,392600000,", "Tokyo,2000,-252600000,", "Tokyo,3000,-140000000,2019-04-01",
+    "Kuwait,1000,544700.000,", "Kuwait,2000,-294700.000,", "Kuwait,3000,-250000.000,2019-04-01",
+  ]
+  movements: [Str] = [
+    "Tokyo,1000,25800000,", "Tokyo,4000,-25800000,", "Kuwait,1000,58700.000,",
+    "Kuwait,4000,-58700.000,",
+  ]
+  with_figures(["Tokyo,JPY,2026-Q4", "Kuwait,KWD,2026-Q4"], opening, movements, () => {
+    expected = """
+      ,line,Assets,1000,Cash,closing,4073,332,-111,0,4294
+      ,total,Assets,,,,4073,332,-111,0,4294
+      ,line,Liabilities,2000,Deposits,closing,-2455,0,74,0,-2381
+      ,total,Liabilities,,,,-2455,0,74,0,-2381
+      ,line,Equity,3000,Capital,historical,-1861,0,0,0,-1861
+      ,line,Equity > Profit,4000,Fees,average,0,-332,0,0,-332
+      ,total,Equity > Profit,,,,0,-332,0,0,-332
+      ,line,Equity,3900,Reserve,reserve,243,0,37,0,280
+      ,total,Equity,,,,-1618,-332,37,0,-1913
+      ,line,,9999,Rounding,rounding,0,0,0,0,0
+      ,total,,,,,0,0,0,0,0
+      Tokyo,line,Assets,1000,Cash,closing,2454,156,-149,0,2461
+      Tokyo,total,Assets,,,,2454,156,-149,0,2461
+      Tokyo,line,Liabilities,2000,Deposits,closing,-1579,0,93,0,-1486
+      Tokyo,total,Liabilities,,,,-1579,0,93,0,-1486
+      Tokyo,line,Equity,3000,Capital,historical,-1120,0,0,0,-1120
+      Tokyo,line,Equity > Profit,4000,Fees,average,0,-156,0,0,-156
+      Tokyo,total,Equity > Profit,,,,0,-156,0,0,-156
+      Tokyo,line,Equity,3900,Reserve,reserve,245,0,56,0,301
+      Tokyo,total,Equity,,,,-875,-156,56,0,-975
+      Tokyo,line,,9999,Rounding,rounding,0,0,0,0,0
+      Tokyo,total,,,,,0,0,0,0,0
+      Kuwait,line,Assets,1000,Cash,closing,1619,176,38,0,1833
+      Kuwait,total,Assets,,,,1619,176,38,0,1833
+      Kuwait,line,Liabilities,2000,Deposits,closing,-876,0,-19,0,-895
+      Kuwait,total,Liabilities,,,,-876,0,-19,0,-895
+      Kuwait,line,Equity,3000,Capital,historical,-741,0,0,0,-741
+      Kuwait,line,Equity > Profit,4000,Fees,average,0,-176,0,0,-176
+      Kuwait,total,Equity > Profit,,,,0,-176,0,0,-176
+      Kuwait,line,Equity,3900,Reserve,reserve,-2,0,-19,0,-21
+      Kuwait,total,Equity,,,,-743,-176,-19,0,-938
+      Kuwait,line,,9999,Rounding,rounding,0,0,0,0,0
+      Kuwait,total,,,,,0,0,0,0,0
+      """
+    expect scaled_rows("in --into EUR --scale thousands", "EUR thousands")
+      == expected.lines().map(row => Text(row))
+  })
+}
+
+test "halves go away from zero, and a line of zeros stays, with no minus sign" with scenarios {
+  opening: [Str] = [
+    "Paris,1000,1499.99,", "Paris,2000,-1499.99,", "Paris,1001,1500.00,", "Paris,2001,-1500.00,",
+    "Paris,1002,2500.00,", "Paris,2002,-2500.00,", "Paris,1003,499.99,", "Paris,2003,-499.99,",
+  ]
+  movements: [Str] = []
+  with_figures(["Paris,EUR,2026-Q4"], opening, movements, () => {
+    write_file("in/lines.csv", "line,name,heading,rule\n")
+    add_rows("lines.csv", [
+      "1000,Asset A,,closing",
+      "2000,Debt A,,closing",
+      "1001,Asset B,,closing",
+      "2001,Debt B,,closing",
+      "1002,Asset C,,closing",
+      "2002,Debt C,,closing",
+      "1003,Asset D,,closing",
+      "2003,Debt D,,closing",
+      "3900,Reserve,,reserve",
+      "9999,Rounding,,rounding",
+    ])
+    rows = """
+      ,line,,1000,Asset A,closing,1,0,0,0,1
+      ,line,,2000,Debt A,closing,-1,0,0,0,-1
+      ,line,,1001,Asset B,closing,2,0,0,0,2
+      ,line,,2001,Debt B,closing,-2,0,0,0,-2
+      ,line,,1002,Asset C,closing,3,0,0,0,3
+      ,line,,2002,Debt C,closing,-3,0,0,0,-3
+      ,line,,1003,Asset D,closing,0,0,0,0,0
+      ,line,,2003,Debt D,closing,0,0,0,0,0
+      ,line,,3900,Reserve,reserve,0,0,0,0,0
+      ,line,,9999,Rounding,rounding,0,0,0,0,0
+      ,total,,,,,0,0,0,0,0
+      """
+    expect scaled_rows("in --into EUR --scale thousands", "EUR thousands")
+      == rows.lines().map(row => Text(row)) + rows.lines().map(row => "Paris{row}")
+  })
+}
+
+test "a scaled report starts the same next period, with its figures in full" with scenarios {
+  opening: [Str] = [
+    "Boston,1000,688700000.00,", "Boston,2000,-508700000.00,",
+    "Boston,3000,-180000000.00,2019-04-01",
+  ]
+  movements: [Str] = ["Boston,1000,77300000.00,", "Boston,4000,-77300000.00,"]
+  with_figures(["Boston,USD,2026-Q4"], opening, movements, () => {
+    add_rows("rates.csv", ["closing,2027-03-31,KWD,USD,3.2"])
+    rows = """
+      ,line,Assets,1000,Cash,closing,211,24,1,0,236
+      ,total,Assets,,,,211,24,1,0,236
+      ,line,Liabilities,2000,Deposits,closing,-156,0,-1,0,-157
+      ,total,Liabilities,,,,-156,0,-1,0,-157
+      ,line,Equity,3000,Capital,historical,-54,0,0,0,-54
+      ,line,Equity > Profit,4000,Fees,average,0,-24,0,0,-24
+      ,total,Equity > Profit,,,,0,-24,0,0,-24
+      ,line,Equity,3900,Reserve,reserve,-1,0,0,0,-1
+      ,total,Equity,,,,-55,-24,0,0,-79
+      ,line,,9999,Rounding,rounding,0,0,0,0,0
+      ,total,,,,,0,0,0,0,0
+      """
+    expect scaled_rows("in --into KWD --scale millions --next 2027-Q1 --to next", "KWD millions")
+      == rows.lines().map(row => Text(row)) + rows.lines().map(row => "Boston{row}")
+    rows_after = """
+      ,line,Assets,1000,Cash,closing,235692307.692,0.000,3682692.308,0.000,239375000.000
+      ,total,Assets,,,,235692307.692,0.000,3682692.308,0.000,239375000.000
+      ,line,Liabilities,2000,Deposits,closing,-156523076.923,0.000,-2445673.077,0.000,-158968750.000
+      ,total,Liabilities,,,,-156523076.923,0.000,-2445673.077,0.000,-158968750.000
+      ,line,Equity,3000,Capital,historical,-54216867.470,0.000,0.000,0.000,-54216867.470
+      ,line,Equity > Profit,4000,Fees,average,-23711656.442,0.000,0.000,0.000,-23711656.442
+      ,total,Equity > Profit,,,,-23711656.442,0.000,0.000,0.000,-23711656.442
+      ,line,Equity,3900,Reserve,reserve,-1240706.858,0.000,-1237019.231,0.001,-2477726.088
+      ,total,Equity,,,,-79169230.770,0.000,-1237019.231,0.001,-80406250.000
+      ,line,,9999,Rounding,rounding,0.001,0.000,0.000,-0.001,0.000
+      ,total,,,,,0.000,0.000,0.000,0.000,0.000
+      """
+    expect scaled_rows("next --into KWD", "KWD")
+      == rows_after.lines().map(row => Text(row)) + rows_after.lines().map(row => "Boston{row}")
+  })
+}
+
+test "scaling doesn't change the new folder, and each line opens where it closed" with scenarios {
+  with_lira(() => {
+    for (options, folder) in [("", "next"), (" --year-end", "closed")] {
+      expect run_command("in --into EUR --next 2027{options} --to {folder}").exit_code == 0
+      expect run_command(
+        "in --into EUR --next 2027{options} --to {folder}2 --scale millions"
+      ).exit_code == 0
+      for (name, _) in example {
+        expect read_file("{folder}2/{name}") == read_file("{folder}/{name}")
+      }
+    }
+
+    unit = each("thousands", "millions")
+    before = scaled_rows("in --into EUR --scale {unit}", "EUR {unit}")
+    after = scaled_rows("next --into EUR --scale {unit}", "EUR {unit}")
+    expect after.map(row => row.split(',').get(6)) == before.map(row => row.split(',').get(10))
+  })
+}
+
+test "value that's left is refused in full, though it would scale to nothing" with scenarios {
+  opening: [Str] = ["Tokyo,1500,200000,2019-04-01", "Tokyo,3000,-200000,2019-04-01"]
+  movements: [Str] = ["Tokyo,1500,-200000,2026-11-16", "Tokyo,1000,200000,"]
+  with_figures(["Tokyo,JPY,2026-Q4"], opening, movements, () => {
+    add_rows("rates.csv", ["historical,2026-11-16,EUR,JPY,160"])
+    expect run_command("in --into EUR --scale {each("thousands", "millions")}")
+      == refusal(["Tokyo: line 1500 closes with no JPY, but 350.00 EUR is left: {needs_day}"])
+  })
+}
+
+test "any other scale, or none, exits with 2" with scenarios {
+  option = each(
+    "--scale hundreds",
+    "--scale thousand",
+    "--scale Millions",
+    "--scale none",
+    "--scale=",
+    "--scale",
+    "--scale --format csv",
+    "--scale thousands --scale millions",
+  )
+  with_example(() => {
+    run = run_in_vain("{start_next} {option}")
+    expect (run.exit_code, run.stdout) == (2, "")
+    expect run.stderr.contains("--scale")
+  })
+}
+
+test "the scaled group is the sum of what its branches show" with scenarios {
+  opening: [Str] = ["A,1000,1400,", "A,2000,-1400,", "B,1000,1400,", "B,2000,-1400,"]
+  with_figures(["A,EUR,2026-Q4", "B,EUR,2026-Q4"], opening, [], () => {
+    rows = scaled_rows("in --into EUR --scale thousands", "EUR thousands")
+    expect rows.filter(row => row.contains("Cash")) == [
+      ",line,Assets,1000,Cash,closing,2,0,0,0,2",
+      "A,line,Assets,1000,Cash,closing,1,0,0,0,1",
+      "B,line,Assets,1000,Cash,closing,1,0,0,0,1",
+    ]
   })
 }
