@@ -1,5 +1,6 @@
 // The amounts that both reports show: in full, or in thousands or millions.
 import ./amount { Decimals }
+import ./bridge { Column }
 import ./pack { Group }
 import ./rollup
 import ./scale { Scale }
@@ -13,6 +14,32 @@ pub data Presentation {
 
 // The branches are scaled before they're added up, so the group is the sum of what they show.
 pub fn Presentation.new(group: Group, scaled_to: Scale?) -> Presentation {
+  claim result.decimals == if scaled_to is none { group.currency.decimals } else { 0 }
+  claim result.branches.size == group.branches.size
+  claim every at, branch in group.branches {
+    match scaled_to {
+      some(unit) =>
+        scale.are_scaled(result.branches[at], branch.values, unit.step(group.currency.decimals))
+      none => identical(result.branches[at], branch.values)
+    }
+  }
+
+  // At any scale, every statement balances, and the group is the sum of its branches.
+  claim rollup.is_balanced(result.combined)
+  claim every values in result.branches { rollup.is_balanced(values) }
+  claim result.combined.all_distinct(value => value.line)
+  claim every line: Size {
+    result.combined.any(value => value.line == line)
+      == result.branches.any(values => values.any(value => value.line == line))
+  }
+
+  claim every value in result.combined {
+    every column: Column {
+      value.bridge.at(column)
+        == result.branches.sum(values => rollup.on_line(values, value.line, column))
+    }
+  }
+
   branches: List<List<LineValue>> = group.branches.map(branch => match scaled_to {
     some(unit) => unit.apply(branch, group.currency.decimals)
     none => branch.values

@@ -14,7 +14,7 @@ pub type Entry = heading | line(LineValue) | total(Bridge)
 pub data Row { headings: List<Text>, entry: Entry }
 
 // What `values` have for one line, in one column.
-spec fn on_line(values: [LineValue], line: Size, column: Column) -> Int {
+pub spec fn on_line(values: [LineValue], line: Size, column: Column) -> Int {
   values.sum(value => if value.line == line { value.bridge.at(column) } else { 0 })
 }
 

@@ -1,7 +1,10 @@
 // Rounds a branch's statement to whole thousands or millions.
+part proofs/scale
+
 import big { Integer }
 import ./amount { Decimals }
-import ./bridge { Bridge }
+import ./bridge { Bridge, Column }
+import ./rollup
 import ./translation { LineValue, Translation }
 
 pub table Scale | zeros: Size {
@@ -9,17 +12,71 @@ pub table Scale | zeros: Size {
   millions      | 6
 }
 
+// How many of a currency's smallest units make a thousand, or a million.
+pub spec fn Scale.step(self, decimals: Decimals) -> Int {
+  whole = if self == :thousands { 1_000 } else { 1_000_000 }
+  whole * (if decimals == 0 { 1 } else if decimals == 2 { 100 } else { 1_000 })
+}
+
+// Whether each column but rounding is the nearest number of steps, with halves away from zero.
+spec fn is_rounded(value: Bridge, full: Bridge, step: Int) -> Bool {
+  every column: Column {
+    column == :rounding
+      or big.is_rounded_quotient(value.at(column), full.at(column), step, :half_up)
+  }
+}
+
+// Whether scaling has neither made up an amount, nor moved one by more than half a step.
+spec fn is_faithful(value: Bridge, full: Bridge, step: Int) -> Bool {
+  -step <= 2 * (value.opening.value() * step - full.opening.value()) <= step
+    and -step <= 2 * (value.closing.value() * step - full.closing.value()) <= step
+    and (full.exchange.value() != 0 or value.exchange.value() == 0)
+    and (full.closing.value() != 0 or value.closing.value() == 0)
+    and -2 <= value.rounding.value() <= 2
+}
+
+// Whether the last line holds only what rounding left: half a step for each other line, and the
+// half a unit that the full report may have rounded it by.
+spec fn is_little_left(values: [LineValue], step: Int) -> Bool {
+  opaque
+  last = values.last() else return false
+  limit = (values.size - 1) * (step + 1)
+  last.bridge.activity.value() == 0
+    and last.bridge.exchange.value() == 0
+    and -limit <= 2 * last.bridge.opening.value() * step <= limit
+    and -limit <= 2 * last.bridge.closing.value() * step <= limit
+}
+
+// Whether these are the same lines in the same order, and all but the rounding line, which is last,
+// are rounded from the full report's.
+pub spec fn are_scaled(values: [LineValue], full: [LineValue], step: Int) -> Bool {
+  values.size == full.size
+    and (every at, value in values { value.line == full[at].line })
+    and (every at in 0..values.size - 1 { is_rounded(values[at].bridge, full[at].bridge, step) })
+    and (every at in 0..values.size - 1 { is_faithful(values[at].bridge, full[at].bridge, step) })
+    and is_little_left(values, step)
+}
+
 // The rounding column and the rounding line are worked out again, and not rounded from the full
 // report's, so that each line still adds up and the statement still balances.
 pub fn Scale.apply(self, branch: Translation, decimals: Decimals) -> List<LineValue> {
+  claim are_scaled(result, branch.values, @step(decimals))
+  claim rollup.is_balanced(result)
+
   step = amount.power_of_ten(@zeros + decimals)
   last = branch.values.size - 1
   var values = branch.values[..last].map(value => rounded(value, step))
   values.push(translation.rounding_difference(values, branch.values[last].line))
+  proof rounding_line_is_small(values, branch.values, step.value())
   values
 }
 
 fn rounded(value: LineValue, step: Integer) -> LineValue {
+  proved require step.value() >= 1_000 and -1 <= value.bridge.rounding.value() <= 1
+  claim result.line == value.line
+  claim is_rounded(result.bridge, value.bridge, step.value())
+  claim is_faithful(result.bridge, value.bridge, step.value())
+
   full = value.bridge
   bridge = Bridge(
     nearest(full.opening, step),
@@ -28,6 +85,7 @@ fn rounded(value: LineValue, step: Integer) -> LineValue {
     nearest(full.closing, step),
   )
 
+  proof rounding_is_faithful(bridge, full, step.value())
   LineValue { line: value.line, bridge }
 }
 
