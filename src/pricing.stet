@@ -157,6 +157,7 @@ pub fn Prices.value_of(self, figures: [Figure]) -> Exact {
 
   var parts = List<Exact>()
   for at, figure in figures {
+    // Only whole numbers of grains can be added up.
     invariant every column: Column { parts.all(part => part.is_whole(column, @grain())) }
     invariant every column: Column {
       parts.sum(part => part.grains(column, @grain()))
@@ -172,6 +173,7 @@ pub fn Prices.value_of(self, figures: [Figure]) -> Exact {
   prove every column: Column {
     sum.is_grains(column, parts.sum(part => part.grains(column, @grain())), @grain())
   } by {
+    // The parts are whole, so their total is the sum of their grains.
     prove exact.is_total(sum, parts, column, @grain())
   }
 

@@ -57,6 +57,7 @@ proof fn run_is_whole_heading(
     ordered[start..=end].sum(value => value.bridge.at(column))
       == under_heading(values, lines, heading, column)
   } by {
+    // Sorting the lines doesn't change their sum.
     prove under_heading(values, lines, heading, column)
       == under_heading(ordered, lines, heading, column)
 
