@@ -1,7 +1,7 @@
 #!/usr/bin/env python3
 """Runs the built program, $PROGRAM, on a large group, and checks each line of each branch against
-Python's own fractions. One line of each branch has ten years of daily historical rates. Then it
-starts the next year, and checks that each line opens where it closed.
+Python's own fractions, in full and in thousands. One line of each branch has ten years of daily
+historical rates. Then it starts the next year, and checks that each line opens where it closed.
 
 Usage: large.py [BRANCHES]. It writes its input in the current folder."""
 import csv
@@ -104,9 +104,9 @@ def run(folder, *options):
     return subprocess.run(command, check=True, stdout=subprocess.PIPE, text=True).stdout
 
 
-def branch_lines(folder):
+def branch_lines(folder, *options):
     found = {}
-    for row in csv.DictReader(io.StringIO(run(folder, "--format", "csv"))):
+    for row in csv.DictReader(io.StringIO(run(folder, "--format", "csv", *options))):
         amounts = [int(row[column].replace(".", "")) for column in COLUMNS]
         assert sum(amounts[:4]) == amounts[4], row
         if row["branch"] and row["row"] == "line":
@@ -118,6 +118,18 @@ run(".", "--next", "2027", "--to", "next")
 found = branch_lines(".")
 for key in found.keys() | expected.keys():
     assert found.get(key) == expected.get(key), (key, found.get(key), expected.get(key))
+
+scaled = branch_lines(".", "--scale", "thousands")
+assert scaled.keys() == expected.keys()
+balances = defaultdict(int)
+for (branch, line), row in scaled.items():
+    for column in [0, 4]:
+        balances[branch, column] += row[column]
+    for column in [0, 1, 2, 4]:
+        if line != "odd" or column in [1, 2]:
+            full = expected[branch, line][column]
+            assert row[column] == nearest(Fraction(full, 100_000)), (branch, line, row)
+assert not any(balances.values())
 
 with open("next/rates.csv", "a") as file:
     file.writelines(f"closing,2027-12-31,{code},USD,1.5\n" for code in ["EUR", *PLACES])
