@@ -2,9 +2,10 @@
 
 Translates branch statements into one reporting currency, and explains every change as activity, exchange movement or rounding.
 
-    stet release -o out/translate                    # builds it
-    out/translate example --into EUR                 # a report to read
-    out/translate example --into EUR --format csv    # the same amounts, for a spreadsheet
+    stet release -o out/translate                         # builds it
+    out/translate example --into EUR                      # a report to read
+    out/translate example --into EUR --format csv         # the same amounts, for a spreadsheet
+    out/translate example --into EUR --scale thousands    # in whole thousands, or millions
 
 The report has the group's statement, and then each branch's, with the source figures and rates behind it. [test/example.txt](test/example.txt) is the example's in full. Its first table begins:
 
@@ -86,6 +87,22 @@ Each line of each branch is rounded by itself, and the group's lines and all tot
 
 The grand total opens and closes at zero. Its activity isn't zero if the two sides of a movement use different rates, as new capital and the cash for it do. The reserve's exchange movement offsets that.
 
+## Thousands and millions
+With `--scale thousands` or `--scale millions`, the statements in either format show whole thousands or millions, with no decimal places. The titles say so, and the CSV report's currency column reads `EUR thousands` or `EUR millions`. The workings stay in full, and the refusals and the next period's folder don't change.
+
+```
+Line                        Rule        Opening  Activity  Exchange  Rounding  Closing
+Assets
+  1000 Cash                 closing         565        72        -2         0      635
+  1200 Loans                closing       3,795       178        10         0    3,983
+  1500 Premises             historical      201         0         0         0      201
+Total Assets                              4,561       250         8         0    4,819
+```
+
+On each branch's lines and reserve, the opening value, activity, exchange movement and closing value are the full report's, rounded to the nearest with halves away from zero. The rounding column and the rounding line take what that leaves, so every row adds up and every statement balances.
+
+**The totals and the group's lines add up those scaled amounts,** so they can differ from the full report's by half a thousand, or half a million, for each branch line that they cover. Above, the group's cash of 635,757.61 is 635, which is Tokyo's 381 and Kuwait's 254.
+
 ## What's proved
 The proofs begin with the figures, rates and lines as they were read, and end with the rows of the report, and the next period's figures, before they're written.
 
@@ -100,14 +117,19 @@ The proofs begin with the figures, rates and lines as they were read, and end wi
 - No report is written unless the translation succeeded. Once the command line is accepted, the exit code is 0 only if the report was written.
 - Nothing on disk is created or changed until both the translation and the next period have been accepted. No report is written if the next period is refused, or its folder couldn't be saved.
 
-**A branch's translation**
+**A branch's translation, in full**
 - Each figure is multiplied by the table's own quotes of that kind and date, along a route from the branch's currency to the reporting currency, allowing for their decimal places. A quote is inverted only if its own direction isn't given.
 - Each line that has figures appears once. Its opening value, activity, exchange movement and closing value are each the exact sum over its figures, rounded to the nearest unit with halves away from zero. So figures that keep their rates have no exchange movement.
 - The reserve is what those exact sums are out of balance by, rounded in the same way, and it has no activity.
 - The rounding on each of those lines is at most one unit. The rounding line has no activity or exchange movement, and opens and closes with at most half a unit for each of the branch's other lines.
 - If all of a branch's rates are equal, no line has an exchange movement, and the reserve is zero.
 
-**Totals**
+**A branch's statement in thousands or millions**
+- It has the full statement's lines, in the same order. Without `--scale`, the amounts are the full ones.
+- On every line but the rounding line, the opening value, activity, exchange movement and closing value are each the full report's, rounded to the nearest with halves away from zero. So the line opens and closes within half a thousand, or half a million, of the full report's amounts. It has no exchange movement if it had none, and closes at zero if it did.
+- The rounding on each of those lines is at most 2. The rounding line has no activity or exchange movement. For each of the branch's other lines, it opens and closes with at most half a thousand, or half a million, plus half of the currency's smallest unit.
+
+**Totals, in full or scaled**
 - For every line, heading and total, opening value plus activity, exchange movement and rounding equals closing value.
 - The group has each of the branches' lines once, and in every column it's the sum of that line in the branches.
 - Each line is laid out once, under its own headings. Every heading that has a line gets a total, which in every column is the sum of the lines under it at any depth. The grand total is the sum of them all.
@@ -122,15 +144,16 @@ These are sums of rounded amounts. Exchange and rounding are only proved to stay
 
 Writing those figures as rows, and so that the next report opens with the same printed amounts, is only tested.
 
-The claims to read first are on `Translation` and `translate` in [src/translation.stet](src/translation.stet), on `Rates` in [src/rates.stet](src/rates.stet), on `Group` in [src/pack.stet](src/pack.stet), on `combine` and `rows` in [src/rollup.stet](src/rollup.stet), and on `forward` and `close_year` in [src/carry.stet](src/carry.stet). The lemmas are in src/proofs/. They don't show that a run ends, or that it can't panic or run out of memory.
+The claims to read first are on `Translation` and `translate` in [src/translation.stet](src/translation.stet), on `Rates` in [src/rates.stet](src/rates.stet), on `Group` in [src/pack.stet](src/pack.stet), on `combine` and `rows` in [src/rollup.stet](src/rollup.stet), on `Presentation.new` in [src/presentation.stet](src/presentation.stet), and on `forward` and `close_year` in [src/carry.stet](src/carry.stet). The lemmas are in src/proofs/. They don't show that a run ends, or that it can't panic or run out of memory.
 
 ## What's only tested
 - **Reading the files:** that each row becomes the figure, rate, line or period that it spells, that any bad row, including a rate that contradicts another, is listed and refuses the run, that at most one line is retained, and that all branches report the same period.
 - **Routes:** that an amount goes through each `via`, and through no other currency.
 - **Layout:** the order of lines and headings, the headings' title rows, and that no total is shown twice.
 - **The new folder:** its rows and their order, that they read back as they were and are refused only for a missing rate, that it replaces nothing, and that it's whole or missing after a kill, a power cut, a failing disk or another run at the same time.
+- **`--scale`:** that it changes no refusal and no file of the new folder, and that a scaled line opens in the next period where it closed.
 - **Printing:** both reports, the workings and the messages, that every line with value left is listed, and the code that hands the proved steps' results from one to the next.
 
-Both reports are compared with a plain model on generated statements, in currencies with zero, two and three places. So are the refusal of emptied lines, and the next period's files, with and without `--year-end`. Malformed rows, contradicting rates, routes, the order of lines and the layout of headings are tried on generated input too. The CSV report is also compared with Python's fractions on a large group.
+Both reports are compared with a plain model on generated statements, in currencies with zero, two and three places, in full and at each scale. So are the refusal of emptied lines, and the next period's files, with and without `--year-end`. Malformed rows, contradicting rates, routes, the order of lines and the layout of headings are tried on generated input too. The CSV report is also compared with Python's fractions on a large group, in full and in thousands.
 
 Amounts have no size limit. Everything is held in memory: 2.3 million figures from 200 branches took about 12 seconds and 1.3 GB, and starting the next period adds about a second.
