@@ -1,5 +1,4 @@
 // A slow, plain translation of generated statements. It shares no code with the program.
-import arrays
 import big { Integer }
 
 pub table Money | code: Str | places: Int {
@@ -160,9 +159,8 @@ fn shown(start: Fraction, activity: Fraction, end: Fraction) -> [Int; 5] {
 
 // Rounds a row of the full report, and puts down to rounding whatever then doesn't add up.
 fn in_steps(full: [Int; 5], step: Int) -> [Int; 5] {
-  var amounts = arrays.map(full, units => fraction(units, step).nearest())
-  amounts[3] = amounts[4] - amounts[0] - amounts[1] - amounts[2]
-  amounts
+  near = full.map(units => fraction(units, step).nearest())
+  [near[0], near[1], near[2], near[4] - near[0] - near[1] - near[2], near[4]]
 }
 
 fn World.rows(self, books: Money, magnitude: Magnitude?) -> List<Row> {
