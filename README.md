@@ -74,6 +74,8 @@ The program can't tell when:
 - `--year-end` is left out at the end of a year, or given in the middle of one
 - balanced rows are pasted in twice
 - a file is cut short in a way that still reads
+- all of a branch's opening figures are missing, so that it looks like a new branch
+- two stray `"` in an extra column turn the balanced rows between them into one cell
 
 Each of those can give a report with wrong amounts, and no warning.
 
@@ -103,16 +105,20 @@ On each branch's lines and reserve, the opening value, activity, exchange moveme
 
 **The totals and the group's lines add up those scaled amounts,** so they can differ from the full report's by half a thousand, or half a million, for each branch line that they cover. Above, the group's cash of 635,757.61 is 635, which is Tokyo's 381 and Kuwait's 254.
 
+**The rounding line, and any heading that it's under, can differ by more,** since that line takes up the rounding of the whole statement. In millions, ten assets of 400,000 each show as 0, and the rounding line as 4. Give it a blank heading in lines.csv to keep it out of the headings' totals.
+
 ## What's proved
-The proofs begin with the figures, rates and lines as they were read, and end with the rows of the report, and the next period's figures, before they're written.
+Each rule below is proved of the step that does that job. Reading the files, handing each step's result to the next, and writing the report and the new folder are only tested. Nothing proves that a run ends, or that it can't panic or run out of memory.
+
+A unit here is the reporting currency's smallest, such as a cent.
 
 **Refusals**
 - The branches pass the balance check exactly when each has figures, and its opening figures and its movements each add up to zero. No statement that's out of balance can be translated.
 - On a closing, average or historical line, a figure's `when` is accepted exactly when it suits the figure's rule and the period. The figure is then assigned the rates that its rule names, and none is dated after the period.
 - Once the rate that a retained figure names has been read, it's accepted exactly when its date suits the period. The figure then enters and closes at that rate.
-- No table of rates holds two directions, of the same kind and date, whose product is outside 0.999 to 1.001. Once a rate has been read, it's kept out of the table exactly when it would break that rule.
+- No table of rates holds two directions, of the same kind and date, whose product is outside 0.999 to 1.001. A rate is refused as a contradiction exactly when it would break that rule.
 - Translating balanced statements fails exactly when the table lacks a rate that a figure needs, of that kind and date, for some step of its route. Otherwise every branch is translated, once.
-- The translated branches are refused exactly when one has a historical line whose figures add up to zero in its own currency, but whose closing value isn't zero. No report is made with such a line.
+- The translated branches are refused exactly when one has value left on an emptied historical line: its figures add up to zero in the branch's currency, but its closing value isn't zero. No report is made with such a line.
 - Once the files have been read and the branches balance, only a missing rate or such a line refuses the translation. After that, the next period is refused exactly when it doesn't begin the day after this one ends, or `--year-end` finds no retained line.
 - No report is written unless the translation succeeded. Once the command line is accepted, the exit code is 0 only if the report was written.
 - Nothing on disk is created or changed until both the translation and the next period have been accepted. No report is written if the next period is refused, or its folder couldn't be saved.
@@ -121,13 +127,14 @@ The proofs begin with the figures, rates and lines as they were read, and end wi
 - Each figure is multiplied by the table's own quotes of that kind and date, along a route from the branch's currency to the reporting currency, allowing for their decimal places. A quote is inverted only if its own direction isn't given.
 - Each line that has figures appears once. Its opening value, activity, exchange movement and closing value are each the exact sum over its figures, rounded to the nearest unit with halves away from zero. So figures that keep their rates have no exchange movement.
 - The reserve is what those exact sums are out of balance by, rounded in the same way, and it has no activity.
-- The rounding on each of those lines is at most one unit. The rounding line has no activity or exchange movement, and opens and closes with at most half a unit for each of the branch's other lines.
+- The rounding on each of those lines is at most one unit. The rounding line has no activity or exchange movement. Its opening and closing values are at most half a unit for each of the branch's other lines.
 - If all of a branch's rates are equal, no line has an exchange movement, and the reserve is zero.
 
 **A branch's statement in thousands or millions**
 - It has the full statement's lines, in the same order. Without `--scale`, the amounts are the full ones.
-- On every line but the rounding line, the opening value, activity, exchange movement and closing value are each the full report's, rounded to the nearest with halves away from zero. So the line opens and closes within half a thousand, or half a million, of the full report's amounts. It has no exchange movement if it had none, and closes at zero if it did.
-- The rounding on each of those lines is at most 2. The rounding line has no activity or exchange movement. For each of the branch's other lines, it opens and closes with at most half a thousand, or half a million, plus half of the currency's smallest unit.
+- On every line but the rounding line, the opening value, activity, exchange movement and closing value are each the full report's, rounded to the nearest with halves away from zero. So the line opens and closes within half a thousand, or half a million, of the full report's amounts. An exchange movement or a closing value that's zero in full stays zero.
+- The rounding on each of those lines is at most 2 thousand, or 2 million.
+- The rounding line has no activity or exchange movement. Each of the branch's other lines adds at most half a thousand, or half a million, plus half a unit, to its opening and closing values.
 
 **Totals, in full or scaled**
 - For every line, heading and total, opening value plus activity, exchange movement and rounding equals closing value.
@@ -135,24 +142,25 @@ The proofs begin with the figures, rates and lines as they were read, and end wi
 - Each line is laid out once, under its own headings. Every heading that has a line gets a total, which in every column is the sum of the lines under it at any depth. The grand total is the sum of them all.
 - Each branch's translated lines, and the group's, add up to zero at opening and at closing.
 
-These are sums of rounded amounts. Exchange and rounding are only proved to stay apart on a branch's own lines.
+Exchange and rounding stay apart only on a branch's own lines. Totals and the group's lines add up rounded amounts, so their exchange movement includes the rounding of each one. How near they are to the exact amounts isn't proved.
 
 **The next period**
-- At any one set of rates, each line's figures that are carried forward open with exactly the unrounded value that the line closed with. So do all the lines together, which is what the reserve is worked out from.
-- In the branch's own currency, each line keeps its amount, and so does their total. A branch that had figures still has at least one.
-- Closing the year leaves no figure on an average line, and the retained line gains exactly those lines' unrounded value. The other lines' values, and the total, stay the same.
+- If the old rates are kept, each line is carried forward with exactly the unrounded value that it closed with. So is their total, which the reserve is worked out from.
+- Carrying a line forward doesn't change its amount in the branch's own currency, or the branch's total. A branch that had figures still has at least one.
+- Closing the year, which is done before the lines are carried forward, leaves no figure on an average line, and the retained line gains exactly those lines' unrounded value. The other lines' values, and the total, stay the same.
 
-Writing those figures as rows, and so that the next report opens with the same printed amounts, is only tested.
+That the next report opens with the same printed amounts is only tested.
 
-The claims to read first are on `Translation` and `translate` in [src/translation.stet](src/translation.stet), on `Rates` in [src/rates.stet](src/rates.stet), on `Group` in [src/pack.stet](src/pack.stet), on `combine` and `rows` in [src/rollup.stet](src/rollup.stet), on `Presentation.new` in [src/presentation.stet](src/presentation.stet), and on `forward` and `close_year` in [src/carry.stet](src/carry.stet). The lemmas are in src/proofs/. They don't show that a run ends, or that it can't panic or run out of memory.
+The claims to read first are on `Translation` and `translate` in [src/translation.stet](src/translation.stet), on `Rates` in [src/rates.stet](src/rates.stet), on `Group` in [src/pack.stet](src/pack.stet), on `combine` and `rows` in [src/rollup.stet](src/rollup.stet), on `Presentation.new` in [src/presentation.stet](src/presentation.stet), and on `forward` and `close_year` in [src/carry.stet](src/carry.stet). The lemmas are in src/proofs/.
 
 ## What's only tested
-- **Reading the files:** that each row becomes the figure, rate, line or period that it spells, that any bad row, including a rate that contradicts another, is listed and refuses the run, that at most one line is retained, and that all branches report the same period.
+- **Reading the files:** that each row becomes the figure, rate, line or period that it spells, that an accepted rate is stored, that any bad row, including a rate that contradicts another, is listed and refuses the run, that at most one line is retained, and that all branches report the same period.
 - **Routes:** that an amount goes through each `via`, and through no other currency.
 - **Layout:** the order of lines and headings, the headings' title rows, and that no total is shown twice.
 - **The new folder:** its rows and their order, that they read back as they were and are refused only for a missing rate, that it replaces nothing, and that it's whole or missing after a kill, a power cut, a failing disk or another run at the same time.
 - **`--scale`:** that it changes no refusal and no file of the new folder, and that a scaled line opens in the next period where it closed.
-- **Printing:** both reports, the workings and the messages, that every line with value left is listed, and the code that hands the proved steps' results from one to the next.
+- **Printing:** both reports, the workings and the messages, and that every line with value left is listed.
+- **Joining the steps:** that each proved step gets the result of the one before, and the currency, scale and `--year-end` that were asked for.
 
 Both reports are compared with a plain model on generated statements, in currencies with zero, two and three places, in full and at each scale. So are the refusal of emptied lines, and the next period's files, with and without `--year-end`. Malformed rows, contradicting rates, routes, the order of lines and the layout of headings are tried on generated input too. The CSV report is also compared with Python's fractions on a large group, in full and in thousands.
 
