@@ -30,3 +30,22 @@ Each of these exits with 0 and gives no warning. Unless it says otherwise, the i
    - Empty line 4000 with movements to a retained line, and -581.09 stays on it.
    - A dividend of 1,000,000 JPY that names `historical 2019-04-01` is taken at that rate.
    - Profit from 2024 is accepted on an average line in 2026-Q4, so a forgotten `--year-end` goes unnoticed.
+
+## 2027-01-07, of commit 8af7521
+**No bug was found in the program.** This review looked where the one above didn't, and its matters for the owner are still open.
+
+### What was tried
+- **Damaged files.** 24,000 copies of the example had characters added, changed or removed: quotes, lone CRs, NULs, invisible spaces, byte-order marks, signs and wide digits, in codes too. Each was compared with a separate reader and model in Python. None panicked, and the branches' amounts agreed wherever both accepted it. The program was stricter about stray quotes and CRs, and took `02` or `+3` as decimals. Each new folder read back, and lacked nothing but rates.
+- **Text.** 35 codes and names that look like numbers, dates or formulas, or aren't in Latin letters. The row numbers in messages are right after blank lines, cells of several lines and an unclosed quote.
+- **Paths and output.** Options before the folder, folder names with wildcards, line breaks or invalid UTF-8, `..` after a link, links within the folder, a named pipe as a file, a slow reader, and the CSV report given back as input. A link or a file at `.partial-tree-of-NAME` stops the save, and a link inside that folder isn't followed. After 60 kills while saving, each hidden folder was either unreadable or whole.
+- **Size.** A million rows with an unclosed quote at the top, or with a stray one in each, took under 2 seconds, as did 16,384 columns. 100,000 lines, each five headings deep, took 3. 200 branches with 3,650 dates each, through two inverted 15-place rates, took 12 with `--next`.
+- **Edits between periods, and during a run,** which gave the first four matters below.
+
+### For the owner to decide
+Each of these exits with 0 and gives no warning, and none is in README.md's list of mistakes that it can't catch. In 1 to 3, the input is the folder that example/ gives with `--into EUR --next 2027-Q1`, with all the new quarter's rates equal to those of 2026-12-31. Left alone, its cash opens and closes at 635,757.61.
+
+1. **Last period's figures pass for this one's.** Only branches.csv names the period. Copy in the example's movements.csv, and cash closes at 705,359.64, with the old quarter counted twice. Copy in its opening.csv, and cash opens at 566,155.58. Should the figures name their period?
+2. **Changing a line's rule, or a branch's currency, changes the opening value, and no column explains it.** Make Premises `closing`, and it opens at 148,729.85, having closed at 200,513.31. The reserve's opening value takes the 51,783.46. Change Tokyo's currency to EUR, as when a country joins the euro, and its yen are read as euros: cash opens at 64,378,988.21. Should the new folder record what each line closed at, so that a different opening is noticed?
+3. **Adding the other direction of an old rate does so too, though every old row is kept.** Add `closing,2026-12-31,JPY,EUR,0.00595`, which is within the allowed 0.1% of 1/168.09, and it's now the one that's used. Total Assets opens at 4,819,207.85, having closed at 4,818,896.27, and shows an exchange movement of -311.58 although the rate hasn't moved. A new source of rates could do this. README.md says only to keep the old rates. Should it also say to add none for old dates?
+4. **A folder that's replaced during a run can be read half old and half new.** The example was swapped, over and over, with a copy that has no movements and closes at 170 JPY. Their cash closes at 635,757.61 and 562,930.48, but 69 of 1,000 runs gave 631,471.45 or 566,155.58, from one's rates and the other's movements. It takes a swap just as the six files are read. Is that worth a check?
+5. **A heading can't contain `>`.** In the example, `Assets > Loans > 90 days overdue` becomes a heading `90 days overdue` inside `Loans`, though a bank may mean "over 90 days". The amounts are right, and the report shows the split. Should there be a way to write the sign?
