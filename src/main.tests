@@ -10,6 +10,7 @@ const example_text: Str = embed "../test/example.txt"
 const next_text: Str = embed "../test/example_next.txt"
 const thousands_text: Str = embed "../test/thousands.txt"
 const millions_text: Str = embed "../test/millions.txt"
+const two_branches_text: Str = embed "../test/two_branches.txt"
 const periods = "2026, 2026-Q4, 2026-12, 2026-12-31 or 2026-04-01..2027-03-31"
 
 fn with_example(scene: fn()) {
@@ -936,14 +937,136 @@ test "any other scale, or none, exits with 2" with scenarios {
   })
 }
 
-test "the scaled group is the sum of what its branches show" with scenarios {
+test "the scaled group is rounded from its full statement, and not added up" with scenarios {
   opening: [Str] = ["A,1000,1400,", "A,2000,-1400,", "B,1000,1400,", "B,2000,-1400,"]
   with_figures(["A,EUR,2026-Q4", "B,EUR,2026-Q4"], opening, [], () => {
     rows = scaled_rows("in --into EUR --scale thousands", "EUR thousands")
     expect rows.filter(row => row.contains("Cash")) == [
-      ",line,Assets,1000,Cash,closing,2,0,0,0,2",
+      ",line,Assets,1000,Cash,closing,3,0,0,0,3",
       "A,line,Assets,1000,Cash,closing,1,0,0,0,1",
       "B,line,Assets,1000,Cash,closing,1,0,0,0,1",
     ]
+  })
+}
+
+test "the example in millions" with scenarios {
+  with_example(() => {
+    expected = """
+      ,line,Assets,1000,Cash,closing,1,0,0,0,1
+      ,line,Assets,1200,Loans,closing,4,0,0,0,4
+      ,line,Assets,1500,Premises,historical,0,0,0,0,0
+      ,total,Assets,,,,5,0,0,0,5
+      ,line,Liabilities,2000,Deposits,closing,-3,0,0,0,-3
+      ,total,Liabilities,,,,-3,0,0,0,-3
+      ,line,Equity,3000,Branch capital,historical,-1,0,0,-1,-2
+      ,line,Equity > Profit,4000,Interest income,average,0,0,0,0,0
+      ,line,Equity > Profit,5000,Staff costs,average,0,0,0,0,0
+      ,total,Equity > Profit,,,,0,0,0,0,0
+      ,line,Equity,3900,Translation reserve,reserve,0,0,0,0,0
+      ,total,Equity,,,,-1,0,0,-1,-2
+      ,line,,9999,Rounding difference,rounding,-1,0,0,1,0
+      ,total,,,,,0,0,0,0,0
+      Tokyo,line,Assets,1000,Cash,closing,0,0,0,0,0
+      Tokyo,line,Assets,1200,Loans,closing,2,0,0,0,2
+      Tokyo,line,Assets,1500,Premises,historical,0,0,0,0,0
+      Tokyo,total,Assets,,,,2,0,0,0,2
+      Tokyo,line,Liabilities,2000,Deposits,closing,-2,0,0,0,-2
+      Tokyo,total,Liabilities,,,,-2,0,0,0,-2
+      Tokyo,line,Equity,3000,Branch capital,historical,-1,0,0,0,-1
+      Tokyo,line,Equity > Profit,4000,Interest income,average,0,0,0,0,0
+      Tokyo,line,Equity > Profit,5000,Staff costs,average,0,0,0,0,0
+      Tokyo,total,Equity > Profit,,,,0,0,0,0,0
+      Tokyo,line,Equity,3900,Translation reserve,reserve,0,0,0,0,0
+      Tokyo,total,Equity,,,,-1,0,0,0,-1
+      Tokyo,line,,9999,Rounding difference,rounding,1,0,0,0,1
+      Tokyo,total,,,,,0,0,0,0,0
+      Kuwait,line,Assets,1000,Cash,closing,0,0,0,0,0
+      Kuwait,line,Assets,1200,Loans,closing,2,0,0,0,2
+      Kuwait,total,Assets,,,,2,0,0,0,2
+      Kuwait,line,Liabilities,2000,Deposits,closing,-1,0,0,-1,-2
+      Kuwait,total,Liabilities,,,,-1,0,0,-1,-2
+      Kuwait,line,Equity,3000,Branch capital,historical,-1,0,0,0,-1
+      Kuwait,line,Equity > Profit,4000,Interest income,average,0,0,0,0,0
+      Kuwait,line,Equity > Profit,5000,Staff costs,average,0,0,0,0,0
+      Kuwait,total,Equity > Profit,,,,0,0,0,0,0
+      Kuwait,line,Equity,3900,Translation reserve,reserve,0,0,0,0,0
+      Kuwait,total,Equity,,,,-1,0,0,0,-1
+      Kuwait,line,,9999,Rounding difference,rounding,0,0,0,1,1
+      Kuwait,total,,,,,0,0,0,0,0
+      """
+    expect scaled_rows("in --into EUR --scale millions", "EUR millions")
+      == expected.lines().map(row => Text(row))
+  })
+}
+
+test "the example in thousands, as it starts the next period" with scenarios {
+  with_example(() => {
+    expected = """
+      ,line,Assets,1000,Cash,closing,566,72,-1,-1,636
+      ,line,Assets,1200,Loans,closing,3795,178,10,0,3983
+      ,line,Assets,1500,Premises,historical,201,0,0,0,201
+      ,total,Assets,,,,4562,250,9,-1,4820
+      ,line,Liabilities,2000,Deposits,closing,-3134,-95,0,1,-3228
+      ,total,Liabilities,,,,-3134,-95,0,1,-3228
+      ,line,Equity,3000,Branch capital,historical,-1482,-120,0,0,-1602
+      ,line,Equity > Profit,4000,Interest income,average,-28,-57,0,0,-85
+      ,line,Equity > Profit,5000,Staff costs,average,0,24,0,0,24
+      ,total,Equity > Profit,,,,-28,-33,0,0,-61
+      ,line,Equity,3900,Translation reserve,reserve,82,0,-9,0,73
+      ,total,Equity,,,,-1428,-153,-9,0,-1590
+      ,line,,9999,Rounding difference,rounding,0,0,0,-2,-2
+      ,total,,,,,0,2,0,-2,0
+      Tokyo,line,Assets,1000,Cash,closing,295,96,-10,0,381
+      Tokyo,line,Assets,1200,Loans,closing,1899,73,-54,0,1918
+      Tokyo,line,Assets,1500,Premises,historical,201,0,0,0,201
+      Tokyo,total,Assets,,,,2395,169,-64,0,2500
+      Tokyo,line,Liabilities,2000,Deposits,closing,-1708,-31,48,0,-1691
+      Tokyo,total,Liabilities,,,,-1708,-31,48,0,-1691
+      Tokyo,line,Equity,3000,Branch capital,historical,-802,-120,0,0,-922
+      Tokyo,line,Equity > Profit,4000,Interest income,average,-28,-28,0,0,-56
+      Tokyo,line,Equity > Profit,5000,Staff costs,average,0,12,0,0,12
+      Tokyo,total,Equity > Profit,,,,-28,-16,0,0,-44
+      Tokyo,line,Equity,3900,Translation reserve,reserve,143,0,15,0,158
+      Tokyo,total,Equity,,,,-687,-136,15,0,-808
+      Tokyo,line,,9999,Rounding difference,rounding,0,0,0,-1,-1
+      Tokyo,total,,,,,0,2,-1,-1,0
+      Kuwait,line,Assets,1000,Cash,closing,270,-24,8,0,254
+      Kuwait,line,Assets,1200,Loans,closing,1896,105,64,0,2065
+      Kuwait,total,Assets,,,,2166,81,72,0,2319
+      Kuwait,line,Liabilities,2000,Deposits,closing,-1426,-64,-48,1,-1537
+      Kuwait,total,Liabilities,,,,-1426,-64,-48,1,-1537
+      Kuwait,line,Equity,3000,Branch capital,historical,-680,0,0,0,-680
+      Kuwait,line,Equity > Profit,4000,Interest income,average,0,-29,0,0,-29
+      Kuwait,line,Equity > Profit,5000,Staff costs,average,0,12,0,0,12
+      Kuwait,total,Equity > Profit,,,,0,-17,0,0,-17
+      Kuwait,line,Equity,3900,Translation reserve,reserve,-61,0,-24,0,-85
+      Kuwait,total,Equity,,,,-741,-17,-24,0,-782
+      Kuwait,line,,9999,Rounding difference,rounding,1,0,0,-1,0
+      Kuwait,total,,,,,0,0,0,0,0
+      """
+    expect scaled_rows("{start_next} --scale thousands", "EUR thousands")
+      == expected.lines().map(row => Text(row))
+  })
+}
+
+// Two branches that keep euros, and have the same figures.
+fn with_paris_and_rome(scene: fn()) {
+  opening: [Str] = [
+    "Paris,1000,1250.00,", "Paris,1200,400.00,", "Paris,2000,-1650.00,",
+    "Rome,1000,1250.00,", "Rome,1200,400.00,", "Rome,2000,-1650.00,",
+  ]
+  movements: [Str] = [
+    "Paris,1000,300.00,", "Paris,2000,-300.00,", "Rome,1000,300.00,", "Rome,2000,-300.00,",
+  ]
+  with_figures(["Paris,EUR,2026-Q4", "Rome,EUR,2026-Q4"], opening, movements, () => {
+    change("lines.csv", "1500,Premises,Assets,historical", "1200,Loans,Assets,closing")
+    scene()
+  })
+}
+
+test "the scaled group has its own rounding column and rounding line" with scenarios {
+  with_paris_and_rome(() => {
+    expect run_command("in --into EUR --scale thousands")
+      == CommandResult { stdout: two_branches_text }
   })
 }
