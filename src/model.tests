@@ -163,7 +163,8 @@ fn in_steps(full: [Int; 5], step: Int) -> [Int; 5] {
   [near[0], near[1], near[2], near[4] - near[0] - near[1] - near[2], near[4]]
 }
 
-fn World.rows(self, books: Money, magnitude: Magnitude?) -> List<Row> {
+// A branch's rows in full, without the rounding line.
+fn World.rows(self, books: Money) -> List<Row> {
   own = @postings().filter(one => one.books == books)
   var rows = List<Row>(), start = fraction(0, 1), end = fraction(0, 1)
   for account in Account.all {
@@ -177,6 +178,22 @@ fn World.rows(self, books: Money, magnitude: Magnitude?) -> List<Row> {
 
   reserve = shown(start, fraction(0, 1), end)
   rows.push(Row { heading: "Claims > Equity", labels: "fx,,reserve", amounts: reserve })
+  rows
+}
+
+// The group's rows in full, without the rounding line.
+fn World.group_rows(self) -> List<Row> {
+  var sums = Map<Text, Row>()
+  for row in @branches().flat_map(books => @rows(books)) {
+    edit sum = sums.get_or_insert(row.labels, Row { ..row, amounts: [0; 5] })
+    for column in 0..5 { sum.amounts[column] += row.amounts[column] }
+  }
+
+  sums.values()
+}
+
+// Scales a statement's rows, and then balances them with the rounding line.
+fn World.statement(self, take rows: List<Row>, magnitude: Magnitude?) -> List<Row> {
   if magnitude is some(unit) {
     step = unit.size * Int(10).pow(@into.places)
     for edit row in rows { row.amounts = in_steps(row.amounts, step) }
@@ -195,9 +212,9 @@ fn World.rows(self, books: Money, magnitude: Magnitude?) -> List<Row> {
 
 // The CSV report's rows, in no particular order.
 pub fn World.expected(self, magnitude: Magnitude? = none) -> List<Text> {
-  var report = @summed("", @branches().flat_map(books => @rows(books, magnitude)), magnitude)
+  var report = @summed("", @statement(@group_rows(), magnitude), magnitude)
   for books in @branches() {
-    report.extend(@summed(books.name, @rows(books, magnitude), magnitude))
+    report.extend(@summed(books.name, @statement(@rows(books), magnitude), magnitude))
   }
 
   report

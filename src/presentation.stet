@@ -12,6 +12,11 @@ pub data Presentation {
   branches: List<List<LineValue>>,  // in the group's order
 }
 
+// What the full report has for one of the group's lines, in one column.
+spec fn in_full(group: Group, line: Size, column: Column) -> Int {
+  group.branches.sum(branch => rollup.on_line(branch.values, line, column))
+}
+
 // The branches are scaled before they're added up, so the group is the sum of what they show.
 pub fn Presentation.new(group: Group, scaled_to: Scale?) -> Presentation {
   claim result.decimals == if scaled_to is none { group.currency.decimals } else { 0 }
@@ -21,6 +26,17 @@ pub fn Presentation.new(group: Group, scaled_to: Scale?) -> Presentation {
       some(unit) =>
         scale.are_scaled(result.branches[at], branch.values, unit.step(group.currency.decimals))
       none => identical(result.branches[at], branch.values)
+    }
+  }
+
+  // However many branches there are, scaling moves none of the group's lines by more than half a
+  // step, apart from the rounding line.
+  claim if scaled_to is some(unit) {
+    step = unit.step(group.currency.decimals)
+    every value in result.combined {
+      value.line == group.chart.rounding
+        or (scale.is_near(value.bridge.at(:opening), in_full(group, value.line, :opening), step)
+          and scale.is_near(value.bridge.at(:closing), in_full(group, value.line, :closing), step))
     }
   }
 

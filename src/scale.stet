@@ -26,10 +26,15 @@ spec fn is_rounded(value: Bridge, full: Bridge, step: Int) -> Bool {
   }
 }
 
+// Whether this many steps are within half a step of the full amount.
+pub spec fn is_near(steps: Int, full: Int, step: Int) -> Bool {
+  -step <= 2 * (steps * step - full) <= step
+}
+
 // Whether scaling has neither made up an amount, nor moved one by more than half a step.
 spec fn is_faithful(value: Bridge, full: Bridge, step: Int) -> Bool {
-  -step <= 2 * (value.opening.value() * step - full.opening.value()) <= step
-    and -step <= 2 * (value.closing.value() * step - full.closing.value()) <= step
+  is_near(value.opening.value(), full.opening.value(), step)
+    and is_near(value.closing.value(), full.closing.value(), step)
     and (full.exchange.value() != 0 or value.exchange.value() == 0)
     and (full.closing.value() != 0 or value.closing.value() == 0)
     and -2 <= value.rounding.value() <= 2
