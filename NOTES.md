@@ -1,14 +1,11 @@
 # Notes
 
-## Open questions
-- With `--scale`, should the group's lines and the totals be the full report's, rounded? They can't be that and also add up, so rules 1, 4, 5 and 6 are kept, and they're sums of the branches' scaled lines. The gap grows with the branches: ten that each hold 400,000 on a line give the group 0 million there, not 4.
-
 ## Rules that must always hold
 1. On every line, heading and total, opening value plus activity, exchange movement and rounding equals closing value.
 2. A statement that doesn't balance is refused, even if it's out by one unit.
 3. A missing rate is never replaced by one from another period, or of another kind.
-4. On a branch's line, rounding never shows up as an exchange movement, and an exchange movement never hides in rounding. Totals and the group's lines are sums of the printed amounts, because every column has to add up.
-5. Nothing is lost or counted twice on the way up: a heading is the sum of its lines, and the group is the sum of its branches.
+4. On a branch's line, rounding never shows up as an exchange movement, and an exchange movement never hides in rounding. Totals, and the group's lines in the full report, are sums of the printed amounts, because every column has to add up.
+5. Nothing is lost or counted twice on the way up: a heading is the sum of its lines, and in the full report the group is the sum of its branches.
 6. The translated statement still balances.
 7. A refused run prints no report.
 8. No report is made from a table in which the two directions of a rate contradict each other.
@@ -19,7 +16,7 @@
 13. The new folder, translated untouched into the same currency, is refused for nothing but a missing rate.
 14. No existing file is ever changed, and a refused run creates nothing. A new folder that wasn't finished can't be translated.
 15. `--scale` changes only the report. The same packs are refused, with the same messages, and `--next` writes the same folder. The rules above hold in a scaled report too.
-16. In a branch's scaled statement, a line that has figures opens and closes within half a thousand, or half a million, of the full report's amounts.
+16. In a scaled report, each line of the group or of a branch, apart from the rounding line, opens and closes within half a thousand, or half a million, of the full report's amounts.
 
 ## Other rules
 - One refused branch refuses the whole run. So does a listed branch with no figures: a dormant one sends a row of zero.
@@ -41,7 +38,7 @@
 - An input file that's a link to somewhere outside the folder can't be read. The folder itself may be a link.
 - Lines appear in the order of lines.csv, with each heading where it's first mentioned. A line with no figures is left out.
 - A heading's or the group's rounding may be more than one unit.
-- `--scale` rounds the opening value, activity, exchange movement and closing value of each branch's lines and reserve, from the full report's amounts and not from the exact ones. The rounding column, the rounding line, the totals and the group are then worked out from those.
+- `--scale` rounds the opening value, activity, exchange movement and closing value of the group's and each branch's lines and reserve, from the full report's amounts and not from the exact ones. Each statement's rounding column, rounding line and totals are then worked out from its own.
 - A scaled report has the full report's rows, even those that now show only zeros. Zero is never written `-0`.
 - The text report's titles name the scale, as in `in thousands of EUR` and `Tokyo: JPY to EUR, in thousands`. For a branch that keeps the reporting currency, that's `Paris: EUR, in thousands`.
 - In the CSV report, the group's rows have a blank branch, and the grand total has a blank heading. A code or name that a spreadsheet would run as a formula, or change as it would `0100`, `1.10` or `1-2`, gets a `'` before it, which other programs have to strip.

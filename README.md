@@ -95,15 +95,17 @@ With `--scale thousands` or `--scale millions`, the statements in either format 
 ```
 Line                        Rule        Opening  Activity  Exchange  Rounding  Closing
 Assets
-  1000 Cash                 closing         565        72        -2         0      635
+  1000 Cash                 closing         566        72        -1        -1      636
   1200 Loans                closing       3,795       178        10         0    3,983
   1500 Premises             historical      201         0         0         0      201
-Total Assets                              4,561       250         8         0    4,819
+Total Assets                              4,562       250         9        -1    4,820
 ```
 
-On each branch's lines and reserve, the opening value, activity, exchange movement and closing value are the full report's, rounded to the nearest with halves away from zero. The rounding column and the rounding line take what that leaves, so every row adds up and every statement balances.
+On the lines and reserve of the group and of each branch, the opening value, activity, exchange movement and closing value are the full report's, rounded to the nearest with halves away from zero. The rounding column and the rounding line take what that leaves, so every row adds up and every statement balances.
 
-**The totals and the group's lines add up those scaled amounts,** so they can differ from the full report's by half a thousand, or half a million, for each branch line that they cover. Above, the group's cash of 635,757.61 is 635, which is Tokyo's 381 and Kuwait's 254.
+**The scaled group needn't be the sum of the scaled branches.** Above, the group's cash of 635,757.61 is 636, though Tokyo's is 381 and Kuwait's 254.
+
+**Totals add up their statement's scaled lines,** so they can differ from the full report's by half a thousand, or half a million, for each line that they cover. Above, assets of 4,818,896.27 are 4,820.
 
 **The rounding line, and any heading that it's under, can differ by more,** since that line takes up the rounding of the whole statement. In millions, ten assets of 400,000 each show as 0, and the rounding line as 4. Give it a blank heading in lines.csv to keep it out of the headings' totals.
 
@@ -136,9 +138,13 @@ A unit here is the reporting currency's smallest, such as a cent.
 - The rounding on each of those lines is at most 2 thousand, or 2 million.
 - The rounding line has no activity or exchange movement. Each of the branch's other lines adds at most half a thousand, or half a million, plus half a unit, to its opening and closing values.
 
+**The group's statement**
+- At any scale, it has each of the branches' lines once.
+- In full, each line is in every column the sum of that line in the branches.
+- In thousands or millions, on every line but the rounding line, the opening value, activity, exchange movement and closing value are each that sum, rounded to the nearest with halves away from zero. So the line opens and closes within half a thousand, or half a million, of the full report's amounts, however many branches there are. The rounding line has no activity or exchange movement.
+
 **Totals, in full or scaled**
 - For every line, heading and total, opening value plus activity, exchange movement and rounding equals closing value.
-- The group has each of the branches' lines once, and in every column it's the sum of that line in the branches.
 - Each line is laid out once, under its own headings. Every heading that has a line gets a total, which in every column is the sum of the lines under it at any depth. The grand total is the sum of them all.
 - Each branch's translated lines, and the group's, add up to zero at opening and at closing.
 

@@ -1,4 +1,5 @@
 // The amounts that both reports show: in full, or in thousands or millions.
+import big
 import ./amount { Decimals }
 import ./bridge { Column }
 import ./pack { Group }
@@ -17,7 +18,7 @@ spec fn in_full(group: Group, line: Size, column: Column) -> Int {
   group.branches.sum(branch => rollup.on_line(branch.values, line, column))
 }
 
-// The branches are scaled before they're added up, so the group is the sum of what they show.
+// The branches are added up in full, or their rounding to thousands would pile up in the group.
 pub fn Presentation.new(group: Group, scaled_to: Scale?) -> Presentation {
   claim result.decimals == if scaled_to is none { group.currency.decimals } else { 0 }
   claim result.branches.size == group.branches.size
@@ -40,7 +41,7 @@ pub fn Presentation.new(group: Group, scaled_to: Scale?) -> Presentation {
     }
   }
 
-  // At any scale, every statement balances, and the group is the sum of its branches.
+  // At any scale, every statement balances, and the group has each of its branches' lines.
   claim rollup.is_balanced(result.combined)
   claim every values in result.branches { rollup.is_balanced(values) }
   claim result.combined.all_distinct(value => value.line)
@@ -49,18 +50,27 @@ pub fn Presentation.new(group: Group, scaled_to: Scale?) -> Presentation {
       == result.branches.any(values => values.any(value => value.line == line))
   }
 
+  // In full, the group is the sum of its branches. Scaled, it's that sum, rounded.
   claim every value in result.combined {
     every column: Column {
-      value.bridge.at(column)
-        == result.branches.sum(values => rollup.on_line(values, value.line, column))
+      shown = value.bridge.at(column)
+      sum = in_full(group, value.line, column)
+      match scaled_to {
+        none => shown == sum
+        some(unit) if value.line != group.chart.rounding => column == :rounding
+          or big.is_rounded_quotient(shown, sum, unit.step(group.currency.decimals), :half_up)
+        some(_) => if column is :activity | :exchange { shown == 0 }
+      }
     }
   }
 
-  branches: List<List<LineValue>> = group.branches.map(branch => match scaled_to {
-    some(unit) => unit.apply(branch, group.currency.decimals)
-    none => branch.values
-  })
-
-  decimals = if scaled_to is none { group.currency.decimals } else { 0 }
-  Presentation { decimals, combined: rollup.combine(branches), branches }
+  decimals = group.currency.decimals
+  branches: List<List<LineValue>> = group.branches.map(branch => branch.values)
+  combined = rollup.combine(branches)
+  unit = scaled_to else return Presentation { decimals, combined, branches }
+  Presentation {
+    decimals: 0,
+    combined: unit.apply_to_group(combined, group.chart.rounding, decimals),
+    branches: group.branches.map(branch => unit.apply(branch, decimals)),
+  }
 }

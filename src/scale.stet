@@ -1,4 +1,4 @@
-// Rounds a branch's statement to whole thousands or millions.
+// Rounds a statement to whole thousands or millions.
 part proofs/scale
 
 import big { Integer }
@@ -76,11 +76,41 @@ pub fn Scale.apply(self, branch: Translation, decimals: Decimals) -> List<LineVa
   values
 }
 
+// The same for the group's full statement, whose rounding line needn't be last.
+pub fn Scale.apply_to_group(
+  self,
+  full: [LineValue],
+  rounding: Size,
+  decimals: Decimals,
+) -> List<LineValue> {
+  proved require full.all_distinct(value => value.line)
+  claim result.size == full.size and every at, value in result { value.line == full[at].line }
+  claim every at, value in result {
+    if value.line == rounding {
+      value.bridge.activity.value() == 0 and value.bridge.exchange.value() == 0
+    } else {
+      is_rounded(value.bridge, full[at].bridge, @step(decimals))
+    }
+  }
+
+  claim rollup.is_balanced(result)
+
+  step = amount.power_of_ten(@zeros + decimals)
+  place = full.find_where(value => value.line == rounding) else panic("every branch has one")
+  var values = full.map(value => rounded(value, step))
+  values[place] = translation.rounding_difference(values[..place] + values[place + 1..], rounding)
+  values
+}
+
 fn rounded(value: LineValue, step: Integer) -> LineValue {
-  proved require step.value() >= 1_000 and -1 <= value.bridge.rounding.value() <= 1
+  proved require step.value() >= 1_000
   claim result.line == value.line
   claim is_rounded(result.bridge, value.bridge, step.value())
-  claim is_faithful(result.bridge, value.bridge, step.value())
+
+  // A line of the group may have more rounding than this, since it has that of every branch.
+  claim if -1 <= value.bridge.rounding.value() <= 1 {
+    is_faithful(result.bridge, value.bridge, step.value())
+  }
 
   full = value.bridge
   bridge = Bridge(
@@ -90,7 +120,7 @@ fn rounded(value: LineValue, step: Integer) -> LineValue {
     nearest(full.closing, step),
   )
 
-  proof rounding_is_faithful(bridge, full, step.value())
+  proof if -1 <= full.rounding.value() <= 1 { rounding_is_faithful(bridge, full, step.value()) }
   LineValue { line: value.line, bridge }
 }
 

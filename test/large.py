@@ -1,7 +1,8 @@
 #!/usr/bin/env python3
-"""Runs the built program, $PROGRAM, on a large group, and checks each line of each branch against
-Python's own fractions, in full and in thousands. One line of each branch has ten years of daily
-historical rates. Then it starts the next year, and checks that each line opens where it closed.
+"""Runs the built program, $PROGRAM, on a large group, and checks each line of the group and of each
+branch against Python's own fractions, in full and in thousands. One line of each branch has ten
+years of daily historical rates. Then it starts the next year, and checks that each line opens where
+it closed.
 
 Usage: large.py [BRANCHES]. It writes its input in the current folder."""
 import csv
@@ -93,6 +94,8 @@ for number in range(BRANCHES):
     first, last = (-sum(row[column] for row in rows.values()) for column in [0, 4])
     rows["odd"] = [first, 0, 0, last - first, last]
     expected.update({(branch, line): row for line, row in rows.items()})
+    for line, row in rows.items():  # The group has a blank name.
+        expected["", line] = [a + b for a, b in zip(expected.get(("", line), [0] * 5), row)]
 
 for name, rows in files.items():
     with open(f"{name}.csv", "w") as file:
@@ -104,22 +107,22 @@ def run(folder, *options):
     return subprocess.run(command, check=True, stdout=subprocess.PIPE, text=True).stdout
 
 
-def branch_lines(folder, *options):
+def report_lines(folder, *options):
     found = {}
     for row in csv.DictReader(io.StringIO(run(folder, "--format", "csv", *options))):
         amounts = [int(row[column].replace(".", "")) for column in COLUMNS]
         assert sum(amounts[:4]) == amounts[4], row
-        if row["branch"] and row["row"] == "line":
+        if row["row"] == "line":
             found[row["branch"], row["line"]] = amounts
     return found
 
 
 run(".", "--next", "2027", "--to", "next")
-found = branch_lines(".")
+found = report_lines(".")
 for key in found.keys() | expected.keys():
     assert found.get(key) == expected.get(key), (key, found.get(key), expected.get(key))
 
-scaled = branch_lines(".", "--scale", "thousands")
+scaled = report_lines(".", "--scale", "thousands")
 assert scaled.keys() == expected.keys()
 balances = defaultdict(int)
 for (branch, line), row in scaled.items():
@@ -133,5 +136,5 @@ assert not any(balances.values())
 
 with open("next/rates.csv", "a") as file:
     file.writelines(f"closing,2027-12-31,{code},USD,1.5\n" for code in ["EUR", *PLACES])
-opened = {key: row[0] for key, row in branch_lines("next").items() if row[0]}
+opened = {key: row[0] for key, row in report_lines("next").items() if row[0]}
 assert opened == {key: row[4] for key, row in expected.items() if row[4]}
