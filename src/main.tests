@@ -20,10 +20,10 @@ fn with_example(scene: fn()) {
   })
 }
 
-fn change(name: Str, before: Str, after: Str) {
-  contents = read_file("in/{name}") else panic("the example has that file")
+fn change(name: Str, before: Str, after: Str, folder: Str = "in") {
+  contents = read_file("{folder}/{name}") else panic("the example has that file")
   expect contents.contains(before)
-  write_file("in/{name}", contents.replace(before, after))
+  write_file("{folder}/{name}", contents.replace(before, after))
 }
 
 test "the example's report" with scenarios {
@@ -263,9 +263,9 @@ test "a CSV report that isn't all ASCII says that it's UTF-8" with scenarios {
   })
 }
 
-fn add_rows(name: Str, rows: [Str]) {
-  contents = read_file("in/{name}") else panic("the example has that file")
-  write_file("in/{name}", contents + rows.map(row => "{row}\n").join(""))
+fn add_rows(name: Str, rows: [Str], folder: Str = "in") {
+  contents = read_file("{folder}/{name}") else panic("the example has that file")
+  write_file("{folder}/{name}", contents + rows.map(row => "{row}\n").join(""))
 }
 
 // A group with round rates, whose only branch, Tokyo, has no figures yet.
@@ -1068,5 +1068,79 @@ test "the scaled group has its own rounding column and rounding line" with scena
   with_paris_and_rome(() => {
     expect run_command("in --into EUR --scale thousands")
       == CommandResult { stdout: two_branches_text }
+  })
+}
+
+// The example, and the folder `next` that it starts, with that period's rates.
+fn with_next_started(scene: fn()) {
+  with_example(() => {
+    add_rows("rates.csv", [
+      "closing,2027-03-31,EUR,JPY,168.09",
+      "closing,2027-03-31,KWD,USD,3.2581",
+      "closing,2027-03-31,EUR,USD,1.0652",
+    ])
+    expect run_command(start_next).exit_code == 0
+    scene()
+  })
+}
+
+const how_to_restate = "to restate on purpose, carried.csv must be corrected or deleted"
+const other_direction = "closing,2026-12-31,JPY,EUR,0.00595"
+
+test "a line whose rule has changed can't open at another value" with scenarios {
+  with_next_started(() => {
+    change("lines.csv", "Premises,Assets,historical", "Premises,Assets,closing", folder: "next")
+    expect run_command("next --into EUR") == refusal([
+      "Tokyo: line 1500 opens at 148729.85 EUR, but 200513.31 EUR was carried",
+      how_to_restate,
+    ])
+  })
+}
+
+test "the other direction of an old rate can't move the opening values" with scenarios {
+  with_next_started(() => {
+    add_rows("rates.csv", [other_direction], folder: "next")
+    expect run_command("next --into EUR") == refusal([
+      "Tokyo: line 1000 opens at 381542.09 EUR, but 381490.40 EUR was carried",
+      "Tokyo: line 1200 opens at 1918280.00 EUR, but 1918020.11 EUR was carried",
+      "Tokyo: line 2000 opens at -1691189.49 EUR, but -1690960.36 EUR was carried",
+      how_to_restate,
+    ])
+  })
+}
+
+test "last quarter's opening figures don't pass for this one's" with scenarios {
+  with_next_started(() => {
+    write_file("next/opening.csv", read_file("in/opening.csv") else panic("it's there"))
+    expect run_command("next --into EUR") == refusal([
+      "Tokyo: line 1000 opens at 287050.39 EUR, but 381490.40 EUR was carried",
+      "Tokyo: line 1200 opens at 1846629.78 EUR, but 1918020.11 EUR was carried",
+      "Tokyo: line 2000 opens at -1660599.38 EUR, but -1690960.36 EUR was carried",
+      "Tokyo: line 3000 opens at -802053.26 EUR, but -922498.91 EUR was carried",
+      "Tokyo: line 4000 opens at -27924.57 EUR, but -56422.81 EUR was carried",
+      "Kuwait: line 1000 opens at 279105.19 EUR, but 254267.21 EUR was carried",
+      "Kuwait: line 1200 opens at 1957551.63 EUR, but 2064605.24 EUR was carried",
+      "Kuwait: line 2000 opens at -1471988.22 EUR, but -1537444.61 EUR was carried",
+      "Tokyo: line 5000 opens at 0.00 EUR, but 11735.53 EUR was carried",
+      "Kuwait: line 4000 opens at 0.00 EUR, but -28850.22 EUR was carried",
+      "Kuwait: line 5000 opens at 0.00 EUR, but 12391.31 EUR was carried",
+      how_to_restate,
+    ])
+  })
+}
+
+test "a cent that was carried can't vanish with its branch, at any scale" with scenarios {
+  with_paris_and_rome(() => {
+    write_file("in/carried.csv", "branch,line,currency,value\n")
+    add_rows("carried.csv", [
+      "Paris,1000,EUR,1250.00", "Paris,1200,EUR,400.00", "Paris,2000,EUR,-1650.00",
+      "Rome,1000,EUR,1250.00", "Rome,1200,EUR,400.00", "Rome,2000,EUR,-1650.00",
+      "Lisbon,1000,EUR,0.01", "Lisbon,2000,EUR,-0.01",
+    ])
+    expect run_command("in --into EUR{each("", " --scale millions")}") == refusal([
+      "Lisbon: line 1000 opens at 0.00 EUR, but 0.01 EUR was carried",
+      "Lisbon: line 2000 opens at 0.00 EUR, but -0.01 EUR was carried",
+      how_to_restate,
+    ])
   })
 }
