@@ -1,6 +1,6 @@
 import unicode
 import ./helpers { period_of, problems_of }
-import ./model { Account, World }
+import ./model { Account, Fixing, Hundredths, Money, Posting, World, written }
 import ./model_files { files_of, group_of }
 
 // The rates that 2027-Q1 closes at.
@@ -55,6 +55,72 @@ test "the next pack matches a plain model, and opens where this one closed" (wor
 
 test "so it does after a line has been emptied" (world: World, account: Account) {
   check_next(world.emptied(account), is_year_end: each(false, true))
+}
+
+// What someone might do to a new folder. Each can leave its files sound and balanced.
+type Edit =
+  | closing_rule(Account)
+  | old_rate(Fixing, Hundredths)
+  | other_direction(Fixing)
+  | old_opening
+  | more_opening(Posting)
+  | currency(Money, Money)
+  | drop_branch(Money)
+
+fn without_branch(file: Str, books: Money) -> Text {
+  file.lines().filter(row => not row.starts_with(books.name)).map(row => "{row}\n").join("")
+}
+
+fn Edit.apply(self, edit next: Pack, world: World) {
+  match self {
+    :closing_rule(account) => {
+      row = "{account.name},,{account.heading}"
+      next.lines = next.lines.replace("{row},{account.rule}", "{row},closing")
+    }
+    :old_rate(fixing, yen_in_euros) => {
+      var changed = world
+      changed.markets[Int(fixing)].yen_in_euros = yen_in_euros
+      next.rates = files_of(changed).rates + later_rates
+    }
+    :other_direction(fixing) => {
+      inverse = written(1_000_000 / world.markets[Int(fixing)].euro_in_dinars + 1, 4)
+      next.rates.add("{fixing.cells},KWD,EUR,{inverse}\n")
+    }
+    :old_opening => next.opening = files_of(world).opening
+    :more_opening(posting) => {
+      alone = World { ..world, first: Posting { ..posting, is_opening: true }, others: [] }
+      next.opening.add(files_of(alone).opening.trim_prefix("branch,line,amount,when\n"))
+    }
+    :currency(books, other) => next.branches = next.branches.replace(books.code, other.code)
+    :drop_branch(books) => {
+      next.branches = without_branch(next.branches, books)
+      next.opening = without_branch(next.opening, books)
+    }
+  }
+}
+
+// Leaves out the reserve and rounding lines. It's none if the files are refused.
+fn posted_openings(files: Pack, into: Money) -> Map<(Text, Text), Text>? {
+  var opened = openings(files.translate(into.code) catch _ { return none })
+  opened.retain((key, _) => not ["fx", "odd"].has(key.1))
+  opened
+}
+
+test "however a new folder is edited, no report opens a line at another value" (
+  world: World,
+  first: Edit,
+  second: Edit?,
+  is_year_end: Bool,
+) {
+  this = files_of(world)
+  group = group_of(this, world) else return
+  var next = make(this, group, period_of("2027-Q1"), is_year_end)
+  next.rates.add(later_rates)
+  untouched = posted_openings(next, world.into) else panic("it lacks no rate")
+
+  first.apply(edit next, world)
+  if second is some(more) { more.apply(edit next, world) }
+  if posted_openings(next, world.into) is some(opened) { expect opened == untouched }
 }
 
 fn quoted(cell: Str) -> Text { "\"{cell.replace("\"", "\"\"")}\"" }
