@@ -46,6 +46,7 @@
 - A CSV report that has any character outside ASCII begins with a byte-order mark, which Excel needs.
 - The new opening.csv goes by branch, then by line as in the report, then by first day and last day. Where those are the same, an average comes before a historical rate. Dates take their shortest form.
 - Its rows of zero are left out, once `--year-end` has moved the average lines. A branch that would have no row keeps its first.
-- The new branches.csv, opening.csv and movements.csv have only the standard columns, with no byte-order mark and no `'` before a code. So a spreadsheet that saves them may change `0100`.
+- The new branches.csv, opening.csv, movements.csv and carried.csv have only the standard columns, with no byte-order mark and no `'` before a code. So a spreadsheet that saves them may change `0100`.
+- The new carried.csv has a row for each branch and line of the new opening.csv, in that order, even if its value is zero. It's in this run's reporting currency alone, and takes nothing from an earlier carried.csv.
 - The folder that is to hold the new one has to exist, or the run exits with 3. An empty folder or a broken link counts as a new folder that already exists.
 - If the new folder was written but the report then couldn't be, the run exits with 3 and the folder stays.

@@ -57,6 +57,7 @@ This writes the next period's input to the new folder 2026-q4, and then prints t
 | branches.csv | The same branches, with the new period. |
 | opening.csv | Each branch's opening figures and movements, added up in its own currency, with a row for each line and rate that isn't zero. |
 | movements.csv | Only the header. Add the new period's movements. |
+| carried.csv | What each branch's lines in opening.csv open at with the old rates, in the reporting currency and in full. |
 
 With the same reporting currency and old rates, every line of every branch opens where it closed. The folder appears whole or not at all, and nothing that exists is written over. A run that's killed may leave a hidden folder beside it, `.partial-tree-of-NAME`, which the next try removes.
 

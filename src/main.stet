@@ -5,6 +5,7 @@ import file_trees
 import io
 import system
 import ./branches
+import ./carried
 import ./chart
 import ./csv_report
 import ./currencies
@@ -68,6 +69,7 @@ fn save_pack(files: Pack, folder: Path) {
     tree.add_file(branches.file, add => add(files.branches))
     tree.add_file(branches.opening_file, add => add(files.opening))
     tree.add_file(branches.movements_file, add => add(files.movements))
+    if files.carried is some(values) { tree.add_file(carried.file, add => add(values)) }
   })
 }
 

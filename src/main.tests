@@ -560,7 +560,7 @@ test "the new folder needs no new rate, and has exact copies of three files" wit
     before = example.map(((name, _)) => read_file("in/{name}"))
     expect run_command(start_next).exit_code == 0
     expect example.map(((name, _)) => read_file("in/{name}")) == before
-    expect names_in("next") == names_in("in")
+    expect names_in("next") == (names_in("in") + ["carried.csv"]).sorted()
     for name in ["currencies.csv", "rates.csv", "lines.csv"] {
       expect read_file("next/{name}") == read_file("in/{name}")
     }
@@ -680,6 +680,21 @@ test "profit joins the retained rows at its rate, before zeros are left out" wit
       "Izmir,1000,-2800000.00,",
       "Izmir,3000,-800000.00,2020-01-02",
       "Izmir,3100,3600000.00,average 2026",
+    ]
+  })
+}
+
+test "the retained line is carried with the year's profit, and rounded once" with scenarios {
+  with_lira(() => {
+    expect run_command(end_year).exit_code == 0
+    expect read_file("next/carried.csv")?.lines() == [
+      "branch,line,currency,value",
+      "Istanbul,1000,EUR,2460000.01",
+      "Istanbul,3000,EUR,-1000000.00",
+      "Istanbul,3100,EUR,-2750000.01",
+      "Izmir,1000,EUR,16000.00",
+      "Izmir,3000,EUR,-100000.00",
+      "Izmir,3100,EUR,-20000.00",
     ]
   })
 }
@@ -897,7 +912,7 @@ test "scaling doesn't change the new folder, and each line opens where it closed
       expect run_command(
         "in --into EUR --next 2027{options} --to {folder}2 --scale millions"
       ).exit_code == 0
-      for (name, _) in example {
+      for name in names_in("next") {
         expect read_file("{folder}2/{name}") == read_file("{folder}/{name}")
       }
     }

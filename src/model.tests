@@ -253,9 +253,7 @@ pub fn World.retained_with_profit(self, books: Money) -> Int {
 pub fn World.next_opening(self, is_year_end: Bool) -> Text {
   var file = "branch,line,amount,when\n"
   for books in @branches() {
-    rows = @balances(books, is_year_end)
-    kept = rows.filter(row => row.units != 0)
-    for row in if kept.is_empty() { [rows[0]] } else { kept } {
+    for row in @kept_balances(books, is_year_end) {
       file.add("{books.name},{row.account.name},{written(row.units, books.places)},{row.when}\n")
     }
   }
@@ -263,7 +261,31 @@ pub fn World.next_opening(self, is_year_end: Bool) -> Text {
   file
 }
 
+// The next period's carried.csv.
+pub fn World.next_carried(self, is_year_end: Bool) -> Text {
+  var file = "branch,line,currency,value\n"
+  for books in @branches() {
+    for account in Set.of(@kept_balances(books, is_year_end).map(row => row.account)) {
+      value = if is_year_end and account == :earnings {
+        @retained_with_profit(books)
+      } else {
+        @exact(books, account).2.nearest()
+      }
+
+      file.add("{books.name},{account.name},{@into.code},{written(value, @into.places)}\n")
+    }
+  }
+
+  file
+}
+
 data Balance { account: Account, when: Text, units: Int }
+
+fn World.kept_balances(self, books: Money, is_year_end: Bool) -> List<Balance> {
+  rows = @balances(books, is_year_end)
+  kept = rows.filter(row => row.units != 0)
+  if kept.is_empty() { [rows[0]] } else { kept }
+}
 
 table next_when(rule: Str, is_opening: Bool) -> Str {
   "historical" | true  => "2020-01-15"

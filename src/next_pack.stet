@@ -1,13 +1,18 @@
 // Writes the next period's input files, from this period's.
+import big { Integer }
 import csv
 import ./amount
 import ./branches
+import ./carried
 import ./carry
 import ./chart { Role }
 import ./pack { Group, Pack }
 import ./period { Period }
+import ./pricing { Prices }
 import ./rates { Basis }
 import ./sheet
+import ./statement { Figure }
+import ./translation { Translation }
 
 // `group` is the translation of `input`.
 pub fn make(input: Pack, group: Group, next: Period, is_year_end: Bool) -> Pack {
@@ -29,6 +34,7 @@ pub fn make(input: Pack, group: Group, next: Period, is_year_end: Bool) -> Pack 
   sheet.refuse_if_any(problems)
 
   var listed = new_file(branches.columns), opening = new_file(branches.figure_columns)
+  var values = new_file(carried.columns)
   for branch in group.branches {
     listed.write_row([branch.branch, branch.currency.code, "{next}"])
     closed = if is_year_end and group.chart.retained is some(retained) {
@@ -37,10 +43,18 @@ pub fn make(input: Pack, group: Group, next: Period, is_year_end: Bool) -> Pack 
       branch.figures
     }
 
-    for figure in carry.forward(closed, next) {
+    figures = carry.forward(closed, next)
+    for figure in figures {
       line = group.chart.lines[figure.line]
       units = amount.text(figure.units, branch.currency.decimals)
       opening.write_row([branch.branch, line.code, units, when(line.role, figure.valuation.entry)])
+    }
+
+    closings = closing_values(branch, closed, group)
+    for same_line in figures.chunks_by(figure => figure.line) {
+      line = same_line[0].line
+      value = amount.text(closings[line], group.currency.decimals)
+      values.write_row([branch.branch, group.chart.lines[line].code, group.currency.code, value])
     }
   }
 
@@ -52,7 +66,21 @@ pub fn make(input: Pack, group: Group, next: Period, is_year_end: Bool) -> Pack 
     branches: listed.take_text(),
     opening: opening.take_text(),
     movements: movements.take_text(),
+    carried: values.take_text(),
   }
+}
+
+// What the branch's lines close at, and so will open at. Only the retained line can have gained
+// figures in `closed`, and it's valued afresh, since adding up rounded lines could be a unit out.
+fn closing_values(branch: Translation, closed: [Figure], group: Group) -> Map<Size, Integer> {
+  var values = Map.of(branch.values, value => (value.line, value.bridge.closing))
+  if group.chart.retained is some(retained) {
+    prices = Prices(branch.rates_used, branch.currency.decimals, group.currency.decimals)
+    kept = closed.filter(figure => figure.line == retained)
+    values[retained] = prices.value_of(kept).rounded().closing
+  }
+
+  values
 }
 
 fn wrong_start(reported: Period, next: Period) -> Text {

@@ -33,6 +33,7 @@ fn check_next(world: World, is_year_end: Bool) {
     branches: this.branches.replace("2026-Q4", "2027-Q1"),
     opening: world.next_opening(is_year_end),
     movements: "branch,line,amount,when\n",
+    carried: world.next_carried(is_year_end),
   }
 
   next.rates.add(later_rates)

@@ -18,6 +18,7 @@ pub data Pack {
   branches: Text,
   opening: Text,
   movements: Text,
+  carried: Text? = none,
 }
 
 // What a report is made from.
