@@ -10,18 +10,23 @@
 7. A refused run prints no report.
 8. No report is made from a table in which the two directions of a rate contradict each other.
 9. In any report, a branch's historical line that closes empty in its own currency closes at zero in the reporting currency.
-10. Once the files are sound and balanced, a run is refused only for a missing rate, for value left on such a line, for a `--next` period that doesn't begin the day after this one ends, or for `--year-end` with no retained line. They aren't sound if they lack the reporting currency, or any figures for a listed branch.
+10. Once the files are sound and balanced, a run is refused only for a missing rate, for value left on such a line, for an opening value that isn't the carried one, for a `--next` period that doesn't begin the day after this one ends, or for `--year-end` with no retained line. They aren't sound if they lack the reporting currency, or any figures for a listed branch.
 11. A figure on the retained line keeps its rate for good, so that line has no exchange movement.
 12. With the same reporting currency and old rates, every line of every branch opens in the new folder where it closed, the reserve included. After `--year-end`, the average lines open at zero, the retained line gains exactly their unrounded value, and only the rounding line may otherwise differ.
 13. The new folder, translated untouched into the same currency, is refused for nothing but a missing rate.
 14. No existing file is ever changed, and a refused run creates nothing. A new folder that wasn't finished can't be translated.
 15. `--scale` changes only the report. The same packs are refused, with the same messages, and `--next` writes the same folder. The rules above hold in a scaled report too.
 16. In a scaled report, each line of the group or of a branch, apart from the rounding line, opens and closes within half a thousand, or half a million, of the full report's amounts.
+17. If carried.csv has a row in the reporting currency, no report is made in which a branch's line opens at other than its carried value, to the unit. The reserve and rounding lines aren't compared.
 
 ## Other rules
 - One refused branch refuses the whole run. So does a listed branch with no figures: a dormant one sends a row of zero.
-- A run lists all the bad rows of the first file that has any. A file's vias, or its reserve, rounding and retained lines, are checked once it has none. Once the files are sound it lists every imbalance, after that every missing rate, and after that every emptied historical line that has value left. What's wrong with `--next` and `--year-end` is listed last, but a new folder that already exists is noticed before any file is read.
+- A run lists all the bad rows of the first file that has any. A file's vias, or its reserve, rounding and retained lines, are checked once it has none. Once the files are sound it lists every imbalance, after that every missing rate, after that every emptied historical line that has value left, and after that every line that doesn't open at its carried value. carried.csv is the last file to be read. What's wrong with `--next` and `--year-end` is listed last, but a new folder that already exists is noticed before any file is read.
 - Value that's left is judged by the line's rounded closing value in each branch's own report. One unit is refused, even if the line had no movements or another branch's remainder cancels it. Less than half a unit is accepted.
+- In carried.csv, a blank cell, a bad amount or a second row for one branch, line and currency is a bad row, in any currency. A branch, line or currency that the other files don't list isn't one, and an amount in such a currency may have any number of places.
+- A row of zero, or one for the reserve or rounding line, is enough to have every line compared, if it's in the reporting currency.
+- Lines that don't open at their carried values are listed in the report's order, and then those that only carried.csv has, in its order.
+- A carried.csv that can't be read, or is a broken link, exits with 2. It doesn't count as missing.
 - An amount with more decimal places than its currency has is refused, even if they're zeros. So are exponents, plus signs and thousands separators.
 - A branch may have movements and no opening figures, as a new one does.
 - Rows for the same branch and line add up. A row of zero needs its rates like any other.

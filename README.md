@@ -21,7 +21,7 @@ Total Assets                             4,561,304.99   249,361.42   8,229.85   
 It exits with 1 if the input is refused, and then lists the problems and prints no report. It exits with 2 for a wrong command line, a file that can't be read or a new folder that already exists, and with 3 if the new folder or the report couldn't be written.
 
 ## Input
-The folder holds six CSV files in UTF-8, as [example/](example) does.
+The folder holds six CSV files in UTF-8, as [example/](example) does, and may hold a seventh, carried.csv.
 
 | File | Columns | |
 |-|-|-|
@@ -30,6 +30,7 @@ The folder holds six CSV files in UTF-8, as [example/](example) does.
 | lines.csv | line, name, heading, rule | `heading` is a path, such as `Equity > Profit`. The rules are below. |
 | branches.csv | branch, currency, period | Every branch reports the same period. |
 | opening.csv, movements.csv | branch, line, amount, when | Amounts are written as `-1234.50`, with debits positive and credits negative. Each branch's amounts add up to zero in each file. |
+| carried.csv | branch, line, currency, value | Optional. What each line has to open at. `--next` writes it. |
 
 A period is written as `2026`, `2026-Q4`, `2026-12`, `2026-12-31` or `2026-04-01..2027-03-31`.
 
@@ -59,7 +60,9 @@ This writes the next period's input to the new folder 2026-q4, and then prints t
 | movements.csv | Only the header. Add the new period's movements. |
 | carried.csv | What each branch's lines in opening.csv open at with the old rates, in the reporting currency and in full. |
 
-With the same reporting currency and old rates, every line of every branch opens where it closed. The folder appears whole or not at all, and nothing that exists is written over. A run that's killed may leave a hidden folder beside it, `.partial-tree-of-NAME`, which the next try removes.
+With the same reporting currency and old rates, every line of every branch opens where it closed. **The run is refused if a branch's line opens at other than its value in carried.csv,** as it may after a change to a rule, an old rate or opening.csv. A line or branch that's missing on either side counts as zero there, so a new branch with opening figures needs rows too. The reserve and rounding lines aren't compared. Only rows in the reporting currency count, and if there are none, nothing is compared. To restate on purpose, correct carried.csv or delete it.
+
+The new folder appears whole or not at all, and nothing that exists is written over. A run that's killed may leave a hidden folder beside it, `.partial-tree-of-NAME`, which the next try removes.
 
 To close the year, add `--year-end`, which needs a retained line in lines.csv:
 

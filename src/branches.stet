@@ -72,12 +72,7 @@ fn read_figure(
     fail BadRow { message: "line {code} is worked out by the translation, and takes no figures" }
   }
 
-  written = row.required("amount")
-  units = amount.read(written, currency.decimals) else fail BadRow {
-    message: "\"{written}\" isn't a plain amount in {currency.code}, "
-      + "which has {currency.decimals} decimal places",
-  }
-
+  units = currency.read_amount(row.required("amount"))
   dated = row.cell("when")
   :posted(rule) = role
     else return Figure { line, units, valuation: valuation.retained(origin, dated, reported) }

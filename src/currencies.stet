@@ -1,4 +1,5 @@
 // The currencies in use, and the route that an amount takes from one to another.
+import big { Integer }
 import ./amount { Decimals }
 import ./sheet { BadRow }
 
@@ -6,6 +7,12 @@ pub const file = "currencies.csv"
 
 // A currency with a `via` is only ever exchanged through that one.
 pub data Currency { code: Text, decimals: Decimals, via: Text? }
+
+pub fn Currency.read_amount(self, written: Str) -> Integer {
+  amount.read(written, @decimals) else fail BadRow {
+    message: "\"{written}\" isn't a plain amount in {@code}, which has {@decimals} decimal places",
+  }
+}
 
 pub type Currencies { by_code: Map<Text, Currency> }
 

@@ -26,7 +26,7 @@ type Format = text | csv
 
 // Translates branch statements into one reporting currency, and explains every change as activity,
 // exchange movement or rounding. FOLDER holds currencies.csv, rates.csv, lines.csv, branches.csv,
-// opening.csv and movements.csv.
+// opening.csv and movements.csv, and may hold carried.csv.
 data Options {
   folder: cli.File,        // where the input files are
   into: Text,              // the reporting currency
@@ -56,7 +56,13 @@ fn read_pack(folder: Path) -> Pack {
     branches: io.read_text("{folder}/{branches.file}"),
     opening: io.read_text("{folder}/{branches.opening_file}"),
     movements: io.read_text("{folder}/{branches.movements_file}"),
+    carried: read_if_there("{folder}/{carried.file}"),
   }
+}
+
+// A broken link counts as there, so that it can't pass for a file that was left out on purpose.
+fn read_if_there(path: Path) -> Text? {
+  if io.exists(path) { io.read_text(path) } else { none }
 }
 
 // The folder appears whole or not at all, and never in place of anything else.

@@ -107,7 +107,7 @@ fn posted_openings(files: Pack, into: Money) -> Map<(Text, Text), Text>? {
   opened
 }
 
-test "however a new folder is edited, no report opens a line at another value" (
+test "however a new folder is edited, it gets a report only if it opens as it did" (
   world: World,
   first: Edit,
   second: Edit?,
@@ -121,7 +121,12 @@ test "however a new folder is edited, no report opens a line at another value" (
 
   first.apply(edit next, world)
   if second is some(more) { more.apply(edit next, world) }
-  if posted_openings(next, world.into) is some(opened) { expect opened == untouched }
+  opened = posted_openings(next, world.into)
+  if opened is some(values) { expect values == untouched }
+
+  // An edit that moves no opening value is accepted.
+  unchecked = posted_openings(Pack { ..next, carried: none }, world.into)
+  if unchecked == untouched { expect opened == untouched }
 }
 
 fn quoted(cell: Str) -> Text { "\"{cell.replace("\"", "\"\"")}\"" }

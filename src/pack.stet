@@ -1,6 +1,7 @@
 // Turns the reporting team's files into translated statements, or says why it can't.
 import ./amount
 import ./branches
+import ./carried { Carried, Mismatch }
 import ./chart { Chart }
 import ./currencies { Currencies, Currency }
 import ./period { Period }
@@ -34,7 +35,8 @@ pub type Group {
   }
 
 pub fn Pack.translate(self, into: Str) -> Group {
-  // Once the files are sound and balanced, only a missing rate or a leftover refuses the run.
+  // Once the files are sound and balanced, only a missing rate, a leftover or an opening value that
+  // has moved refuses the run.
   claim if fails {
     not branches.Branches.into_statements returned _ or translate_all failed or Group.new failed
   }
@@ -47,9 +49,10 @@ pub fn Pack.translate(self, into: Str) -> Group {
   var sent = branches.read(@branches, known)
   sent.read_figures(:opening, @opening, lines)
   sent.read_figures(:movement, @movements, lines)
+  expected = if @carried is some(text) { carried.read(text, known, target) } else { Carried {} }
   reported = sent.period
   translated = translate_all(sent.into_statements(), target, known, quotes, lines)
-  Group(reported, target, lines, translated)
+  Group(reported, target, lines, translated, expected)
 }
 
 fn Group.new(
@@ -57,6 +60,7 @@ fn Group.new(
   take target: Currency,
   take lines: Chart,
   take translated: List<Translation>,
+  expected: Carried,
 ) -> Group {
   // Each branch is judged by itself, so one's leftover can't cancel another's.
   claim fails == any branch in old translated {
@@ -78,7 +82,21 @@ fn Group.new(
   }
 
   sheet.refuse_if_any(problems)
+  refuse_if_moved(expected.mismatches(translated, lines), target)
   Group { period: reported, currency: target, chart: lines, branches: translated }
+}
+
+fn refuse_if_moved(mismatches: [Mismatch], target: Currency) {
+  if mismatches.is_empty() { return }
+  var problems = mismatches.map(one => {
+    opening = amount.text(one.opening, target.decimals)
+    expected = amount.text(one.carried, target.decimals)
+    "{one.place.branch}: line {one.place.line} opens at {opening} {target.code}, "
+      + "but {expected} {target.code} was carried"
+  })
+
+  problems.push("to restate on purpose, {carried.file} must be corrected or deleted")
+  fail Refusal { problems }
 }
 
 fn translate_all(

@@ -19,6 +19,13 @@ diff "$tests/example.txt" out
 ls -ld next | grep -q '^drwxr-.r-x'
 ls -l next/opening.csv | grep -q '^-rw-r--r--'
 
+# A broken link doesn't turn off the check of the opening values.
+ln -s gone.csv in/carried.csv
+code=0
+"$PROGRAM" in --into EUR > out 2> err || code=$?
+test "$code" = 2
+rm in/carried.csv
+
 echo 'Tokyo,1000,1,' >> in/movements.csv
 code=0
 "$PROGRAM" in --into EUR > out 2> err || code=$?
