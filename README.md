@@ -124,8 +124,9 @@ A unit here is the reporting currency's smallest, such as a cent.
 - Once the rate that a retained figure names has been read, it's accepted exactly when its date suits the period. The figure then enters and closes at that rate.
 - No table of rates holds two directions, of the same kind and date, whose product is outside 0.999 to 1.001. A rate is refused as a contradiction exactly when it would break that rule.
 - Translating balanced statements fails exactly when the table lacks a rate that a figure needs, of that kind and date, for some step of its route. Otherwise every branch is translated, once.
-- The translated branches are refused exactly when one has value left on an emptied historical line: its figures add up to zero in the branch's currency, but its closing value isn't zero. No report is made with such a line.
-- Once the files have been read and the branches balance, only a missing rate or such a line refuses the translation. After that, the next period is refused exactly when it doesn't begin the day after this one ends, or `--year-end` finds no retained line.
+- The translated branches are refused if one has value left on an emptied historical line: its figures add up to zero in the branch's currency, but its closing value isn't zero. No report is made with such a line.
+- If no line has value left, they're refused exactly when something was carried in the reporting currency, and a branch's line opens in full at other than its carried value. What's missing on either side counts as zero, and the reserve and rounding lines aren't compared. Reading carried.csv, and picking out that currency's rows, is only tested.
+- Once the files have been read and the branches balance, only a missing rate or one of those two refuses the translation. After that, the next period is refused exactly when it doesn't begin the day after this one ends, or `--year-end` finds no retained line.
 - No report is written unless the translation succeeded. Once the command line is accepted, the exit code is 0 only if the report was written.
 - Nothing on disk is created or changed until both the translation and the next period have been accepted. No report is written if the next period is refused, or its folder couldn't be saved.
 
@@ -159,19 +160,19 @@ Exchange and rounding stay apart only on a branch's own lines. Totals and the gr
 - Carrying a line forward doesn't change its amount in the branch's own currency, or the branch's total. A branch that had figures still has at least one.
 - Closing the year, which is done before the lines are carried forward, leaves no figure on an average line, and the retained line gains exactly those lines' unrounded value. The other lines' values, and the total, stay the same.
 
-That the next report opens with the same printed amounts is only tested.
+That the next report opens with the same printed amounts, and that the new carried.csv holds those amounts, is only tested.
 
-The claims to read first are on `Translation` and `translate` in [src/translation.stet](src/translation.stet), on `Rates` in [src/rates.stet](src/rates.stet), on `Group` in [src/pack.stet](src/pack.stet), on `combine` and `rows` in [src/rollup.stet](src/rollup.stet), on `Presentation.new` in [src/presentation.stet](src/presentation.stet), and on `forward` and `close_year` in [src/carry.stet](src/carry.stet). The lemmas are in src/proofs/.
+The claims to read first are on `Translation` and `translate` in [src/translation.stet](src/translation.stet), on `Rates` in [src/rates.stet](src/rates.stet), on `Group` and `Group.new` in [src/pack.stet](src/pack.stet), on `Carried.mismatches` in [src/carried.stet](src/carried.stet), on `combine` and `rows` in [src/rollup.stet](src/rollup.stet), on `Presentation.new` in [src/presentation.stet](src/presentation.stet), and on `forward` and `close_year` in [src/carry.stet](src/carry.stet). The lemmas are in src/proofs/.
 
 ## What's only tested
-- **Reading the files:** that each row becomes the figure, rate, line or period that it spells, that an accepted rate is stored, that any bad row, including a rate that contradicts another, is listed and refuses the run, that at most one line is retained, and that all branches report the same period.
+- **Reading the files:** that each row becomes the figure, rate, line, period or carried value that it spells, that an accepted rate is stored, that any bad row, including a rate that contradicts another, is listed and refuses the run, that at most one line is retained, and that all branches report the same period.
 - **Routes:** that an amount goes through each `via`, and through no other currency.
 - **Layout:** the order of lines and headings, the headings' title rows, and that no total is shown twice.
 - **The new folder:** its rows and their order, that they read back as they were and are refused only for a missing rate, that it replaces nothing, and that it's whole or missing after a kill, a power cut, a failing disk or another run at the same time.
 - **`--scale`:** that it changes no refusal and no file of the new folder, and that a scaled line opens in the next period where it closed.
-- **Printing:** both reports, the workings and the messages, and that every line with value left is listed.
+- **Printing:** both reports, the workings and the messages, and that every line with value left, or that doesn't open at its carried value, is listed.
 - **Joining the steps:** that each proved step gets the result of the one before, and the currency, scale and `--year-end` that were asked for.
 
-Both reports are compared with a plain model on generated statements, in currencies with zero, two and three places, in full and at each scale. So are the refusal of emptied lines, and the next period's files, with and without `--year-end`. Malformed rows, contradicting rates, routes, the order of lines and the layout of headings are tried on generated input too. The CSV report is also compared with Python's fractions on a large group, in full and in thousands.
+Both reports are compared with a plain model on generated statements, in currencies with zero, two and three places, in full and at each scale. So are the refusal of emptied lines, and the next period's files, with and without `--year-end`. Edits to a new folder, malformed rows, contradicting rates, routes, the order of lines and the layout of headings are tried on generated input too. The CSV report is also compared with Python's fractions on a large group, in full and in thousands.
 
 Amounts have no size limit. Everything is held in memory: 2.3 million figures from 200 branches took about 12 seconds and 1.3 GB, and starting the next period adds about a second.

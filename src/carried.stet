@@ -4,7 +4,7 @@ import ./amount
 import ./chart { Chart }
 import ./currencies { Currencies, Currency }
 import ./sheet { BadRow }
-import ./translation { Translation }
+import ./translation { LineValue, Translation }
 
 pub const file = "carried.csv"
 pub const columns: [Str] = ["branch", "line", "currency", "value"]
@@ -39,14 +39,70 @@ pub fn read(text: Str, known: Currencies, target: Currency) -> Carried {
   Carried { values }
 }
 
-// The lines that open at other than their carried values. What's missing on either side counts as
-// zero there, unless nothing at all was carried.
+spec fn Carried.value_at(self, place: Place) -> Int {
+  if @values.get(place) is some(units) { units.value() } else { 0 }
+}
+
+spec fn is_at(place: Place, branch: Translation, value: LineValue, lines: Chart) -> Bool {
+  branch.branch == place.branch and lines.lines.get(value.line)?.code == place.line
+}
+
+// Whether it's the reserve or the rounding line, which the translation works out.
+spec fn is_worked_out(place: Place, lines: Chart) -> Bool {
+  any at in [lines.reserve, lines.rounding] { lines.lines[at].code == place.line }
+}
+
+// Whether each line opens at its carried value, where what's missing on either side counts as zero.
+pub spec fn Carried.is_kept_by(self, branches: [Translation], lines: Chart) -> Bool {
+  opaque
+  if @values.is_empty() { return true }
+  (every branch in branches {
+    every value in branch.values { @agrees(branch, value, lines) }
+  })
+    and every place, units in @values {
+      is_worked_out(place, lines) or units.value() == 0 or is_reported(place, branches, lines)
+    }
+}
+
+spec fn Carried.agrees(self, branch: Translation, value: LineValue, lines: Chart) -> Bool {
+  line = lines.lines.get(value.line) else return false
+  place = Place { branch: branch.branch, line: line.code }
+  is_worked_out(place, lines) or value.bridge.opening.value() == @value_at(place)
+}
+
+spec fn is_reported(place: Place, branches: [Translation], lines: Chart) -> Bool {
+  any branch in branches {
+    any value in branch.values { is_at(place, branch, value, lines) }
+  }
+}
+
+// The lines that open at other than their carried values.
 pub fn Carried.mismatches(self, branches: [Translation], lines: Chart) -> List<Mismatch> {
+  claim result.is_empty() == @is_kept_by(branches, lines)
+
   if @values.is_empty() { return [] }
 
   var found = List<Mismatch>(), reported = Set<Place>()
-  for branch in branches {
-    for value in branch.values {
+  for count, branch in branches {
+    invariant found.is_empty() == every done in branches[..count] {
+      every value in done.values { @agrees(done, value, lines) }
+    }
+
+    invariant every place: Place {
+      reported.has(place) == is_reported(place, branches[..count], lines)
+    }
+
+    spec was_empty = found.is_empty()
+    spec earlier = reported
+    for at, value in branch.values {
+      invariant found.is_empty()
+        == (was_empty and every done in branch.values[..at] { @agrees(branch, done, lines) })
+      invariant every place: Place {
+        reported.has(place)
+          == (earlier.has(place)
+            or any done in branch.values[..at] { is_at(place, branch, done, lines) })
+      }
+
       place = Place { branch: branch.branch, line: lines.lines[value.line].code }
       carried = @values.get(place) else amount.zero()
       if is_compared(place, lines) and value.bridge.opening.compare(carried) != 0 {

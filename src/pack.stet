@@ -63,10 +63,12 @@ fn Group.new(
   expected: Carried,
 ) -> Group {
   // Each branch is judged by itself, so one's leftover can't cancel another's.
-  claim fails == any branch in old translated {
+  spec has_leftover = any branch in old translated {
     any value in branch.values { branch.is_leftover(value, old lines) }
   }
 
+  spec opens_as_carried = expected.is_kept_by(old translated, old lines)
+  claim succeeds == (opens_as_carried and not has_leftover)
   claim if succeeds { identical(result.branches, old translated) }
 
   var problems = List<Text>()
