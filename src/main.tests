@@ -1254,3 +1254,19 @@ test "a carried.csv that can't be read isn't taken for a missing one" with scena
     expect (run.exit_code, run.stdout) == (2, "")
   })
 }
+
+const broken_cell = "a cell of an extra column has a line break: "
+  + "write each note on one line, and use no \" as a ditto mark"
+
+test "ditto marks in an extra column can't swallow the rows between them" with scenarios {
+  with_example(() => {
+    write_file("in/movements.csv", "branch,line,amount,when,note\n")
+    add_rows("movements.csv", [
+      "Tokyo,1000,5000000,,interest",
+      "Tokyo,4000,-5000000,,\"",
+      "Tokyo,1000,7000000,,interest",
+      "Tokyo,4000,-7000000,,\"",
+    ])
+    expect run_command("in --into EUR") == refusal(["movements.csv:3: {broken_cell}"])
+  })
+}
