@@ -3,12 +3,20 @@ import ./helpers { problems_of }
 const two_branches = "Tokyo,JPY,2026-Q4\nKuwait,KWD,2026-10-01..2026-12-31\n"
 const balanced = "Tokyo,cash,100,\nTokyo,loan,-100,\nKuwait,cash,1.005,\nKuwait,loan,-1.005,\n"
 
-fn statements(listed: Str, opening: Str, movements: Str) -> List<Statement> {
-  known = currencies.read("currency,decimals,via\nJPY,0,\nKWD,3,\n")
-  lines = chart.read(
+fn short_chart() -> Chart {
+  chart.read(
     "line,name,heading,rule\ncash,,,closing\nloan,,,closing\nfx,,,reserve\nodd,,,rounding\n"
   )
-  var sent = read("branch,currency,period\n" + listed, known)
+}
+
+fn sent_by(listed: Str) -> Branches {
+  known = currencies.read("currency,decimals,via\nJPY,0,\nKWD,3,\n")
+  read("branch,currency,period\n" + listed, known)
+}
+
+fn statements(listed: Str, opening: Str, movements: Str) -> List<Statement> {
+  lines = short_chart()
+  var sent = sent_by(listed)
   sent.read_figures(:opening, "branch,line,amount,when\n" + opening, lines)
   sent.read_figures(:movement, "branch,line,amount,when\n" + movements, lines)
   sent.into_statements()
@@ -75,4 +83,32 @@ test "bad figures are refused" {
     `movements.csv:5: "1.5" isn't a plain amount in JPY, which has 0 decimal places`,
     "movements.csv:6: a movement dated 2027-01 isn't within 2026-Q4",
   ]
+}
+
+type CellPosition = Int where 0 <= it <= 5
+
+fn with_ditto(row: Str, ditto: CellPosition?) -> Text {
+  var cells = row.split(',').map(cell => Text(cell))
+  if ditto is some(at) { cells[at] = "\"" }
+  cells.join(",")
+}
+
+test "wherever ditto marks are, a file that's accepted has lost no row" (
+  in_header: CellPosition?,
+  in_rows: List<CellPosition?>,
+  origin: Origin,
+  is_crlf: Bool,
+) {
+  // Each row is a figure of zero, so no imbalance gives away that one was lost.
+  rows = [with_ditto("memo,branch,line,amount,when,note", in_header)]
+    + in_rows.map(ditto => with_ditto("x,Tokyo,cash,0,,x", ditto))
+  text = rows.join(if is_crlf { "\r\n" } else { "\n" })
+
+  var sent = sent_by(two_branches)
+  sent.read_figures(origin, text, short_chart()) catch _ {
+    expect text.contains("\"")
+    return
+  }
+
+  expect sent.drafts["Tokyo"].figures.size == in_rows.size
 }
