@@ -18,6 +18,7 @@
 15. `--scale` changes only the report. The same packs are refused, with the same messages, and `--next` writes the same folder. The rules above hold in a scaled report too.
 16. In a scaled report, each line of the group or of a branch, apart from the rounding line, opens and closes within half a thousand, or half a million, of the full report's amounts.
 17. If carried.csv has a row in the reporting currency, no report is made in which a branch's line opens at other than its carried value, to the unit. The reserve and rounding lines aren't compared.
+18. No row of opening.csv or movements.csv is lost inside another row's cell.
 
 ## Other rules
 - One refused branch refuses the whole run. So does a listed branch with no figures: a dormant one sends a row of zero.
@@ -39,6 +40,7 @@
 - Only currencies.csv decides a route, and never the rates that happen to be there, since a change of route between two dates would look like an exchange movement. Nothing is rounded in an intermediate currency.
 - A branch that keeps the reporting currency needs no rates.
 - Codes, names and headings are matched exactly, apart from spaces around them. Column names may be in any case and order, and extra columns are ignored.
+- The line break that an extra column of opening.csv or movements.csv can't have is an LF or a CR, even at the cell's end or in a row that's otherwise blank. The bad row is numbered by the line where the row begins. A code may still have one.
 - A row with more or fewer cells than its header is refused, and so is a header that names a column twice.
 - An input file that's a link to somewhere outside the folder can't be read. The folder itself may be a link.
 - Lines appear in the order of lines.csv, with each heading where it's first mentioned. A line with no figures is left out.

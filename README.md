@@ -32,6 +32,8 @@ The folder holds six CSV files in UTF-8, as [example/](example) does, and may ho
 | opening.csv, movements.csv | branch, line, amount, when | Amounts are written as `-1234.50`, with debits positive and credits negative. Each branch's amounts add up to zero in each file. |
 | carried.csv | branch, line, currency, value | Optional. What each line has to open at. `--next` writes it. |
 
+Extra columns are ignored. But in opening.csv and movements.csv, a line break in one of their cells makes a bad row, even in the header, because two `"` that are meant as ditto marks would swallow the rows between them. So keep each note on one line.
+
 A period is written as `2026`, `2026-Q4`, `2026-12`, `2026-12-31` or `2026-04-01..2027-03-31`.
 
 | Rule | An opening figure uses | A movement uses | The line closes at |
@@ -79,7 +81,6 @@ The program can't tell when:
 - balanced rows are pasted in twice
 - a file is cut short in a way that still reads
 - all of a branch's opening figures are missing, so that it looks like a new branch
-- two stray `"` in an extra column turn the balanced rows between them into one cell
 
 Each of those can give a report with wrong amounts, and no warning.
 
@@ -165,7 +166,7 @@ That the next report opens with the same printed amounts, and that the new carri
 The claims to read first are on `Translation` and `translate` in [src/translation.stet](src/translation.stet), on `Rates` in [src/rates.stet](src/rates.stet), on `Group` and `Group.new` in [src/pack.stet](src/pack.stet), on `Carried.mismatches` in [src/carried.stet](src/carried.stet), on `combine` and `rows` in [src/rollup.stet](src/rollup.stet), on `Presentation.new` in [src/presentation.stet](src/presentation.stet), and on `forward` and `close_year` in [src/carry.stet](src/carry.stet). The lemmas are in src/proofs/.
 
 ## What's only tested
-- **Reading the files:** that each row becomes the figure, rate, line, period or carried value that it spells, that an accepted rate is stored, that any bad row, including a rate that contradicts another, is listed and refuses the run, that at most one line is retained, and that all branches report the same period.
+- **Reading the files:** that each row becomes the figure, rate, line, period or carried value that it spells, that an accepted rate is stored, that any bad row, including a rate that contradicts another, is listed and refuses the run, that no row of figures is lost inside another's cell, that at most one line is retained, and that all branches report the same period.
 - **Routes:** that an amount goes through each `via`, and through no other currency.
 - **Layout:** the order of lines and headings, the headings' title rows, and that no total is shown twice.
 - **The new folder:** its rows and their order, that they read back as they were and are refused only for a missing rate, that it replaces nothing, and that it's whole or missing after a kill, a power cut, a failing disk or another run at the same time.

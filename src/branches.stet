@@ -55,7 +55,7 @@ pub fn Branches.read_figures(edit self, origin: Origin, text: Str, lines: Chart)
     branch = row.required("branch")
     edit draft = @drafts.get(branch) else fail BadRow { message: "{branch} isn't in {file}" }
     draft.figures.push(read_figure(row, origin, draft.currency, reported, lines))
-  })
+  }, extras: :one_line)
 }
 
 fn read_figure(

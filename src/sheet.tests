@@ -64,3 +64,34 @@ test "each row is read or listed as bad, whatever comes before it" (
 test "a row may be of any length" {
   expect names("name,note\nAnn," + "x".repeat(2_000_000)) == ["Ann"]
 }
+
+// Where the bad rows are, in a file whose extra cells have to be on one line.
+fn bad_places(text: Str) -> List<Text> {
+  problems = problems_of(() => {
+    each_row("a.csv", text, ["name"], row => _ = row.required("name"), extras: :one_line)
+  })
+
+  problems.map(problem => Text(problem.cut(' ').0))
+}
+
+test "a line break in an extra column makes a bad row, numbered by where the row begins" {
+  note = "\"{each("x\ny", "x\r\ny", "x\ry", "\n", "x\n\n")}\""
+  expect bad_places("name,note\nAnn,x\nBo,{note}\n") == ["a.csv:3:"]
+  expect bad_places(",name,\n{note},\"Cy\nDi\",\n") == ["a.csv:2:"]
+  expect bad_places("name,note\n\"Cy\nDi\",{note}") == ["a.csv:2:"]
+  expect bad_places("name,note\n,{note}\n") == ["a.csv:2:"]
+  expect bad_places("name,{note}\nAnn,x\n") == ["a.csv:1:"]
+  expect bad_places("\u{feff}\n\r\nname,{note}\n") == ["a.csv:3:"]
+}
+
+test "a header with a line break doesn't hide the other problems" {
+  expect bad_places("name,\"x\ny\"\n,x\nAnn,\"\n\"\nBo\n")
+    == ["a.csv:1:", "a.csv:3:", "a.csv:4:", "a.csv:6:"]
+  expect problems_of(() => each_row("a.csv", "\",name\n\",Ann\n", ["name"], _ => {}, :one_line))
+    == ["a.csv:1: {broken_cell}", `a.csv: the column "name" is missing`]
+}
+
+test "a line break is still accepted in a column that's read, or in another kind of file" {
+  expect bad_places("\"Name\n\",note\n\"Cy\nDi\",\"5\"\" disk\"\n") == []
+  expect names("name,\"long\nnote\"\nAnn,\"x\ny\"\n") == ["Ann"]
+}
