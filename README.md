@@ -78,11 +78,20 @@ The program can't tell when:
 - a part disposal, or a new movement on a historical line, has the wrong day
 - a figure on the retained line names the wrong rate
 - `--year-end` is left out at the end of a year, or given in the middle of one
-- balanced rows are pasted in twice
+- balanced rows are pasted into movements.csv twice
+- last period's movements are given as this one's, if no `when` gives them away
 - a file is cut short in a way that still reads
+- ditto marks swallow rows of a file other than opening.csv and movements.csv, and nothing misses those rows
+- the folder is changed during a run, so that it's read half old and half new
+
+**Openings go unchecked without carried.csv, or in another reporting currency.** Then it also can't tell when:
+- a line's rule, a branch's currency or an old rate has changed since the last period, or the other direction of an old rate has been added
+- opening.csv is last period's, or has balanced rows pasted in twice
 - all of a branch's opening figures are missing, so that it looks like a new branch
 
 Each of those can give a report with wrong amounts, and no warning.
+
+A heading's name can't contain `>`. `Loans > 90 days overdue` is read as the heading `90 days overdue` inside `Loans`.
 
 ## Reading the report
 - **Activity** is the period's movements, at the rates above.
@@ -90,7 +99,7 @@ Each of those can give a report with wrong amounts, and no warning.
 - **Rounding** is what's left once the other four amounts have each been rounded.
 - **The reserve line** balances the effect of translating different lines at different rates, and **the rounding line** balances the effect of rounding them.
 
-Each line of each branch is rounded by itself, and the group's lines and all totals add up those rounded amounts. So their activity and exchange movement can be off by up to half a unit for each branch line that they cover.
+In the full report, each line of each branch is rounded by itself, and the group's lines and all totals add up those rounded amounts. So their activity and exchange movement can be off by up to half a unit for each branch line that they cover.
 
 The grand total opens and closes at zero. Its activity isn't zero if the two sides of a movement use different rates, as new capital and the cash for it do. The reserve's exchange movement offsets that.
 
