@@ -56,12 +56,15 @@ spec fn is_worked_out(place: Place, lines: Chart) -> Bool {
 pub spec fn Carried.is_kept_by(self, branches: [Translation], lines: Chart) -> Bool {
   opaque
   if @values.is_empty() { return true }
-  (every branch in branches {
+  all_agree = every branch in branches {
     every value in branch.values { @agrees(branch, value, lines) }
-  })
-    and every place, units in @values {
-      is_worked_out(place, lines) or units.value() == 0 or is_reported(place, branches, lines)
-    }
+  }
+
+  none_is_lost = every place, units in @values {
+    is_worked_out(place, lines) or units.value() == 0 or is_reported(place, branches, lines)
+  }
+
+  all_agree and none_is_lost
 }
 
 spec fn Carried.agrees(self, branch: Translation, value: LineValue, lines: Chart) -> Bool {
