@@ -1,8 +1,5 @@
 # Notes
 
-## Open questions
-- Should a line break in an extra column be refused in the other files too? The ticket names only opening.csv and movements.csv, so the others accept it. A row that's swallowed there nearly always gets the run refused, as a missing rate, line, branch or carried value. But if all of carried.csv's rows in the reporting currency are swallowed, nothing is compared.
-
 ## Rules that must always hold
 1. On every line, heading and total, opening value plus activity, exchange movement and rounding equals closing value.
 2. A statement that doesn't balance is refused, even if it's out by one unit.
