@@ -1,16 +1,13 @@
 // Writes a generated world as the files that the program reads.
 import ./model { Account, Fixing, World, written }
 import ./pack { Group, Pack }
+import ./packs { pack_of }
 
 pub fn files_of(world: World) -> Pack {
-  var files = Pack {
-    currencies: "currency,decimals,via\nJPY,0,EUR\nEUR,2,\nKWD,3,\n",
-    rates: "kind,when,from,to,rate\n",
-    lines: "line,name,heading,rule\nodd,,,rounding\nfx,,Claims > Equity,reserve\n",
-    branches: "branch,currency,period\n",
-    opening: "branch,line,amount,when\n",
-    movements: "branch,line,amount,when\n",
-  }
+  var files = pack_of(currencies: ["JPY,0,EUR", "EUR,2,", "KWD,3,"], lines: [
+    "odd,,,rounding",
+    "fx,,Claims > Equity,reserve",
+  ])
 
   for fixing in Fixing.all {
     market = world.markets[Int(fixing)]

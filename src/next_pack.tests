@@ -2,6 +2,7 @@ import unicode
 import ./helpers { period_of, problems_of }
 import ./model { Account, Fixing, Hundredths, Money, Posting, World, written }
 import ./model_files { files_of, group_of }
+import ./packs { pack_of }
 
 // The rates that 2027-Q1 closes at.
 const later_rates = "closing,2027-03-31,JPY,EUR,3\nclosing,2027-03-31,EUR,KWD,7\n"
@@ -132,21 +133,18 @@ test "however a new folder is edited, it gets a report only if it opens as it di
 fn quoted(cell: Str) -> Text { "\"{cell.replace("\"", "\"\"")}\"" }
 
 // A pack that needs no rates. Its branch, its currency and its only line are all called `name`.
-fn pack_of(name: Str, reported: Str) -> Pack {
+fn all_called(name: Str, reported: Str) -> Pack {
   cell = quoted(name)
-  Pack {
-    currencies: "currency,decimals,via\n{cell},2,\n",
-    rates: "kind,when,from,to,rate\n",
-    lines: "line,name,heading,rule\n{cell},,,closing\n{quoted("{name}1")},,,reserve\n"
-      + "{quoted("{name}2")},,,rounding\n",
-    branches: "branch,currency,period\n{cell},{cell},{reported}\n",
-    opening: "branch,line,amount,when\n{cell},{cell},0,\n",
-    movements: "branch,line,amount,when\n",
-  }
+  pack_of(
+    currencies: ["{cell},2,"],
+    lines: ["{cell},,,closing", "{quoted("{name}1")},,,reserve", "{quoted("{name}2")},,,rounding"],
+    branches: ["{cell},{cell},{reported}"],
+    opening: ["{cell},{cell},0,"],
+  )
 }
 
 fn check_name(name: Str) {
-  this = pack_of(name, "2026")
+  this = all_called(name, "2026")
   group = make(this, this.translate(name), period_of("2027"), is_year_end: false).translate(name)
   branch = group.branches[0]
   expect [branch.branch, branch.currency.code, group.chart.lines[branch.figures[0].line].code]
@@ -165,7 +163,7 @@ test "any name reads back as it was" (text: Text) {
 }
 
 fn problems_after(reported: Str, next: Str, is_year_end: Bool = false) -> List<Text> {
-  this = pack_of("B", reported)
+  this = all_called("B", reported)
   problems_of(() => _ = make(this, this.translate("B"), period_of(next), is_year_end))
 }
 

@@ -1,25 +1,23 @@
 import ./helpers { problems_of, shown }
-
-const lines = """
-  line,name,heading,rule
-  cash,,,closing
-  loans,,,closing
-  capital,,,historical
-  fees,,,average
-  fx,,,reserve
-  odd,,,rounding
-  """
+import ./packs { pack_of }
 
 // One branch, called B, reports 2026-Q4.
-fn pack_of(currency: Str, quotes: [Str], opening: [Str], movements: [Str]) -> Pack {
-  Pack {
-    currencies: "currency,decimals,via\nEUR,2,\nUSD,2,\nJPY,0,\nKWD,3,JPY\n",
-    rates: "kind,when,from,to,rate\n" + quotes.join("\n"),
-    lines,
-    branches: "branch,currency,period\nB,{currency},2026-Q4\n",
-    opening: "branch,line,amount,when\n" + opening.map(row => "B,{row}\n").join(""),
-    movements: "branch,line,amount,when\n" + movements.map(row => "B,{row}\n").join(""),
-  }
+fn branch_in(currency: Str, quotes: [Text], opening: [Text], movements: [Text]) -> Pack {
+  pack_of(
+    currencies: ["EUR,2,", "USD,2,", "JPY,0,", "KWD,3,JPY"],
+    rates: quotes,
+    lines: [
+      "cash,,,closing",
+      "loans,,,closing",
+      "capital,,,historical",
+      "fees,,,average",
+      "fx,,,reserve",
+      "odd,,,rounding",
+    ],
+    branches: ["B,{currency},2026-Q4"],
+    opening: opening.map(row => "B,{row}"),
+    movements: movements.map(row => "B,{row}"),
+  )
 }
 
 fn values(input: Pack, into: Str) -> List<Text> {
@@ -35,7 +33,7 @@ fn steady(pair_and_rate: Str) -> List<Text> {
   )
 }
 
-const moving: [Str] = [
+const moving: [Text] = [
   "historical,2020-01-15,USD,EUR,0.5",
   "average,2026-Q3,USD,EUR,0.6",
   "closing,2026-09-30,USD,EUR,0.7",
@@ -44,11 +42,11 @@ const moving: [Str] = [
   "closing,2026-12-31,USD,EUR,0.9",
 ]
 
-const brought_forward: [Str] = ["cash,110,", "capital,-100,2020-01-15", "fees,-10,2026-Q3"]
-const posted: [Str] = ["cash,60,", "capital,-40,2026-11-02", "fees,-20,"]
+const brought_forward: [Text] = ["cash,110,", "capital,-100,2020-01-15", "fees,-10,2026-Q3"]
+const posted: [Text] = ["cash,60,", "capital,-40,2026-11-02", "fees,-20,"]
 
 test "each line follows its rule, and the reserve takes the difference" {
-  expect values(pack_of("USD", moving, brought_forward, posted), "EUR") == [
+  expect values(branch_in("USD", moving, brought_forward, posted), "EUR") == [
     "cash 7700 4800 2800 0 15300",
     "capital -5000 -3400 0 0 -8400",
     "fees -600 -1600 0 0 -2200",
@@ -60,17 +58,17 @@ test "each line follows its rule, and the reserve takes the difference" {
 test "without any one of its rates, a statement is refused" {
   var quotes = copy moving
   cells = quotes.remove(each(0..moving.size)).split(',').list()
-  expect problems_of(() => _ = pack_of("USD", quotes, brought_forward, posted).translate("EUR"))
+  expect problems_of(() => _ = branch_in("USD", quotes, brought_forward, posted).translate("EUR"))
     == ["B: rates.csv has no {cells[0]} {cells[1]} rate from USD to EUR"]
 }
 
 test "every missing rate is listed" {
-  expect problems_of(() => _ = pack_of("KWD", [], brought_forward, posted).translate("EUR")).size
+  expect problems_of(() => _ = branch_in("KWD", [], brought_forward, posted).translate("EUR")).size
     == 12
 }
 
 test "at a steady rate, what's left over is rounding and not the reserve" {
-  input = pack_of("JPY", steady("JPY,EUR,0.004"), [], ["cash,1,", "loans,1,", "fees,-2,"])
+  input = branch_in("JPY", steady("JPY,EUR,0.004"), [], ["cash,1,", "loans,1,", "fees,-2,"])
   expect values(input, "EUR")
     == ["cash 0 0 0 0 0", "loans 0 0 0 0 0", "fees 0 -1 0 0 -1", "fx 0 0 0 0 0", "odd 0 0 0 1 1"]
 }
@@ -78,12 +76,12 @@ test "at a steady rate, what's left over is rounding and not the reserve" {
 test "nothing is rounded in an intermediate currency" {
   // 0.001 KWD is 0.4 JPY, which would round to nothing.
   quotes = steady("KWD,JPY,400") + steady("EUR,JPY,0.1")
-  input = pack_of("KWD", quotes.map(row => row[..]), ["cash,0.001,", "loans,-0.001,"], [])
+  input = branch_in("KWD", quotes, ["cash,0.001,", "loans,-0.001,"], [])
   expect values(input, "EUR")[0] == "cash 400 0 0 0 400"
 }
 
 test "a statement in the reporting currency is unchanged, and needs no rates" {
-  expect values(pack_of("KWD", [], brought_forward, posted), "KWD") == [
+  expect values(branch_in("KWD", [], brought_forward, posted), "KWD") == [
     "cash 110000 60000 0 0 170000",
     "capital -100000 -40000 0 0 -140000",
     "fees -10000 -20000 0 0 -30000",
@@ -93,18 +91,18 @@ test "a statement in the reporting currency is unchanged, and needs no rates" {
 }
 
 test "the reporting currency has to be listed" {
-  expect problems_of(() => _ = pack_of("USD", moving, brought_forward, posted).translate("CHF"))
+  expect problems_of(() => _ = branch_in("USD", moving, brought_forward, posted).translate("CHF"))
     == ["the reporting currency CHF isn't in currencies.csv"]
 }
 
 test "codes are matched exactly, apart from any kind of space around them" {
-  plain = pack_of("USD", moving, brought_forward, posted)
+  plain = branch_in("USD", moving, brought_forward, posted)
   spaced = Pack {
     ..plain,
     opening: plain.opening.replace("B,cash,110", "\u{a0}B,cash\u{3000}, 110"),
   }
 
   expect values(spaced, "EUR") == values(plain, "EUR")
-  expect problems_of(() => _ = pack_of("usd", moving, brought_forward, posted).translate("EUR"))
+  expect problems_of(() => _ = branch_in("usd", moving, brought_forward, posted).translate("EUR"))
     == ["branches.csv:2: usd isn't in currencies.csv"]
 }

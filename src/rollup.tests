@@ -1,20 +1,19 @@
 import ./helpers { bridge_of, shown }
 import ./outlines { Outline, chart_of }
-import ./pack { Pack }
+import ./packs { pack_of }
 
-const lines = """
-  line,name,heading,rule
-  cash,,Assets > Liquid,closing
-  debt,,Liabilities > Liquid,closing
-  land,,Assets,closing
-  bonds,,Assets > Liquid,closing
-  fx,,Equity,reserve
-  odd,,,rounding
-  """
+const listed: [Text] = [
+  "cash,,Assets > Liquid,closing",
+  "debt,,Liabilities > Liquid,closing",
+  "land,,Assets,closing",
+  "bonds,,Assets > Liquid,closing",
+  "fx,,Equity,reserve",
+  "odd,,,rounding",
+]
 
 // Lays out lines that have these opening values.
 fn outline(openings: [(Str, Int)]) -> List<Text> {
-  known = chart.read(lines)
+  known = chart.read(pack_of(lines: listed).lines)
   values = openings.map(((code, units)) => LineValue {
     line: known.position(code) else panic("it's listed"),
     bridge: bridge_of(units, 0, 0, units),
@@ -94,15 +93,12 @@ test "each heading opens once, holds just its own lines, and has one total" (
 }
 
 test "the group's line is the sum of the branches' rounded lines" {
-  input = Pack {
-    currencies: "currency,decimals,via\nEUR,2,\nJPY,0,\n",
-    rates: "kind,when,from,to,rate\nclosing,2025-12-31,JPY,EUR,0.005\nclosing,2026-12-31,JPY,EUR,0.005",
-    lines,
-    branches: "branch,currency,period\nA,JPY,2026\nB,JPY,2026\n",
-    opening: "branch,line,amount,when\nA,cash,1,\nA,debt,-1,\nB,cash,1,\nB,land,-1,\n",
-    movements: "branch,line,amount,when\n",
-  }
-
+  input = pack_of(
+    rates: ["closing,2025-12-31,JPY,EUR,0.005", "closing,2026-12-31,JPY,EUR,0.005"],
+    lines: listed,
+    branches: ["A,JPY,2026", "B,JPY,2026"],
+    opening: ["A,cash,1,", "A,debt,-1,", "B,cash,1,", "B,land,-1,"],
+  )
   group = input.translate("EUR")
   expect combine(group.branches.map(branch => branch.values))
       .map(value => "{group.chart.lines[value.line].code} {shown(value.bridge)}")

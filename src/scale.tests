@@ -1,18 +1,9 @@
 import ./helpers { bridge_of, int, shown }
-import ./pack { Pack }
+import ./packs { pack_of }
 
 // Scales the opening figures of a branch that keeps the reporting currency.
 fn scaled(unit: Scale, currency: Str, opening: [Str]) -> List<Text> {
-  input = Pack {
-    currencies: "currency,decimals,via\nEUR,2,\nJPY,0,\nKWD,3,\n",
-    rates: "kind,when,from,to,rate\n",
-    lines: "line,name,heading,rule\ncash,,,closing\nloans,,,closing\ndebt,,,closing\n"
-      + "fx,,,reserve\nodd,,,rounding\n",
-    branches: "branch,currency,period\nB,{currency},2026\n",
-    opening: "branch,line,amount,when\n" + opening.map(row => "B,{row},\n").join(""),
-    movements: "branch,line,amount,when\n",
-  }
-
+  input = pack_of(branches: ["B,{currency},2026"], opening: opening.map(row => "B,{row},"))
   group = input.translate(currency)
   unit.apply(group.branches[0], group.currency.decimals)
     .map(value => "{group.chart.lines[value.line].code} {shown(value.bridge)}")
