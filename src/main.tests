@@ -4,6 +4,7 @@ import io
 import server/scenarios {
   CommandResult, main_host, read_file, run_command, start_command, write_file,
 }
+import ./packs { pack_of, text_of }
 
 const example: [(Str, [u8])] = embed "../example/"
 const example_text: Str = embed "../test/example.txt"
@@ -20,10 +21,74 @@ fn with_example(scene: fn()) {
   })
 }
 
+// The same, with these files in place of the example's.
+fn with_pack(files: Pack, scene: fn()) {
+  scenarios.run(main, autostart: false, () => {
+    write_file("in/currencies.csv", files.currencies)
+    write_file("in/rates.csv", files.rates)
+    write_file("in/lines.csv", files.lines)
+    write_file("in/branches.csv", files.branches)
+    write_file("in/opening.csv", files.opening)
+    write_file("in/movements.csv", files.movements)
+    scene()
+  })
+}
+
+// The rows below the header of one of the example's files.
+fn example_rows(name: Str) -> List<Text> {
+  (_, contents) = example.first_where(file => file.0 == name) else panic("the example has it")
+  contents.utf8_lossy().lines()[1..].map(row => Text(row))
+}
+
+fn contents_of(name: Str, folder: Str = "in") -> Text {
+  read_file("{folder}/{name}") else panic("the folder has that file")
+}
+
 fn change(name: Str, before: Str, after: Str, folder: Str = "in") {
-  contents = read_file("{folder}/{name}") else panic("the example has that file")
+  contents = contents_of(name, folder)
   expect contents.contains(before)
   write_file("{folder}/{name}", contents.replace(before, after))
+}
+
+fn add_rows(name: Str, rows: [Text], folder: Str = "in") {
+  write_file("{folder}/{name}", contents_of(name, folder) + text_of(rows))
+}
+
+fn names_in(folder: Path) -> List<Text> {
+  main_host().run_function(() => io.list_names(folder) catch _ { panic("that's a folder") })
+}
+
+// Runs a command that mustn't create anything, even a temporary folder.
+fn run_in_vain(arguments: Str) -> CommandResult {
+  before = names_in(".")
+  run = run_command(arguments)
+  expect names_in(".") == before
+  run
+}
+
+fn refusal(problems: [Text]) -> CommandResult {
+  CommandResult { exit_code: 1, stderr: text_of(problems.map(problem => "translate: {problem}")) }
+}
+
+// Runs the command for a CSV report. Checks each row's currency, and returns the cells after it.
+fn report_cells(arguments: Str, currency: Str) -> List<List<Text>> {
+  run = run_command("{arguments} --format csv")
+  expect (run.exit_code, run.stderr) == (0, "")
+  rows = csv.rows(run.stdout, ',')
+  expect rows[1..].all(row => row[1] == currency)
+  rows[1..].map(row => copy row[2..])
+}
+
+// The same, with each row's cells joined by commas.
+fn report_rows(arguments: Str, currency: Str) -> List<Text> {
+  report_cells(arguments, currency).map(row => row.join(","))
+}
+
+// Each line of each branch, with its five amounts in euros.
+fn branch_lines(folder: Str = "in") -> List<Text> {
+  report_cells("{folder} --into EUR", "EUR")
+    .filter(row => not row[0].is_empty() and row[1] == "line")
+    .map(row => "{row[0]} {row[3]} {row[6..].join(" ")}")
 }
 
 test "the example's report" with scenarios {
@@ -35,22 +100,18 @@ test "the example's report" with scenarios {
 test "a statement that doesn't balance gets no report" with scenarios {
   with_example(() => {
     change("opening.csv", "91250.375", "91250.376")
-    expect run_command("in --into EUR") == CommandResult {
-      exit_code: 1,
-      stderr: "translate: Kuwait: the opening figures don't balance: "
-        + "debits exceed credits by 0.001 KWD\n",
-    }
+    expect run_command("in --into EUR")
+      == refusal(["Kuwait: the opening figures don't balance: debits exceed credits by 0.001 KWD"])
   })
 }
 
 test "rates of the wrong period get no report" with scenarios {
   with_example(() => {
     change("rates.csv", "average,2026-Q4,EUR", "average,2026-Q2,EUR")
-    expect run_command("in --into EUR") == CommandResult {
-      exit_code: 1,
-      stderr: "translate: Tokyo: rates.csv has no average 2026-Q4 rate from JPY to EUR\n"
-        + "translate: Kuwait: rates.csv has no average 2026-Q4 rate from USD to EUR\n",
-    }
+    expect run_command("in --into EUR") == refusal([
+      "Tokyo: rates.csv has no average 2026-Q4 rate from JPY to EUR",
+      "Kuwait: rates.csv has no average 2026-Q4 rate from USD to EUR",
+    ])
   })
 }
 
@@ -81,25 +142,18 @@ test "a bad row in any file gets no report, though the other rows would make one
 
   with_example(() => {
     // The row is there three times, and each is listed.
-    contents = read_file("in/{name}") else panic("the example has that file")
-    write_file("in/{name}", contents + "{row}\n".repeat(3))
-    var stderr = ""
-    for count in 1..=3 {
-      stderr.add("translate: {name}:{contents.count("\n") + count}: {problem}\n")
-    }
-
+    last = contents_of(name).count("\n")
+    add_rows(name, [row, row, row])
     expect run_command("in --into EUR --format {each("text", "csv")}")
-      == CommandResult { exit_code: 1, stderr }
+      == refusal([1, 2, 3].map(count => "{name}:{last + count}: {problem}"))
   })
 }
 
 test "an unquoted thousands separator can't cut an amount short" with scenarios {
   with_example(() => {
     change("movements.csv", "Tokyo,5000,1940000,", "Tokyo,5000,1,940,000,")
-    expect run_command("in --into EUR") == CommandResult {
-      exit_code: 1,
-      stderr: "translate: movements.csv:7: a row has a different number of cells than the header\n",
-    }
+    expect run_command("in --into EUR")
+      == refusal(["movements.csv:7: a row has a different number of cells than the header"])
   })
 }
 
@@ -132,10 +186,10 @@ test "a report that couldn't be written exits with 3" with scenarios {
 }
 
 test "a branch that keeps the reporting currency has no table of rates" with scenarios {
-  with_example(() => {
-    write_file("in/branches.csv", "branch,currency,period\nParis,EUR,2026\n")
-    write_file("in/opening.csv", "branch,line,amount,when\nParis,1000,5,\nParis,2000,-5,\n")
-    write_file("in/movements.csv", "branch,line,amount,when\n")
+  input = pack_of(lines: example_rows("lines.csv"), branches: ["Paris,EUR,2026"], opening: [
+    "Paris,1000,5,", "Paris,2000,-5,",
+  ])
+  with_pack(input, () => {
     report = run_command("in --into EUR").stdout
     expect report.contains("\nParis: EUR\n")
     expect report.ends_with("\n2000  opening  -5.00  closing 2025-12-31  closing 2026-12-31\n")
@@ -143,10 +197,13 @@ test "a branch that keeps the reporting currency has no table of rates" with sce
 }
 
 test "the report as CSV, in a currency with no decimal places" with scenarios {
-  with_example(() => {
-    write_file("in/branches.csv", "branch,currency,period\nParis,EUR,2026-Q4\n")
-    write_file("in/opening.csv", "branch,line,amount,when\nParis,1000,1,\nParis,4000,-1,2026-Q3\n")
-    write_file("in/movements.csv", "branch,line,amount,when\n")
+  input = pack_of(
+    rates: example_rows("rates.csv"),
+    lines: example_rows("lines.csv"),
+    branches: ["Paris,EUR,2026-Q4"],
+    opening: ["Paris,1000,1,", "Paris,4000,-1,2026-Q3"],
+  )
+  with_pack(input, () => {
     rows = """
       line,Assets,1000,Cash,closing,163,0,5,0,168
       total,Assets,,,,163,0,5,0,168
@@ -202,15 +259,14 @@ test "both reports show every level of a deep heading" with scenarios {
 }
 
 test "the workings show each step of a long route" with scenarios {
-  with_example(() => {
-    write_file("in/currencies.csv", "currency,decimals,via\nEUR,2,\nUSD,2,\nINR,2,USD\nBTN,2,INR\n")
-    write_file("in/branches.csv", "branch,currency,period\nThimphu,BTN,2026\n")
-    rows = "branch,line,amount,when\nThimphu,1500,800,2019-04-01\nThimphu,3000,-800,2019-04-01\n"
-    write_file("in/opening.csv", rows)
-    write_file("in/movements.csv", "branch,line,amount,when\n")
-    quotes =
-      ["BTN,INR,1", "USD,INR,80", "USD,EUR,0.9"].map(quote => "historical,2019-04-01,{quote}\n")
-    write_file("in/rates.csv", "kind,when,from,to,rate\n" + quotes.join(""))
+  input = pack_of(
+    currencies: ["EUR,2,", "USD,2,", "INR,2,USD", "BTN,2,INR"],
+    rates: ["BTN,INR,1", "USD,INR,80", "USD,EUR,0.9"].map(quote => "historical,2019-04-01,{quote}"),
+    lines: example_rows("lines.csv"),
+    branches: ["Thimphu,BTN,2026"],
+    opening: ["Thimphu,1500,800,2019-04-01", "Thimphu,3000,-800,2019-04-01"],
+  )
+  with_pack(input, () => {
     report = run_command("in --into EUR").stdout.lines().map(row => row.words().list().join(" "))
     expect report.has("1500 Premises historical 9.00 0.00 0.00 0.00 9.00")
     expect report.last_items(2)
@@ -224,23 +280,23 @@ test "a row that isn't valid CSV doesn't hide the bad rows after it" with scenar
     change("movements.csv", "Tokyo,5000,1940000,", "Tokyo,5000,1940000\",")
     change("movements.csv", "Kuwait,1200,35000.000,", "Kuwait,1200,35000.000")
     change("movements.csv", "Kuwait,5000", "Kuwait,5001")
-    expect run_command("in --into EUR") == CommandResult {
-      exit_code: 1,
-      stderr: "translate: movements.csv:3: a row has a different number of cells than the header\n"
-        + "translate: movements.csv:7: an unquoted cell contains a quote\n"
-        + "translate: movements.csv:9: a row has a different number of cells than the header\n"
-        + "translate: movements.csv:12: line 5001 isn't in lines.csv\n",
-    }
+    expect run_command("in --into EUR") == refusal([
+      "movements.csv:3: a row has a different number of cells than the header",
+      "movements.csv:7: an unquoted cell contains a quote",
+      "movements.csv:9: a row has a different number of cells than the header",
+      "movements.csv:12: line 5001 isn't in lines.csv",
+    ])
   })
 }
 
 test "a spreadsheet can't take a code or a name for a number or a date" with scenarios {
   label = each("0100", "1.10", "1-2", "1E5", "1234567890123456789")
-  with_example(() => {
+  input = pack_of(lines: example_rows("lines.csv"), branches: ["{label},EUR,2026"], opening: [
+    "{label},{label},-5,",
+    "{label},2000,5,",
+  ])
+  with_pack(input, () => {
     change("lines.csv", "1000,Cash,Assets", "{label},{label},{label}")
-    write_file("in/branches.csv", "branch,currency,period\n{label},EUR,2026\n")
-    write_file("in/opening.csv", "branch,line,amount,when\n{label},{label},-5,\n{label},2000,5,\n")
-    write_file("in/movements.csv", "branch,line,amount,when\n")
 
     // The labels are marked as text, and the amounts are still numbers.
     kept = "'{label}"
@@ -263,40 +319,21 @@ test "a CSV report that isn't all ASCII says that it's UTF-8" with scenarios {
   })
 }
 
-fn add_rows(name: Str, rows: [Str], folder: Str = "in") {
-  contents = read_file("{folder}/{name}") else panic("the example has that file")
-  write_file("{folder}/{name}", contents + rows.map(row => "{row}\n").join(""))
-}
-
 // A group with round rates, whose only branch, Tokyo, has no figures yet.
 fn with_round_rates(scene: fn()) {
-  with_example(() => {
-    write_file("in/branches.csv", "branch,currency,period\nTokyo,JPY,2026-Q4\n")
-    write_file("in/opening.csv", "branch,line,amount,when\n")
-    write_file("in/movements.csv", "branch,line,amount,when\n")
-    write_file("in/rates.csv", "kind,when,from,to,rate\n")
-    add_rows("rates.csv", [
+  input = pack_of(
+    rates: [
       "historical,2019-04-01,EUR,JPY,100",
       "historical,2026-11-16,EUR,JPY,160",
       "closing,2026-09-30,EUR,JPY,125",
       "average,2026-Q3,EUR,JPY,125",
       "average,2026-Q4,EUR,JPY,160",
       "closing,2026-12-31,EUR,JPY,200",
-    ])
-    scene()
-  })
-}
-
-// Each line of each branch in the CSV report, with its five amounts in euros.
-fn branch_lines(folder: Str = "in") -> List<Text> {
-  run = run_command("{folder} --into EUR --format csv")
-  expect (run.exit_code, run.stderr) == (0, "")
-  rows = csv.rows(run.stdout, ',').filter(row => row[3] == "line" and not row[2].is_empty())
-  rows.map(row => "{row[2]} {row[5]} {row[8..].join(" ")}")
-}
-
-fn refusal(problems: [Text]) -> CommandResult {
-  CommandResult { exit_code: 1, stderr: problems.map(problem => "translate: {problem}\n").join("") }
+    ],
+    lines: example_rows("lines.csv"),
+    branches: ["Tokyo,JPY,2026-Q4"],
+  )
+  with_pack(input, scene)
 }
 
 const must_agree = "multiplied together, they must be from 0.999 to 1.001"
@@ -440,21 +477,9 @@ test "a part disposal, an emptied average line and a sale in euros are accepted"
 
 // Two branches that keep lira, with last year's profit and a dividend on the retained line.
 fn with_lira(scene: fn()) {
-  with_example(() => {
-    write_file("in/branches.csv", "branch,currency,period\nIstanbul,TRY,2026\nIzmir,TRY,2026\n")
-    write_file("in/currencies.csv", "currency,decimals,via\nEUR,2,\nTRY,2,\n")
-    write_file("in/lines.csv", "line,name,heading,rule\n")
-    add_rows("lines.csv", [
-      "1000,Cash,,closing",
-      "3000,Capital,,historical",
-      "3100,Retained earnings,,retained",
-      "4000,Fees,,average",
-      "5000,Costs,,average",
-      "3900,Reserve,,reserve",
-      "9999,Rounding,,rounding",
-    ])
-    write_file("in/rates.csv", "kind,when,from,to,rate\n")
-    add_rows("rates.csv", [
+  input = pack_of(
+    currencies: ["EUR,2,", "TRY,2,"],
+    rates: [
       "historical,2020-01-02,EUR,TRY,8",
       "historical,2026-05-15,EUR,TRY,44",
       "average,2025,EUR,TRY,36",
@@ -462,27 +487,35 @@ fn with_lira(scene: fn()) {
       "closing,2025-12-31,EUR,TRY,40",
       "closing,2026-12-31,EUR,TRY,50",
       "closing,2027-12-31,EUR,TRY,55",
-    ])
-    write_file("in/opening.csv", "branch,line,amount,when\n")
-    add_rows("opening.csv", [
+    ],
+    lines: [
+      "1000,Cash,,closing",
+      "3000,Capital,,historical",
+      "3100,Retained earnings,,retained",
+      "4000,Fees,,average",
+      "5000,Costs,,average",
+      "3900,Reserve,,reserve",
+      "9999,Rounding,,rounding",
+    ],
+    branches: ["Istanbul,TRY,2026", "Izmir,TRY,2026"],
+    opening: [
       "Istanbul,1000,44000000.00,",
       "Istanbul,3000,-8000000.00,2020-01-02",
       "Istanbul,3100,-36000000.00,average 2025",
       "Izmir,1000,4400000.00,",
       "Izmir,3000,-800000.00,2020-01-02",
       "Izmir,3100,-3600000.00,average 2025",
-    ])
-    write_file("in/movements.csv", "branch,line,amount,when\n")
-    add_rows("movements.csv", [
+    ],
+    movements: [
       "Istanbul,1000,79000000.30,",
       "Istanbul,3100,11000000.00,historical 2026-05-15",
       "Istanbul,4000,-135000000.15,",
       "Istanbul,5000,44999999.85,2026-03",
       "Izmir,1000,-3600000.00,",
       "Izmir,5000,3600000.00,",
-    ])
-    scene()
-  })
+    ],
+  )
+  with_pack(input, scene)
 }
 
 test "the retained line has no exchange movement" with scenarios {
@@ -524,23 +557,11 @@ test "the retained line may be empty and still have value" with scenarios {
 
 const start_next = "in --into EUR --next 2027-Q1 --to next"
 
-const rates_of_next: [Str] = [
+const rates_of_next: [Text] = [
   "closing,2027-03-31,EUR,JPY,170.25",
   "closing,2027-03-31,KWD,USD,3.2602",
   "closing,2027-03-31,EUR,USD,1.0714",
 ]
-
-fn names_in(folder: Path) -> List<Text> {
-  main_host().run_function(() => io.list_names(folder) catch _ { panic("that's a folder") })
-}
-
-// Runs a command that mustn't create anything, even a temporary folder.
-fn run_in_vain(arguments: Str) -> CommandResult {
-  before = names_in(".")
-  run = run_command(arguments)
-  expect names_in(".") == before
-  run
-}
 
 test "the next period is started, and the report is the same as without it" with scenarios {
   format = each("text", "csv")
@@ -707,20 +728,9 @@ test "a year can't be closed without a retained line" with scenarios {
 }
 
 // A group with a short chart, whose branches have these figures.
-fn with_figures(listed: [Str], opening: [Str], movements: [Str], scene: fn()) {
-  with_example(() => {
-    write_file("in/lines.csv", "line,name,heading,rule\n")
-    add_rows("lines.csv", [
-      "1000,Cash,Assets,closing",
-      "1500,Premises,Assets,historical",
-      "2000,Deposits,Liabilities,closing",
-      "3000,Capital,Equity,historical",
-      "4000,Fees,Equity > Profit,average",
-      "3900,Reserve,Equity,reserve",
-      "9999,Rounding,,rounding",
-    ])
-    write_file("in/rates.csv", "kind,when,from,to,rate\n")
-    add_rows("rates.csv", [
+fn with_figures(listed: [Text], opening: [Text], movements: [Text], scene: fn()) {
+  input = pack_of(
+    rates: [
       "historical,2019-04-01,EUR,JPY,125",
       "closing,2026-09-30,EUR,JPY,160",
       "average,2026-Q4,EUR,JPY,165",
@@ -733,31 +743,28 @@ fn with_figures(listed: [Str], opening: [Str], movements: [Str], scene: fn()) {
       "closing,2026-09-30,EUR,USD,1.1",
       "average,2026-Q4,EUR,USD,1.09",
       "closing,2026-12-31,EUR,USD,1.07",
-    ])
-    write_file("in/branches.csv", "branch,currency,period\n")
-    add_rows("branches.csv", listed)
-    write_file("in/opening.csv", "branch,line,amount,when\n")
-    add_rows("opening.csv", opening)
-    write_file("in/movements.csv", "branch,line,amount,when\n")
-    add_rows("movements.csv", movements)
-    scene()
-  })
-}
-
-// Checks each row's currency, and returns the cells after it.
-fn scaled_rows(arguments: Str, currency: Str) -> List<Text> {
-  run = run_command("{arguments} --format csv")
-  expect (run.exit_code, run.stderr) == (0, "")
-  rows = csv.rows(run.stdout, ',')
-  expect rows[1..].all(row => row[1] == currency)
-  rows[1..].map(row => row[2..].join(","))
+    ],
+    lines: [
+      "1000,Cash,Assets,closing",
+      "1500,Premises,Assets,historical",
+      "2000,Deposits,Liabilities,closing",
+      "3000,Capital,Equity,historical",
+      "4000,Fees,Equity > Profit,average",
+      "3900,Reserve,Equity,reserve",
+      "9999,Rounding,,rounding",
+    ],
+    branches: listed,
+    opening: opening,
+    movements: movements,
+  )
+  with_pack(input, scene)
 }
 
 test "the text report in thousands" with scenarios {
-  opening: [Str] = [
+  opening: [Text] = [
     "Tokyo,1000,770000000,", "Tokyo,2000,-650000000,", "Tokyo,3000,-120000000,2019-04-01",
   ]
-  movements: [Str] = ["Tokyo,1000,59600000,", "Tokyo,4000,-59600000,"]
+  movements: [Text] = ["Tokyo,1000,59600000,", "Tokyo,4000,-59600000,"]
   with_figures(["Tokyo,JPY,2026-Q4"], opening, movements, () => {
     expect run_command("in --into EUR --scale thousands")
       == CommandResult { stdout: thousands_text }
@@ -765,10 +772,10 @@ test "the text report in thousands" with scenarios {
 }
 
 test "the text report in millions, of a currency with no decimal places" with scenarios {
-  opening: [Str] = [
+  opening: [Text] = [
     "Paris,1000,41000000.00,", "Paris,2000,-29000000.00,", "Paris,3000,-12000000.00,2019-04-01",
   ]
-  movements: [Str] = ["Paris,1000,3610000.00,", "Paris,4000,-3610000.00,"]
+  movements: [Text] = ["Paris,1000,3610000.00,", "Paris,4000,-3610000.00,"]
   with_figures(["Paris,EUR,2026-Q4"], opening, movements, () => {
     expect run_command("in --into JPY --scale millions") == CommandResult { stdout: millions_text }
     expect run_command("in --into EUR --scale millions").stdout
@@ -777,11 +784,11 @@ test "the text report in millions, of a currency with no decimal places" with sc
 }
 
 test "the CSV report in thousands, with two branches" with scenarios {
-  opening: [Str] = [
+  opening: [Text] = [
     "Tokyo,1000,392600000,", "Tokyo,2000,-252600000,", "Tokyo,3000,-140000000,2019-04-01",
     "Kuwait,1000,544700.000,", "Kuwait,2000,-294700.000,", "Kuwait,3000,-250000.000,2019-04-01",
   ]
-  movements: [Str] = [
+  movements: [Text] = [
     "Tokyo,1000,25800000,", "Tokyo,4000,-25800000,", "Kuwait,1000,58700.000,",
     "Kuwait,4000,-58700.000,",
   ]
@@ -821,20 +828,14 @@ test "the CSV report in thousands, with two branches" with scenarios {
       Kuwait,line,,9999,Rounding,rounding,0,0,0,0,0
       Kuwait,total,,,,,0,0,0,0,0
       """
-    expect scaled_rows("in --into EUR --scale thousands", "EUR thousands")
+    expect report_rows("in --into EUR --scale thousands", "EUR thousands")
       == expected.lines().map(row => Text(row))
   })
 }
 
 test "halves go away from zero, and a line of zeros stays, with no minus sign" with scenarios {
-  opening: [Str] = [
-    "Paris,1000,1499.99,", "Paris,2000,-1499.99,", "Paris,1001,1500.00,", "Paris,2001,-1500.00,",
-    "Paris,1002,2500.00,", "Paris,2002,-2500.00,", "Paris,1003,499.99,", "Paris,2003,-499.99,",
-  ]
-  movements: [Str] = []
-  with_figures(["Paris,EUR,2026-Q4"], opening, movements, () => {
-    write_file("in/lines.csv", "line,name,heading,rule\n")
-    add_rows("lines.csv", [
+  input = pack_of(
+    lines: [
       "1000,Asset A,,closing",
       "2000,Debt A,,closing",
       "1001,Asset B,,closing",
@@ -845,7 +846,14 @@ test "halves go away from zero, and a line of zeros stays, with no minus sign" w
       "2003,Debt D,,closing",
       "3900,Reserve,,reserve",
       "9999,Rounding,,rounding",
-    ])
+    ],
+    branches: ["Paris,EUR,2026-Q4"],
+    opening: [
+      "Paris,1000,1499.99,", "Paris,2000,-1499.99,", "Paris,1001,1500.00,", "Paris,2001,-1500.00,",
+      "Paris,1002,2500.00,", "Paris,2002,-2500.00,", "Paris,1003,499.99,", "Paris,2003,-499.99,",
+    ],
+  )
+  with_pack(input, () => {
     rows = """
       ,line,,1000,Asset A,closing,1,0,0,0,1
       ,line,,2000,Debt A,closing,-1,0,0,0,-1
@@ -859,17 +867,17 @@ test "halves go away from zero, and a line of zeros stays, with no minus sign" w
       ,line,,9999,Rounding,rounding,0,0,0,0,0
       ,total,,,,,0,0,0,0,0
       """
-    expect scaled_rows("in --into EUR --scale thousands", "EUR thousands")
+    expect report_rows("in --into EUR --scale thousands", "EUR thousands")
       == rows.lines().map(row => Text(row)) + rows.lines().map(row => "Paris{row}")
   })
 }
 
 test "a scaled report starts the same next period, with its figures in full" with scenarios {
-  opening: [Str] = [
+  opening: [Text] = [
     "Boston,1000,688700000.00,", "Boston,2000,-508700000.00,",
     "Boston,3000,-180000000.00,2019-04-01",
   ]
-  movements: [Str] = ["Boston,1000,77300000.00,", "Boston,4000,-77300000.00,"]
+  movements: [Text] = ["Boston,1000,77300000.00,", "Boston,4000,-77300000.00,"]
   with_figures(["Boston,USD,2026-Q4"], opening, movements, () => {
     add_rows("rates.csv", ["closing,2027-03-31,KWD,USD,3.2"])
     rows = """
@@ -885,7 +893,7 @@ test "a scaled report starts the same next period, with its figures in full" wit
       ,line,,9999,Rounding,rounding,0,0,0,0,0
       ,total,,,,,0,0,0,0,0
       """
-    expect scaled_rows("in --into KWD --scale millions --next 2027-Q1 --to next", "KWD millions")
+    expect report_rows("in --into KWD --scale millions --next 2027-Q1 --to next", "KWD millions")
       == rows.lines().map(row => Text(row)) + rows.lines().map(row => "Boston{row}")
     rows_after = """
       ,line,Assets,1000,Cash,closing,235692307.692,0.000,3682692.308,0.000,239375000.000
@@ -900,7 +908,7 @@ test "a scaled report starts the same next period, with its figures in full" wit
       ,line,,9999,Rounding,rounding,0.001,0.000,0.000,-0.001,0.000
       ,total,,,,,0.000,0.000,0.000,0.000,0.000
       """
-    expect scaled_rows("next --into KWD", "KWD")
+    expect report_rows("next --into KWD", "KWD")
       == rows_after.lines().map(row => Text(row)) + rows_after.lines().map(row => "Boston{row}")
   })
 }
@@ -918,15 +926,15 @@ test "scaling doesn't change the new folder, and each line opens where it closed
     }
 
     unit = each("thousands", "millions")
-    before = scaled_rows("in --into EUR --scale {unit}", "EUR {unit}")
-    after = scaled_rows("next --into EUR --scale {unit}", "EUR {unit}")
+    before = report_rows("in --into EUR --scale {unit}", "EUR {unit}")
+    after = report_rows("next --into EUR --scale {unit}", "EUR {unit}")
     expect after.map(row => row.split(',').get(6)) == before.map(row => row.split(',').get(10))
   })
 }
 
 test "value that's left is refused in full, though it would scale to nothing" with scenarios {
-  opening: [Str] = ["Tokyo,1500,200000,2019-04-01", "Tokyo,3000,-200000,2019-04-01"]
-  movements: [Str] = ["Tokyo,1500,-200000,2026-11-16", "Tokyo,1000,200000,"]
+  opening: [Text] = ["Tokyo,1500,200000,2019-04-01", "Tokyo,3000,-200000,2019-04-01"]
+  movements: [Text] = ["Tokyo,1500,-200000,2026-11-16", "Tokyo,1000,200000,"]
   with_figures(["Tokyo,JPY,2026-Q4"], opening, movements, () => {
     add_rows("rates.csv", ["historical,2026-11-16,EUR,JPY,160"])
     expect run_command("in --into EUR --scale {each("thousands", "millions")}")
@@ -953,9 +961,9 @@ test "any other scale, or none, exits with 2" with scenarios {
 }
 
 test "the scaled group is rounded from its full statement, and not added up" with scenarios {
-  opening: [Str] = ["A,1000,1400,", "A,2000,-1400,", "B,1000,1400,", "B,2000,-1400,"]
+  opening: [Text] = ["A,1000,1400,", "A,2000,-1400,", "B,1000,1400,", "B,2000,-1400,"]
   with_figures(["A,EUR,2026-Q4", "B,EUR,2026-Q4"], opening, [], () => {
-    rows = scaled_rows("in --into EUR --scale thousands", "EUR thousands")
+    rows = report_rows("in --into EUR --scale thousands", "EUR thousands")
     expect rows.filter(row => row.contains("Cash")) == [
       ",line,Assets,1000,Cash,closing,3,0,0,0,3",
       "A,line,Assets,1000,Cash,closing,1,0,0,0,1",
@@ -1009,7 +1017,7 @@ test "the example in millions" with scenarios {
       Kuwait,line,,9999,Rounding difference,rounding,0,0,0,1,1
       Kuwait,total,,,,,0,0,0,0,0
       """
-    expect scaled_rows("in --into EUR --scale millions", "EUR millions")
+    expect report_rows("in --into EUR --scale millions", "EUR millions")
       == expected.lines().map(row => Text(row))
   })
 }
@@ -1059,18 +1067,18 @@ test "the example in thousands, as it starts the next period" with scenarios {
       Kuwait,line,,9999,Rounding difference,rounding,1,0,0,-1,0
       Kuwait,total,,,,,0,0,0,0,0
       """
-    expect scaled_rows("{start_next} --scale thousands", "EUR thousands")
+    expect report_rows("{start_next} --scale thousands", "EUR thousands")
       == expected.lines().map(row => Text(row))
   })
 }
 
 // Two branches that keep euros, and have the same figures.
 fn with_paris_and_rome(scene: fn()) {
-  opening: [Str] = [
+  opening: [Text] = [
     "Paris,1000,1250.00,", "Paris,1200,400.00,", "Paris,2000,-1650.00,",
     "Rome,1000,1250.00,", "Rome,1200,400.00,", "Rome,2000,-1650.00,",
   ]
-  movements: [Str] = [
+  movements: [Text] = [
     "Paris,1000,300.00,", "Paris,2000,-300.00,", "Rome,1000,300.00,", "Rome,2000,-300.00,",
   ]
   with_figures(["Paris,EUR,2026-Q4", "Rome,EUR,2026-Q4"], opening, movements, () => {
@@ -1126,7 +1134,7 @@ test "the other direction of an old rate can't move the opening values" with sce
 
 test "last quarter's opening figures don't pass for this one's" with scenarios {
   with_next_started(() => {
-    write_file("next/opening.csv", read_file("in/opening.csv") else panic("it's there"))
+    write_file("next/opening.csv", contents_of("opening.csv"))
     expect run_command("next --into EUR") == refusal([
       "Tokyo: line 1000 opens at 287050.39 EUR, but 381490.40 EUR was carried",
       "Tokyo: line 1200 opens at 1846629.78 EUR, but 1918020.11 EUR was carried",
@@ -1215,7 +1223,7 @@ test "openings may be restated by correcting carried.csv, or by deleting it" wit
       Kuwait,line,,9999,Rounding difference,rounding,0.00,0.00,0.00,0.00,0.00
       Kuwait,total,,,,,0.00,0.00,0.00,0.00,0.00
       """
-    expect scaled_rows("next --into EUR", "EUR") == expected.lines().map(row => Text(row))
+    expect report_rows("next --into EUR", "EUR") == expected.lines().map(row => Text(row))
   })
 }
 
@@ -1228,7 +1236,7 @@ test "a moved opening is listed after value that's left, and before a wrong --ne
       how_to_restate,
     ])
 
-    sale: [Str] = ["Tokyo,1500,-25000000,2026-11-16", "Tokyo,3000,25000000,2026-11-16"]
+    sale: [Text] = ["Tokyo,1500,-25000000,2026-11-16", "Tokyo,3000,25000000,2026-11-16"]
     add_rows("movements.csv", sale, folder: "next")
     expect run_in_vain(wrong_next)
       == refusal(["Tokyo: line 1500 closes with no JPY, but 49956.25 EUR is left: {needs_day}"])
