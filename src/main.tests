@@ -1,20 +1,16 @@
 // These tests run the real main on a simulated machine, whose folder `in` is a copy of example/.
 import csv
 import io
-import server/scenarios {
-  CommandResult, main_host, read_file, run_command, start_command, write_file,
-}
+import server/scenarios { CommandResult, main_host, read_file, run_command, write_file }
 import ./packs { pack_of, text_of }
 
 const example: [(Str, [u8])] = embed "../example/"
-const example_text: Str = embed "../test/example.txt"
 const next_text: Str = embed "../test/example_next.txt"
 const thousands_text: Str = embed "../test/thousands.txt"
 const millions_text: Str = embed "../test/millions.txt"
 const two_branches_text: Str = embed "../test/two_branches.txt"
-const periods = "2026, 2026-Q4, 2026-12, 2026-12-31 or 2026-04-01..2027-03-31"
 
-fn with_example(scene: fn()) {
+pub fn with_example(scene: fn()) {
   scenarios.run(main, autostart: false, () => {
     for (name, contents) in example { write_file("in/{name}", contents) }
     scene()
@@ -22,7 +18,7 @@ fn with_example(scene: fn()) {
 }
 
 // The same, with these files in place of the example's.
-fn with_pack(files: Pack, scene: fn()) {
+pub fn with_pack(files: Pack, scene: fn()) {
   scenarios.run(main, autostart: false, () => {
     write_file("in/currencies.csv", files.currencies)
     write_file("in/rates.csv", files.rates)
@@ -35,22 +31,22 @@ fn with_pack(files: Pack, scene: fn()) {
 }
 
 // The rows below the header of one of the example's files.
-fn example_rows(name: Str) -> List<Text> {
+pub fn example_rows(name: Str) -> List<Text> {
   (_, contents) = example.first_where(file => file.0 == name) else panic("the example has it")
   contents.utf8_lossy().lines()[1..].map(row => Text(row))
 }
 
-fn contents_of(name: Str, folder: Str = "in") -> Text {
+pub fn contents_of(name: Str, folder: Str = "in") -> Text {
   read_file("{folder}/{name}") else panic("the folder has that file")
 }
 
-fn change(name: Str, before: Str, after: Str, folder: Str = "in") {
+pub fn change(name: Str, before: Str, after: Str, folder: Str = "in") {
   contents = contents_of(name, folder)
   expect contents.contains(before)
   write_file("{folder}/{name}", contents.replace(before, after))
 }
 
-fn add_rows(name: Str, rows: [Text], folder: Str = "in") {
+pub fn add_rows(name: Str, rows: [Text], folder: Str = "in") {
   write_file("{folder}/{name}", contents_of(name, folder) + text_of(rows))
 }
 
@@ -59,14 +55,14 @@ fn names_in(folder: Path) -> List<Text> {
 }
 
 // Runs a command that mustn't create anything, even a temporary folder.
-fn run_in_vain(arguments: Str) -> CommandResult {
+pub fn run_in_vain(arguments: Str) -> CommandResult {
   before = names_in(".")
   run = run_command(arguments)
   expect names_in(".") == before
   run
 }
 
-fn refusal(problems: [Text]) -> CommandResult {
+pub fn refusal(problems: [Text]) -> CommandResult {
   CommandResult { exit_code: 1, stderr: text_of(problems.map(problem => "translate: {problem}")) }
 }
 
@@ -91,20 +87,6 @@ fn branch_lines(folder: Str = "in") -> List<Text> {
     .map(row => "{row[0]} {row[3]} {row[6..].join(" ")}")
 }
 
-test "the example's report" with scenarios {
-  with_example(() => {
-    expect run_command("in --into EUR") == CommandResult { stdout: example_text }
-  })
-}
-
-test "a statement that doesn't balance gets no report" with scenarios {
-  with_example(() => {
-    change("opening.csv", "91250.375", "91250.376")
-    expect run_command("in --into EUR")
-      == refusal(["Kuwait: the opening figures don't balance: debits exceed credits by 0.001 KWD"])
-  })
-}
-
 test "rates of the wrong period get no report" with scenarios {
   with_example(() => {
     change("rates.csv", "average,2026-Q4,EUR", "average,2026-Q2,EUR")
@@ -112,210 +94,6 @@ test "rates of the wrong period get no report" with scenarios {
       "Tokyo: rates.csv has no average 2026-Q4 rate from JPY to EUR",
       "Kuwait: rates.csv has no average 2026-Q4 rate from USD to EUR",
     ])
-  })
-}
-
-test "a bad row in any file gets no report, though the other rows would make one" with scenarios {
-  (name, row, problem) = each(
-    ("currencies.csv", "EUR,0,", "EUR is listed twice"),
-    (
-      "rates.csv",
-      "closing,2026-12-31,EUR,JPY,1",
-      "the closing 2026-12-31 rate from EUR to JPY is given twice",
-    ),
-    (
-      "rates.csv",
-      "historical,2019-04-01,EUR,JPY,1",
-      "the historical 2019-04-01 rate from EUR to JPY is given twice",
-    ),
-    ("lines.csv", "1000,Cash,Assets,average", "line 1000 is listed twice"),
-    ("branches.csv", "Tokyo,KWD,2026-Q4", "Tokyo is listed twice"),
-    ("opening.csv", "Osaka,1000,5,", "Osaka isn't in branches.csv"),
-    (
-      "opening.csv",
-      "Tokyo,9999,0,",
-      "line 9999 is worked out by the translation, and takes no figures",
-    ),
-    ("movements.csv", "Tokyo,1001,5,", "line 1001 isn't in lines.csv"),
-    ("movements.csv", "Tokyo,1000,0,01/11/2025", `"01/11/2025" isn't a period such as ` + periods),
-  )
-
-  with_example(() => {
-    // The row is there three times, and each is listed.
-    last = contents_of(name).count("\n")
-    add_rows(name, [row, row, row])
-    expect run_command("in --into EUR --format {each("text", "csv")}")
-      == refusal([1, 2, 3].map(count => "{name}:{last + count}: {problem}"))
-  })
-}
-
-test "an unquoted thousands separator can't cut an amount short" with scenarios {
-  with_example(() => {
-    change("movements.csv", "Tokyo,5000,1940000,", "Tokyo,5000,1,940,000,")
-    expect run_command("in --into EUR")
-      == refusal(["movements.csv:7: a row has a different number of cells than the header"])
-  })
-}
-
-test "a name can't add a row to the report, or control the terminal" with scenarios {
-  with_example(() => {
-    change("lines.csv", "Cash", "\"C\n\u{1b}h\"")
-    expect run_command("in --into EUR").stdout == example_text.replace("Cash", "C\u{fffd}\u{fffd}h")
-  })
-}
-
-test "a wrong command line, or a file that can't be read, exits with 2" with scenarios {
-  with_example(() => {
-    expect run_command("in").exit_code == 2
-    expect run_command("in --into EUR --into USD").exit_code == 2
-    expect run_command("x --into EUR") == CommandResult {
-      exit_code: 2,
-      stderr: "translate: \"x/currencies.csv\": no such file or folder\n",
-    }
-
-    expect run_command("--help").stdout.contains("usage")
-  })
-}
-
-test "a report that couldn't be written exits with 3" with scenarios {
-  with_example(() => {
-    process = start_command("in --into EUR")
-    process.close_output()
-    expect process.wait_for_exit(1m) == 3
-  })
-}
-
-test "a branch that keeps the reporting currency has no table of rates" with scenarios {
-  input = pack_of(lines: example_rows("lines.csv"), branches: ["Paris,EUR,2026"], opening: [
-    "Paris,1000,5,", "Paris,2000,-5,",
-  ])
-  with_pack(input, () => {
-    report = run_command("in --into EUR").stdout
-    expect report.contains("\nParis: EUR\n")
-    expect report.ends_with("\n2000  opening  -5.00  closing 2025-12-31  closing 2026-12-31\n")
-  })
-}
-
-test "the report as CSV, in a currency with no decimal places" with scenarios {
-  input = pack_of(
-    rates: example_rows("rates.csv"),
-    lines: example_rows("lines.csv"),
-    branches: ["Paris,EUR,2026-Q4"],
-    opening: ["Paris,1000,1,", "Paris,4000,-1,2026-Q3"],
-  )
-  with_pack(input, () => {
-    rows = """
-      line,Assets,1000,Cash,closing,163,0,5,0,168
-      total,Assets,,,,163,0,5,0,168
-      line,Equity > Profit,4000,Interest income,average,-162,0,0,0,-162
-      total,Equity > Profit,,,,-162,0,0,0,-162
-      line,Equity,3900,Translation reserve,reserve,-2,0,-5,1,-6
-      total,Equity,,,,-164,0,-5,1,-168
-      line,,9999,Rounding difference,rounding,1,0,0,-1,0
-      total,,,,,0,0,0,0,0
-      """
-    var expected = "period,currency,branch,row,heading,line,name,rule,"
-      + "opening,activity,exchange,rounding,closing\n"
-    for branch in ["", "Paris"] {
-      for row in rows.lines() { expected.add("2026-Q4,JPY,{branch},{row}\n") }
-    }
-
-    run = run_command("in --into JPY --format csv")
-    expect (run.exit_code, run.stderr) == (0, "")
-    expect csv.rows(run.stdout, ',') == csv.rows(expected, ',')
-  })
-}
-
-test "a name can't run as a spreadsheet's formula" with scenarios {
-  with_example(() => {
-    change("lines.csv", "Cash", "=1+1")
-    expect run_command("in --into EUR --format csv").stdout.contains("'=1+1")
-  })
-}
-
-test "both reports show every level of a deep heading" with scenarios {
-  with_example(() => {
-    change("lines.csv", "Staff costs,Equity > Profit", "Staff costs,Equity > Profit > Costs > Pay")
-    text = run_command("in --into EUR").stdout
-    labels = text.lines()[16..23].map(row => row.first_bytes(24).trim_end())
-    expect labels == [
-      "    Costs",
-      "      Pay",
-      "        5000 Staff costs",
-      "      Total Pay",
-      "    Total Costs",
-      "  Total Profit",
-      "  3900 Translation reser",
-    ]
-
-    cells = csv.rows(run_command("in --into EUR --format csv").stdout, ',')
-    expect cells[9..13].map(row => "{row[3]} {row[4]} {row[12]}") == [
-      "line Equity > Profit > Costs > Pay 24126.84",
-      "total Equity > Profit > Costs > Pay 24126.84",
-      "total Equity > Profit > Costs 24126.84",
-      "total Equity > Profit -61146.19",
-    ]
-  })
-}
-
-test "the workings show each step of a long route" with scenarios {
-  input = pack_of(
-    currencies: ["EUR,2,", "USD,2,", "INR,2,USD", "BTN,2,INR"],
-    rates: ["BTN,INR,1", "USD,INR,80", "USD,EUR,0.9"].map(quote => "historical,2019-04-01,{quote}"),
-    lines: example_rows("lines.csv"),
-    branches: ["Thimphu,BTN,2026"],
-    opening: ["Thimphu,1500,800,2019-04-01", "Thimphu,3000,-800,2019-04-01"],
-  )
-  with_pack(input, () => {
-    report = run_command("in --into EUR").stdout.lines().map(row => row.words().list().join(" "))
-    expect report.has("1500 Premises historical 9.00 0.00 0.00 0.00 9.00")
-    expect report.last_items(2)
-      == ["Rate BTN to INR INR to USD USD to EUR", "historical 2019-04-01 x 1 / 80 x 0.9"]
-  })
-}
-
-test "a row that isn't valid CSV doesn't hide the bad rows after it" with scenarios {
-  with_example(() => {
-    change("movements.csv", "Tokyo,1200,12000000,", "Tokyo,1200,12,000,000,")
-    change("movements.csv", "Tokyo,5000,1940000,", "Tokyo,5000,1940000\",")
-    change("movements.csv", "Kuwait,1200,35000.000,", "Kuwait,1200,35000.000")
-    change("movements.csv", "Kuwait,5000", "Kuwait,5001")
-    expect run_command("in --into EUR") == refusal([
-      "movements.csv:3: a row has a different number of cells than the header",
-      "movements.csv:7: an unquoted cell contains a quote",
-      "movements.csv:9: a row has a different number of cells than the header",
-      "movements.csv:12: line 5001 isn't in lines.csv",
-    ])
-  })
-}
-
-test "a spreadsheet can't take a code or a name for a number or a date" with scenarios {
-  label = each("0100", "1.10", "1-2", "1E5", "1234567890123456789")
-  input = pack_of(lines: example_rows("lines.csv"), branches: ["{label},EUR,2026"], opening: [
-    "{label},{label},-5,",
-    "{label},2000,5,",
-  ])
-  with_pack(input, () => {
-    change("lines.csv", "1000,Cash,Assets", "{label},{label},{label}")
-
-    // The labels are marked as text, and the amounts are still numbers.
-    kept = "'{label}"
-    rows = csv.rows(run_command("in --into EUR --format csv").stdout, ',')
-    expect rows.map(cells => cells.join(",")).filter(row => row.contains("{label},line")).first()
-      == "2026,EUR,{kept},line,{kept},{kept},{kept},closing,-5.00,0.00,0.00,0.00,-5.00"
-  })
-}
-
-test "a CSV report that isn't all ASCII says that it's UTF-8" with scenarios {
-  name = each("Trésorerie", "現金")
-  with_example(() => {
-    plain = run_command("in --into EUR --format csv").stdout
-    expect plain.starts_with("period,")
-
-    change("lines.csv", "Cash", name)
-    report = run_command("in --into EUR --format csv").stdout
-    expect report.starts_with("\u{feff}period,")
-    expect csv.rows(report, ',') == csv.rows(plain.replace("Cash", name), ',')
   })
 }
 
@@ -555,7 +333,7 @@ test "the retained line may be empty and still have value" with scenarios {
   })
 }
 
-const start_next = "in --into EUR --next 2027-Q1 --to next"
+pub const start_next = "in --into EUR --next 2027-Q1 --to next"
 
 const rates_of_next: [Text] = [
   "closing,2027-03-31,EUR,JPY,170.25",
@@ -594,21 +372,6 @@ test "the new folder needs no new rate, and has exact copies of three files" wit
       "Kuwait: rates.csv has no closing 2027-03-31 rate from KWD to USD",
       "Kuwait: rates.csv has no closing 2027-03-31 rate from USD to EUR",
     ])
-  })
-}
-
-test "options that don't go together, or a bad period, exit with 2" with scenarios {
-  options = each(
-    "--next 2027-Q1",
-    "--to next",
-    "--next 2027-Q5 --to next",
-    "--year-end",
-    "--year-end --next 2027-Q1",
-    "--year-end --to next",
-  )
-  with_example(() => {
-    run = run_in_vain("in --into EUR {options}")
-    expect (run.exit_code, run.stdout) == (2, "")
   })
 }
 
@@ -942,24 +705,6 @@ test "value that's left is refused in full, though it would scale to nothing" wi
   })
 }
 
-test "any other scale, or none, exits with 2" with scenarios {
-  option = each(
-    "--scale hundreds",
-    "--scale thousand",
-    "--scale Millions",
-    "--scale none",
-    "--scale=",
-    "--scale",
-    "--scale --format csv",
-    "--scale thousands --scale millions",
-  )
-  with_example(() => {
-    run = run_in_vain("{start_next} {option}")
-    expect (run.exit_code, run.stdout) == (2, "")
-    expect run.stderr.contains("--scale")
-  })
-}
-
 test "the scaled group is rounded from its full statement, and not added up" with scenarios {
   opening: [Text] = ["A,1000,1400,", "A,2000,-1400,", "B,1000,1400,", "B,2000,-1400,"]
   with_figures(["A,EUR,2026-Q4", "B,EUR,2026-Q4"], opening, [], () => {
@@ -1260,21 +1005,5 @@ test "a carried.csv that can't be read isn't taken for a missing one" with scena
     write_file(each("in/carried.csv", "in/carried.csv/inside"), [u8(0xff)])
     run = run_command("in --into EUR")
     expect (run.exit_code, run.stdout) == (2, "")
-  })
-}
-
-const broken_cell = "a cell of an extra column has a line break: "
-  + "write each note on one line, and use no \" as a ditto mark"
-
-test "ditto marks in an extra column can't swallow the rows between them" with scenarios {
-  with_example(() => {
-    write_file("in/movements.csv", "branch,line,amount,when,note\n")
-    add_rows("movements.csv", [
-      "Tokyo,1000,5000000,,interest",
-      "Tokyo,4000,-5000000,,\"",
-      "Tokyo,1000,7000000,,interest",
-      "Tokyo,4000,-7000000,,\"",
-    ])
-    expect run_command("in --into EUR") == refusal(["movements.csv:3: {broken_cell}"])
   })
 }
