@@ -2,6 +2,7 @@
 import csv
 import io
 import server/scenarios { CommandResult, main_host, read_file, run_command, write_file }
+import ./command/groups { with_lira }
 import ./packs { pack_of, text_of }
 
 const example: [(Str, [u8])] = embed "../example/"
@@ -81,257 +82,13 @@ fn report_rows(arguments: Str, currency: Str) -> List<Text> {
 }
 
 // Each line of each branch, with its five amounts in euros.
-fn branch_lines(folder: Str = "in") -> List<Text> {
+pub fn branch_lines(folder: Str = "in") -> List<Text> {
   report_cells("{folder} --into EUR", "EUR")
     .filter(row => not row[0].is_empty() and row[1] == "line")
     .map(row => "{row[0]} {row[3]} {row[6..].join(" ")}")
 }
 
-test "rates of the wrong period get no report" with scenarios {
-  with_example(() => {
-    change("rates.csv", "average,2026-Q4,EUR", "average,2026-Q2,EUR")
-    expect run_command("in --into EUR") == refusal([
-      "Tokyo: rates.csv has no average 2026-Q4 rate from JPY to EUR",
-      "Kuwait: rates.csv has no average 2026-Q4 rate from USD to EUR",
-    ])
-  })
-}
-
-// A group with round rates, whose only branch, Tokyo, has no figures yet.
-fn with_round_rates(scene: fn()) {
-  input = pack_of(
-    rates: [
-      "historical,2019-04-01,EUR,JPY,100",
-      "historical,2026-11-16,EUR,JPY,160",
-      "closing,2026-09-30,EUR,JPY,125",
-      "average,2026-Q3,EUR,JPY,125",
-      "average,2026-Q4,EUR,JPY,160",
-      "closing,2026-12-31,EUR,JPY,200",
-    ],
-    lines: example_rows("lines.csv"),
-    branches: ["Tokyo,JPY,2026-Q4"],
-  )
-  with_pack(input, scene)
-}
-
-const must_agree = "multiplied together, they must be from 0.999 to 1.001"
-
-test "a rate that's typed backwards beside the right one gets no report" with scenarios {
-  with_example(() => {
-    add_rows("rates.csv", ["closing,2026-12-31,JPY,EUR,168.09"])
-    expect run_command("in --into EUR --format {each("text", "csv")}") == refusal([
-      "rates.csv:16: the closing 2026-12-31 rate from JPY to EUR is 168.09, "
-        + "but from EUR to JPY it's 168.09: {must_agree}",
-    ])
-  })
-}
-
-test "two directions that only just agree are accepted, and the branch's is used" with scenarios {
-  with_round_rates(() => {
-    add_rows("opening.csv", ["Tokyo,1000,1000000,", "Tokyo,3000,-1000000,2019-04-01"])
-    add_rows("rates.csv", [
-      "closing,2026-09-30,JPY,EUR,0.007992",
-      "closing,2026-12-31,JPY,EUR,0.005005",
-    ])
-    expect branch_lines() == [
-      "Tokyo 1000 7992.00 0.00 -2987.00 0.00 5005.00",
-      "Tokyo 3000 -10000.00 0.00 0.00 0.00 -10000.00",
-      "Tokyo 3900 2008.00 0.00 2987.00 0.00 4995.00",
-      "Tokyo 9999 0.00 0.00 0.00 0.00 0.00",
-    ]
-  })
-}
-
-test "two directions that only just disagree are refused, needed or not" with scenarios {
-  with_round_rates(() => {
-    add_rows("opening.csv", ["Tokyo,1000,1000000,", "Tokyo,3000,-1000000,2019-04-01"])
-    change("rates.csv", "rate\n", "rate\nhistorical,2019-04-01,JPY,EUR,0.00998999\n")
-    add_rows("rates.csv", [
-      "average,2026-Q4,EUR,USD,1.25",
-      "average,2026-10-01..2026-12-31,USD,EUR,0.80080001",
-    ])
-    expect run_command("in --into EUR --format csv") == refusal([
-      "rates.csv:3: the historical 2019-04-01 rate from EUR to JPY is 100, "
-        + "but from JPY to EUR it's 0.00998999: {must_agree}",
-      "rates.csv:10: the average 2026-Q4 rate from USD to EUR is 0.80080001, "
-        + "but from EUR to USD it's 1.25: {must_agree}",
-    ])
-  })
-}
-
-const needs_day = "a disposal needs the day of the figure that it reverses"
-
-test "premises that are sold at the rate of the day of the sale get no report" with scenarios {
-  with_example(() => {
-    add_rows("movements.csv", ["Tokyo,1500,-25000000,2026-11-16", "Tokyo,1000,25000000,"])
-    expect run_command("in --into EUR --format {each("text", "csv")}")
-      == refusal(["Tokyo: line 1500 closes with no JPY, but 49956.25 EUR is left: {needs_day}"])
-  })
-}
-
-test "a cent that's left is refused, with no movements or though others cancel it" with scenarios {
-  with_round_rates(() => {
-    add_rows("branches.csv", ["Osaka,JPY,2026-Q4"])
-    add_rows("rates.csv", ["historical,2020-01-06,EUR,JPY,160"])
-    add_rows("opening.csv", [
-      "Tokyo,1500,2,2019-04-01",
-      "Tokyo,3000,-2,2019-04-01",
-      "Osaka,3000,0,2019-04-01",
-      "Osaka,1500,-2,2019-04-01",
-      "Osaka,1500,2,2020-01-06",
-    ])
-    add_rows("movements.csv", ["Tokyo,1500,-2,2026-11-16", "Tokyo,1000,2,"])
-    expect run_command("in --into EUR --format csv") == refusal([
-      "Tokyo: line 1500 closes with no JPY, but 0.01 EUR is left: {needs_day}",
-      "Osaka: line 1500 closes with no JPY, but -0.01 EUR is left: {needs_day}",
-    ])
-  })
-}
-
-test "value that's left isn't listed while any branch lacks a rate" with scenarios {
-  with_example(() => {
-    add_rows("movements.csv", ["Tokyo,1500,-25000000,2026-11-16", "Tokyo,1000,25000000,"])
-    change("rates.csv", "average,2026-Q4,KWD", "average,2026-Q2,KWD")
-    expect run_command("in --into EUR")
-      == refusal(["Kuwait: rates.csv has no average 2026-Q4 rate from KWD to USD"])
-  })
-}
-
-test "a disposal at its original rate, or one that leaves no cent, is accepted" with scenarios {
-  with_round_rates(() => {
-    add_rows("lines.csv", ["1600,Equipment,Assets,historical"])
-    add_rows("opening.csv", [
-      "Tokyo,1500,1000000,2019-04-01",
-      "Tokyo,3000,-1000000,2019-04-01",
-      "Tokyo,1600,1,2019-04-01",
-      "Tokyo,3000,-1,2019-04-01",
-    ])
-    add_rows("movements.csv", [
-      "Tokyo,1500,-1000000,2019-04-01",
-      "Tokyo,1600,-1,2026-11-16",
-      "Tokyo,1000,1000001,",
-    ])
-    expect branch_lines() == [
-      "Tokyo 1000 0.00 6250.01 -1250.00 0.00 5000.01",
-      "Tokyo 1500 10000.00 -10000.00 0.00 0.00 0.00",
-      "Tokyo 1600 0.01 -0.01 0.00 0.00 0.00",
-      "Tokyo 3000 -10000.01 0.00 0.00 0.00 -10000.01",
-      "Tokyo 3900 0.00 0.00 5000.00 0.00 5000.00",
-      "Tokyo 9999 0.00 0.00 0.00 0.00 0.00",
-    ]
-  })
-}
-
-test "a part disposal, an emptied average line and a sale in euros are accepted" with scenarios {
-  with_round_rates(() => {
-    add_rows("branches.csv", ["Paris,EUR,2026-Q4"])
-    add_rows("opening.csv", [
-      "Tokyo,1500,1000000,2019-04-01",
-      "Tokyo,4000,-1000000,2026-Q3",
-      "Paris,1500,500.00,2019-04-01",
-      "Paris,3000,-500.00,2019-04-01",
-    ])
-    add_rows("movements.csv", [
-      "Tokyo,1500,-800000,2026-11-16",
-      "Tokyo,4000,1000000,",
-      "Tokyo,1000,-200000,",
-      "Paris,1500,-500.00,2026-11-16",
-      "Paris,1000,500.00,",
-    ])
-    expect branch_lines() == [
-      "Tokyo 1000 0.00 -1250.00 250.00 0.00 -1000.00",
-      "Tokyo 1500 10000.00 -5000.00 0.00 0.00 5000.00",
-      "Tokyo 4000 -8000.00 6250.00 0.00 0.00 -1750.00",
-      "Tokyo 3900 -2000.00 0.00 -250.00 0.00 -2250.00",
-      "Tokyo 9999 0.00 0.00 0.00 0.00 0.00",
-      "Paris 1000 0.00 500.00 0.00 0.00 500.00",
-      "Paris 1500 500.00 -500.00 0.00 0.00 0.00",
-      "Paris 3000 -500.00 0.00 0.00 0.00 -500.00",
-      "Paris 3900 0.00 0.00 0.00 0.00 0.00",
-      "Paris 9999 0.00 0.00 0.00 0.00 0.00",
-    ]
-  })
-}
-
-// Two branches that keep lira, with last year's profit and a dividend on the retained line.
-fn with_lira(scene: fn()) {
-  input = pack_of(
-    currencies: ["EUR,2,", "TRY,2,"],
-    rates: [
-      "historical,2020-01-02,EUR,TRY,8",
-      "historical,2026-05-15,EUR,TRY,44",
-      "average,2025,EUR,TRY,36",
-      "average,2026,EUR,TRY,45",
-      "closing,2025-12-31,EUR,TRY,40",
-      "closing,2026-12-31,EUR,TRY,50",
-      "closing,2027-12-31,EUR,TRY,55",
-    ],
-    lines: [
-      "1000,Cash,,closing",
-      "3000,Capital,,historical",
-      "3100,Retained earnings,,retained",
-      "4000,Fees,,average",
-      "5000,Costs,,average",
-      "3900,Reserve,,reserve",
-      "9999,Rounding,,rounding",
-    ],
-    branches: ["Istanbul,TRY,2026", "Izmir,TRY,2026"],
-    opening: [
-      "Istanbul,1000,44000000.00,",
-      "Istanbul,3000,-8000000.00,2020-01-02",
-      "Istanbul,3100,-36000000.00,average 2025",
-      "Izmir,1000,4400000.00,",
-      "Izmir,3000,-800000.00,2020-01-02",
-      "Izmir,3100,-3600000.00,average 2025",
-    ],
-    movements: [
-      "Istanbul,1000,79000000.30,",
-      "Istanbul,3100,11000000.00,historical 2026-05-15",
-      "Istanbul,4000,-135000000.15,",
-      "Istanbul,5000,44999999.85,2026-03",
-      "Izmir,1000,-3600000.00,",
-      "Izmir,5000,3600000.00,",
-    ],
-  )
-  with_pack(input, scene)
-}
-
-test "the retained line has no exchange movement" with scenarios {
-  with_lira(() => {
-    expect branch_lines() == [
-      "Istanbul 1000 1100000.00 1755555.56 -395555.56 0.01 2460000.01",
-      "Istanbul 3000 -1000000.00 0.00 0.00 0.00 -1000000.00",
-      "Istanbul 3100 -1000000.00 250000.00 0.00 0.00 -750000.00",
-      "Istanbul 4000 0.00 -3000000.00 0.00 0.00 -3000000.00",
-      "Istanbul 5000 0.00 1000000.00 0.00 0.00 1000000.00",
-      "Istanbul 3900 900000.00 0.00 390000.00 0.00 1290000.00",
-      "Istanbul 9999 0.00 0.00 0.00 -0.01 -0.01",
-      "Izmir 1000 110000.00 -80000.00 -14000.00 0.00 16000.00",
-      "Izmir 3000 -100000.00 0.00 0.00 0.00 -100000.00",
-      "Izmir 3100 -100000.00 0.00 0.00 0.00 -100000.00",
-      "Izmir 5000 0.00 80000.00 0.00 0.00 80000.00",
-      "Izmir 3900 90000.00 0.00 14000.00 0.00 104000.00",
-      "Izmir 9999 0.00 0.00 0.00 0.00 0.00",
-    ]
-  })
-}
-
-test "a bare date on the retained line is a bad row" with scenarios {
-  with_lira(() => {
-    change("opening.csv", "-36000000.00,average 2025", "-36000000.00,2025")
-    expect run_command("in --into EUR") == refusal([
-      "opening.csv:4: a figure on the retained line needs its rate, "
-        + "such as average 2025 or historical 2026-11-16",
-    ])
-  })
-}
-
-test "the retained line may be empty and still have value" with scenarios {
-  with_lira(() => {
-    add_rows("movements.csv", ["Izmir,3100,3600000,average 2026", "Izmir,1000,-3600000,"])
-    expect branch_lines().has("Izmir 3100 -100000.00 80000.00 0.00 0.00 -20000.00")
-  })
-}
+pub const needs_day = "a disposal needs the day of the figure that it reverses"
 
 pub const start_next = "in --into EUR --next 2027-Q1 --to next"
 
@@ -427,66 +184,6 @@ test "the new folder is whole or missing, whenever the run is cut short" with sc
 test "two runs that name the same new folder don't mix their files" with scenarios {
   with_example(() => {
     scenarios.check_concurrent(start_next, "in --into EUR --next 2027 --to next", busy: ["busy"])
-  })
-}
-
-const end_year = "in --into EUR --next 2027 --to next --year-end"
-
-test "the year's profit goes to the retained line, and keeps its value" with scenarios {
-  with_lira(() => {
-    expect run_command("{end_year} --format csv") == run_command("in --into EUR --format csv")
-    expect branch_lines("next") == [
-      "Istanbul 1000 2460000.01 0.00 -223636.36 -0.01 2236363.64",
-      "Istanbul 3000 -1000000.00 0.00 0.00 0.00 -1000000.00",
-      "Istanbul 3100 -2750000.01 0.00 0.00 0.00 -2750000.01",
-      "Istanbul 3900 1290000.00 0.00 223636.36 0.00 1513636.36",
-      "Istanbul 9999 0.00 0.00 0.00 0.01 0.01",
-      "Izmir 1000 16000.00 0.00 -1454.55 0.00 14545.45",
-      "Izmir 3000 -100000.00 0.00 0.00 0.00 -100000.00",
-      "Izmir 3100 -20000.00 0.00 0.00 0.00 -20000.00",
-      "Izmir 3900 104000.00 0.00 1454.55 0.00 105454.55",
-      "Izmir 9999 0.00 0.00 0.00 0.00 0.00",
-    ]
-  })
-}
-
-test "profit joins the retained rows at its rate, before zeros are left out" with scenarios {
-  with_lira(() => {
-    add_rows("opening.csv", ["Izmir,5000,3600000,2025", "Izmir,1000,-3600000,"])
-    expect run_command(end_year).exit_code == 0
-    expect read_file("next/opening.csv")?.lines() == [
-      "branch,line,amount,when",
-      "Istanbul,1000,123000000.30,",
-      "Istanbul,3000,-8000000.00,2020-01-02",
-      "Istanbul,3100,-36000000.00,average 2025",
-      "Istanbul,3100,-90000000.30,average 2026",
-      "Istanbul,3100,11000000.00,historical 2026-05-15",
-      "Izmir,1000,-2800000.00,",
-      "Izmir,3000,-800000.00,2020-01-02",
-      "Izmir,3100,3600000.00,average 2026",
-    ]
-  })
-}
-
-test "the retained line is carried with the year's profit, and rounded once" with scenarios {
-  with_lira(() => {
-    expect run_command(end_year).exit_code == 0
-    expect read_file("next/carried.csv")?.lines() == [
-      "branch,line,currency,value",
-      "Istanbul,1000,EUR,2460000.01",
-      "Istanbul,3000,EUR,-1000000.00",
-      "Istanbul,3100,EUR,-2750000.01",
-      "Izmir,1000,EUR,16000.00",
-      "Izmir,3000,EUR,-100000.00",
-      "Izmir,3100,EUR,-20000.00",
-    ]
-  })
-}
-
-test "a year can't be closed without a retained line" with scenarios {
-  with_example(() => {
-    expect run_in_vain("{start_next} --year-end")
-      == refusal(["--year-end needs a line with the rule retained in lines.csv"])
   })
 }
 

@@ -1,0 +1,63 @@
+// Small groups that the tests of several topics start from, in place of the example.
+import ../main { example_rows, with_pack }
+import ../packs { pack_of }
+
+// A group with round rates, whose only branch, Tokyo, has no figures yet.
+pub fn with_round_rates(scene: fn()) {
+  input = pack_of(
+    rates: [
+      "historical,2019-04-01,EUR,JPY,100",
+      "historical,2026-11-16,EUR,JPY,160",
+      "closing,2026-09-30,EUR,JPY,125",
+      "average,2026-Q3,EUR,JPY,125",
+      "average,2026-Q4,EUR,JPY,160",
+      "closing,2026-12-31,EUR,JPY,200",
+    ],
+    lines: example_rows("lines.csv"),
+    branches: ["Tokyo,JPY,2026-Q4"],
+  )
+  with_pack(input, scene)
+}
+
+// Two branches that keep lira, with last year's profit and a dividend on the retained line.
+pub fn with_lira(scene: fn()) {
+  input = pack_of(
+    currencies: ["EUR,2,", "TRY,2,"],
+    rates: [
+      "historical,2020-01-02,EUR,TRY,8",
+      "historical,2026-05-15,EUR,TRY,44",
+      "average,2025,EUR,TRY,36",
+      "average,2026,EUR,TRY,45",
+      "closing,2025-12-31,EUR,TRY,40",
+      "closing,2026-12-31,EUR,TRY,50",
+      "closing,2027-12-31,EUR,TRY,55",
+    ],
+    lines: [
+      "1000,Cash,,closing",
+      "3000,Capital,,historical",
+      "3100,Retained earnings,,retained",
+      "4000,Fees,,average",
+      "5000,Costs,,average",
+      "3900,Reserve,,reserve",
+      "9999,Rounding,,rounding",
+    ],
+    branches: ["Istanbul,TRY,2026", "Izmir,TRY,2026"],
+    opening: [
+      "Istanbul,1000,44000000.00,",
+      "Istanbul,3000,-8000000.00,2020-01-02",
+      "Istanbul,3100,-36000000.00,average 2025",
+      "Izmir,1000,4400000.00,",
+      "Izmir,3000,-800000.00,2020-01-02",
+      "Izmir,3100,-3600000.00,average 2025",
+    ],
+    movements: [
+      "Istanbul,1000,79000000.30,",
+      "Istanbul,3100,11000000.00,historical 2026-05-15",
+      "Istanbul,4000,-135000000.15,",
+      "Istanbul,5000,44999999.85,2026-03",
+      "Izmir,1000,-3600000.00,",
+      "Izmir,5000,3600000.00,",
+    ],
+  )
+  with_pack(input, scene)
+}
