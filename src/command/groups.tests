@@ -1,5 +1,5 @@
 // Small groups that the tests of several topics start from, in place of the example.
-import ../main { example_rows, with_pack }
+import ../main { change, example_rows, with_pack }
 import ../packs { pack_of }
 
 // A group with round rates, whose only branch, Tokyo, has no figures yet.
@@ -60,4 +60,52 @@ pub fn with_lira(scene: fn()) {
     ],
   )
   with_pack(input, scene)
+}
+
+// A group with a short chart, whose branches have these figures.
+pub fn with_figures(listed: [Text], opening: [Text], movements: [Text], scene: fn()) {
+  input = pack_of(
+    rates: [
+      "historical,2019-04-01,EUR,JPY,125",
+      "closing,2026-09-30,EUR,JPY,160",
+      "average,2026-Q4,EUR,JPY,165",
+      "closing,2026-12-31,EUR,JPY,170",
+      "historical,2019-04-01,KWD,USD,3.32",
+      "closing,2026-09-30,KWD,USD,3.27",
+      "average,2026-Q4,KWD,USD,3.26",
+      "closing,2026-12-31,KWD,USD,3.25",
+      "historical,2019-04-01,EUR,USD,1.12",
+      "closing,2026-09-30,EUR,USD,1.1",
+      "average,2026-Q4,EUR,USD,1.09",
+      "closing,2026-12-31,EUR,USD,1.07",
+    ],
+    lines: [
+      "1000,Cash,Assets,closing",
+      "1500,Premises,Assets,historical",
+      "2000,Deposits,Liabilities,closing",
+      "3000,Capital,Equity,historical",
+      "4000,Fees,Equity > Profit,average",
+      "3900,Reserve,Equity,reserve",
+      "9999,Rounding,,rounding",
+    ],
+    branches: listed,
+    opening: opening,
+    movements: movements,
+  )
+  with_pack(input, scene)
+}
+
+// Two branches that keep euros, and have the same figures.
+pub fn with_paris_and_rome(scene: fn()) {
+  opening: [Text] = [
+    "Paris,1000,1250.00,", "Paris,1200,400.00,", "Paris,2000,-1650.00,",
+    "Rome,1000,1250.00,", "Rome,1200,400.00,", "Rome,2000,-1650.00,",
+  ]
+  movements: [Text] = [
+    "Paris,1000,300.00,", "Paris,2000,-300.00,", "Rome,1000,300.00,", "Rome,2000,-300.00,",
+  ]
+  with_figures(["Paris,EUR,2026-Q4", "Rome,EUR,2026-Q4"], opening, movements, () => {
+    change("lines.csv", "1500,Premises,Assets,historical", "1200,Loans,Assets,closing")
+    scene()
+  })
 }
