@@ -84,3 +84,14 @@ test "ditto marks in an extra column can't swallow the rows between them" with s
     expect run_command("in --into EUR") == refusal(["movements.csv:3: {broken_cell}"])
   })
 }
+
+test "opening figures and movements that are out by opposite amounts get no report" with scenarios {
+  with_example(() => {
+    change("opening.csv", "91250.375", "91250.376")
+    change("movements.csv", "-8120.505", "-8120.506")
+    expect run_command("in --into EUR") == refusal([
+      "Kuwait: the opening figures don't balance: debits exceed credits by 0.001 KWD",
+      "Kuwait: the movements don't balance: credits exceed debits by 0.001 KWD",
+    ])
+  })
+}

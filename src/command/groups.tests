@@ -109,3 +109,28 @@ pub fn with_paris_and_rome(scene: fn()) {
     scene()
   })
 }
+
+// Two branches that keep euros, and a chart that begins with the rounding line.
+pub fn with_rounding_first(scene: fn()) {
+  input = pack_of(
+    lines: [
+      "9999,Rounding,Equity,rounding",
+      "1000,Cash,Assets,closing",
+      "1200,Loans,Assets,closing",
+      "2000,Deposits,Liabilities,closing",
+      "3000,Capital,Equity,historical",
+      "3100,Retained earnings,Equity,retained",
+      "3900,Reserve,Equity,reserve",
+    ],
+    branches: ["Paris,EUR,2026-Q4", "Rome,EUR,2026-Q4"],
+    opening: [
+      "Paris,1000,1400.00,",
+      "Paris,2000,-1400.00,",
+      "Rome,1000,1200.00,",
+      "Rome,1200,1600.00,",
+      "Rome,3000,-2800.00,2019-04-01",
+    ],
+    movements: ["Paris,1000,400.00,", "Paris,2000,-400.00,"],
+  )
+  with_pack(input, scene)
+}

@@ -5,7 +5,7 @@ import ../main {
   add_rows, change, contents_of, needs_day, refusal, report_rows, run_in_vain, start_next,
   with_example,
 }
-import ./groups { with_paris_and_rome }
+import ./groups { with_paris_and_rome, with_rounding_first }
 
 const how_to_restate = "to restate on purpose, carried.csv must be corrected or deleted"
 const other_direction = "closing,2026-12-31,JPY,EUR,0.00595"
@@ -173,5 +173,30 @@ test "a carried.csv that can't be read isn't taken for a missing one" with scena
     write_file(each("in/carried.csv", "in/carried.csv/inside"), [u8(0xff)])
     run = run_command("in --into EUR")
     expect (run.exit_code, run.stdout) == (2, "")
+  })
+}
+
+test "rows in other currencies, listed or not, leave the report as it was" with scenarios {
+  with_rounding_first(() => {
+    expected = report_rows("in --into EUR", "EUR")
+    write_file("in/carried.csv", "branch,line,currency,value\n")
+    add_rows("carried.csv", ["Paris,1000,JPY,1", "Lisbon,1000,DEM,1.2345"])
+    expect report_rows("in --into EUR", "EUR") == expected
+  })
+}
+
+test "a carried value that's given twice is a bad row, though both are right" with scenarios {
+  with_rounding_first(() => {
+    write_file("in/carried.csv", "branch,line,currency,value\n")
+    add_rows("carried.csv", [
+      "Paris,1000,EUR,1400.00",
+      "Paris,2000,EUR,-1400.00",
+      "Rome,1000,EUR,1200.00",
+      "Rome,1200,EUR,1600.00",
+      "Rome,3000,EUR,-2800.00",
+      "Paris,1000,EUR,1400.00",
+    ])
+    expect run_command("in --into EUR")
+      == refusal(["carried.csv:7: line 1000 of Paris is given twice in EUR"])
   })
 }

@@ -57,3 +57,12 @@ test "two directions that only just disagree are refused, needed or not" with sc
     ])
   })
 }
+
+test "neither yesterday's closing rate nor the day's historical rate stands in" with scenarios {
+  with_example(() => {
+    change("rates.csv", "closing,2026-12-31,KWD", "closing,2026-12-30,KWD")
+    add_rows("rates.csv", ["historical,2026-12-31,KWD,USD,3.2581"])
+    expect run_command("in --into EUR")
+      == refusal(["Kuwait: rates.csv has no closing 2026-12-31 rate from KWD to USD"])
+  })
+}

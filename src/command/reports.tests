@@ -1,7 +1,8 @@
 // What the text report and the CSV report show.
 import csv
 import server/scenarios { CommandResult, run_command }
-import ../main { change, example_rows, with_example, with_pack }
+import ../main { change, example_rows, report_rows, with_example, with_pack }
+import ../pack { Pack }
 import ../packs { pack_of }
 
 const example_text: Str = embed "../../test/example.txt"
@@ -135,5 +136,95 @@ test "a CSV report that isn't all ASCII says that it's UTF-8" with scenarios {
     report = run_command("in --into EUR --format csv").stdout
     expect report.starts_with("\u{feff}period,")
     expect csv.rows(report, ',') == csv.rows(plain.replace("Cash", name), ',')
+  })
+}
+
+test "a year from April, by a long route, from files that a spreadsheet saved" with scenarios {
+  input = pack_of(
+    currencies: ["EUR,2,", "USD,2,", "INR,2,USD", "BTN,2,INR", "XOF,0,EUR"],
+    rates: [
+      "closing,2026-03-31,BTN,INR,1",
+      "closing,2026-03-31,USD,INR,80",
+      "closing,2026-03-31,USD,EUR,0.9",
+      "closing,2026-03-31,EUR,XOF,655.957",
+      "closing,2026-03-31,BTN,XOF,7",
+      "average,2026-04-01..2027-03-31,BTN,INR,1",
+      "average,2026-04-01..2027-03-31,USD,INR,82",
+      "average,2026-04-01..2027-03-31,USD,EUR,0.92",
+      "average,2026-04-01..2027-03-31,EUR,XOF,655.957",
+      "average,2026-04-01..2027-03-31,BTN,XOF,7",
+      "closing,2027-03-31,BTN,INR,1",
+      "closing,2027-03-31,USD,INR,84",
+      "closing,2027-03-31,USD,EUR,0.95",
+      "closing,2027-03-31,EUR,XOF,655.957",
+      "closing,2027-03-31,BTN,XOF,7",
+    ],
+    branches: ["Thimphu,BTN,2026-04-01..2027-03-31"],
+    opening: [
+      "Thimphu,1000,800000.00,",
+      "Thimphu,1100,160000.00,",
+      "Thimphu,1200,2400000.00,",
+      "Thimphu,2000,-3360000.00,",
+    ],
+  )
+  lines = """
+    line,name,heading,rule,note
+    1000,Cash,Assets > Liquid,closing,"Notes and coins,
+    and balances at banks"
+    2000,Deposits,Liabilities,closing,
+    1200,Loans,Assets,closing,
+    1100,Bonds,Assets > Liquid,closing,
+    4000,Fees,Equity,average,
+    3900,Reserve,Equity,reserve,
+    9999,Rounding,,rounding,
+    """
+  movements = "\u{feff}When,Amount,Memo,Line,Branch\r\n"
+    + "2026-05,41000,\"fees, May\", 1000 ,Thimphu\r\n,,,,\r\n2026-05,-41000.0,,4000,Thimphu\r\n"
+  with_pack(Pack { ..input, lines, movements }, () => {
+    rows = """
+      ,line,Assets > Liquid,1000,Cash,closing,5903613,301740,33657,0,6239010
+      ,line,Assets > Liquid,1100,Bonds,closing,1180723,0,6247,0,1186970
+      ,total,Assets > Liquid,,,,7084336,301740,39904,0,7425980
+      ,line,Assets,1200,Loans,closing,17710839,0,93708,0,17804547
+      ,total,Assets,,,,24795175,301740,133612,0,25230527
+      ,line,Liabilities,2000,Deposits,closing,-24795175,0,-131191,0,-24926366
+      ,total,Liabilities,,,,-24795175,0,-131191,0,-24926366
+      ,line,Equity,4000,Fees,average,0,-301740,0,0,-301740
+      ,line,Equity,3900,Reserve,reserve,0,0,-2421,0,-2421
+      ,total,Equity,,,,0,-301740,-2421,0,-304161
+      ,line,,9999,Rounding,rounding,0,0,0,0,0
+      ,total,,,,,0,0,0,0,0
+      """
+    expect report_rows("in --into XOF", "XOF")
+      == rows.lines().map(row => Text(row)) + rows.lines().map(row => "Thimphu{row}")
+  })
+}
+
+test "the CSV report to the byte, with its byte-order mark and its quotes" with scenarios {
+  input = pack_of(
+    lines: [
+      "0100,Trésorerie,,closing",
+      "2000,=1+1,,closing",
+      "3900,Reserve,,reserve",
+      "9999,Rounding,,rounding",
+    ],
+    branches: ["Paris,EUR,2026"],
+    opening: ["Paris,0100,5,", "Paris,2000,-5,"],
+  )
+  with_pack(input, () => {
+    rows = """
+      period,currency,branch,row,heading,line,name,rule,opening,activity,exchange,rounding,closing
+      "2026","EUR","","line","","'0100","Trésorerie","closing","5.00","0.00","0.00","0.00","5.00"
+      "2026","EUR","","line","","2000","'=1+1","closing","-5.00","0.00","0.00","0.00","-5.00"
+      2026,EUR,,line,,3900,Reserve,reserve,0.00,0.00,0.00,0.00,0.00
+      2026,EUR,,line,,9999,Rounding,rounding,0.00,0.00,0.00,0.00,0.00
+      2026,EUR,,total,,,,,0.00,0.00,0.00,0.00,0.00
+      "2026","EUR","Paris","line","","'0100","Trésorerie","closing","5.00","0.00","0.00","0.00","5.00"
+      "2026","EUR","Paris","line","","2000","'=1+1","closing","-5.00","0.00","0.00","0.00","-5.00"
+      2026,EUR,Paris,line,,3900,Reserve,reserve,0.00,0.00,0.00,0.00,0.00
+      2026,EUR,Paris,line,,9999,Rounding,rounding,0.00,0.00,0.00,0.00,0.00
+      2026,EUR,Paris,total,,,,,0.00,0.00,0.00,0.00,0.00
+      """
+    expect run_command("in --into EUR --format csv") == CommandResult { stdout: "\u{feff}{rows}\n" }
   })
 }

@@ -1,7 +1,7 @@
 // The retained line, and --year-end, which moves the profit to it.
-import server/scenarios { read_file, run_command }
+import server/scenarios { read_file, run_command, write_file }
 import ../main { add_rows, branch_lines, change, refusal, run_in_vain, start_next, with_example }
-import ./groups { with_lira }
+import ./groups { with_lira, with_rounding_first }
 
 const end_year = "in --into EUR --next 2027 --to next --year-end"
 
@@ -97,5 +97,18 @@ test "a year can't be closed without a retained line" with scenarios {
   with_example(() => {
     expect run_in_vain("{start_next} --year-end")
       == refusal(["--year-end needs a line with the rule retained in lines.csv"])
+  })
+}
+
+test "a retained movement may begin before the period, but can't end after it" with scenarios {
+  with_rounding_first(() => {
+    write_file("in/movements.csv", "branch,line,amount,when\n")
+    add_rows("movements.csv", [
+      "Rome,3100,100.00,average 2026",
+      "Rome,3100,100.00,historical 2027-01-01",
+      "Rome,1000,-200.00,",
+    ])
+    expect run_command("in --into EUR")
+      == refusal(["movements.csv:3: a movement at historical 2027-01-01 ends after 2026-Q4"])
   })
 }

@@ -4,7 +4,7 @@ import ../main {
   add_rows, names_in, needs_day, refusal, report_rows, start_next, with_example, with_pack,
 }
 import ../packs { pack_of }
-import ./groups { with_figures, with_lira, with_paris_and_rome }
+import ./groups { with_figures, with_lira, with_paris_and_rome, with_rounding_first }
 
 const thousands_text: Str = embed "../../test/thousands.txt"
 const millions_text: Str = embed "../../test/millions.txt"
@@ -308,5 +308,40 @@ test "scaling doesn't change the new folder, and each line opens where it closed
     before = report_rows("in --into EUR --scale {unit}", "EUR {unit}")
     after = report_rows("next --into EUR --scale {unit}", "EUR {unit}")
     expect after.map(row => row.split(',').get(6)) == before.map(row => row.split(',').get(10))
+  })
+}
+
+test "the rounding line balances each statement, wherever it stands" with scenarios {
+  with_rounding_first(() => {
+    expected = """
+      ,line,Equity,9999,Rounding,rounding,-1,0,0,1,0
+      ,line,Equity,3000,Capital,historical,-3,0,0,0,-3
+      ,line,Equity,3900,Reserve,reserve,0,0,0,0,0
+      ,total,Equity,,,,-4,0,0,1,-3
+      ,line,Assets,1000,Cash,closing,3,0,0,0,3
+      ,line,Assets,1200,Loans,closing,2,0,0,0,2
+      ,total,Assets,,,,5,0,0,0,5
+      ,line,Liabilities,2000,Deposits,closing,-1,0,0,-1,-2
+      ,total,Liabilities,,,,-1,0,0,-1,-2
+      ,total,,,,,0,0,0,0,0
+      Paris,line,Equity,9999,Rounding,rounding,0,0,0,0,0
+      Paris,line,Equity,3900,Reserve,reserve,0,0,0,0,0
+      Paris,total,Equity,,,,0,0,0,0,0
+      Paris,line,Assets,1000,Cash,closing,1,0,0,1,2
+      Paris,total,Assets,,,,1,0,0,1,2
+      Paris,line,Liabilities,2000,Deposits,closing,-1,0,0,-1,-2
+      Paris,total,Liabilities,,,,-1,0,0,-1,-2
+      Paris,total,,,,,0,0,0,0,0
+      Rome,line,Equity,9999,Rounding,rounding,0,0,0,0,0
+      Rome,line,Equity,3000,Capital,historical,-3,0,0,0,-3
+      Rome,line,Equity,3900,Reserve,reserve,0,0,0,0,0
+      Rome,total,Equity,,,,-3,0,0,0,-3
+      Rome,line,Assets,1000,Cash,closing,1,0,0,0,1
+      Rome,line,Assets,1200,Loans,closing,2,0,0,0,2
+      Rome,total,Assets,,,,3,0,0,0,3
+      Rome,total,,,,,0,0,0,0,0
+      """
+    expect report_rows("in --into EUR --scale thousands", "EUR thousands")
+      == expected.lines().map(row => Text(row))
   })
 }
