@@ -30,7 +30,7 @@ pub fn forward(figures: [Figure], next: Period) -> List<Figure> {
 
   opening = figures.map(figure => reopened(figure, next))
   var sums = translation.merged(opening)
-  sums.sort_by(figure => (figure.line, rank(figure.valuation.entry)))
+  sums.sort_by(figure => (figure.line, rank(figure.valuation.enters_at)))
   proof reopening_loses_nothing(sums, opening, figures)
   without_zeros(sums)
 }
@@ -79,9 +79,9 @@ pub fn close_year(figures: [Figure], lines: Chart, retained: Size) -> List<Figur
 
 // A figure opens at the rate that it closed at, which is why its value doesn't jump.
 fn reopened(figure: Figure, next: Period) -> Figure {
-  entry = figure.valuation.carried
-  carried: Basis = if entry is :closing(_) { :closing(next.last) } else { entry }
-  Figure { ..figure, valuation: Valuation { origin: :opening, entry, carried } }
+  enters_at = figure.valuation.closes_at
+  closes_at: Basis = if enters_at is :closing(_) { :closing(next.last) } else { enters_at }
+  Figure { ..figure, valuation: Valuation { origin: :opening, enters_at, closes_at } }
 }
 
 // An average for one day comes before that day's historical rate.

@@ -2,7 +2,11 @@ import ./exact { Origin }
 import ./helpers { int, period_of }
 
 fn figure(line: Size, units: Int, rate: Basis, origin: Origin = :opening) -> Figure {
-  Figure { line, units: int(units), valuation: Valuation { origin, entry: rate, carried: rate } }
+  Figure {
+    line,
+    units: int(units),
+    valuation: Valuation { origin, enters_at: rate, closes_at: rate },
+  }
 }
 
 fn average(span: Str) -> Basis { :average(period_of(span)) }
@@ -10,7 +14,8 @@ fn average(span: Str) -> Basis { :average(period_of(span)) }
 fn historical(day: Str) -> Basis { :historical(period_of(day).first) }
 
 fn rows(figures: [Figure]) -> List<Text> {
-  forward(figures, period_of("2027-Q1")).map(one => "{one.line} {one.units} {one.valuation.entry}")
+  forward(figures, period_of("2027-Q1"))
+    .map(one => "{one.line} {one.units} {one.valuation.enters_at}")
 }
 
 test "a closing line's figures become one, which opens at the rate that they closed at" {

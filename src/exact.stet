@@ -10,14 +10,14 @@ import ./ratio { Ratio }
 // Whether a figure was there when the period began, or arose during it.
 pub type Origin = opening | movement
 
-// Each amount, divided by `scale`, counts the smallest unit of the reporting currency.
+// Each amount, divided by `denominator`, counts the smallest unit of the reporting currency.
 pub type Exact {
   pub readonly opening: Integer,
   pub readonly activity: Integer,
   pub readonly exchange: Integer,
-  pub readonly scale: Integer,
+  pub readonly denominator: Integer,
 }
-  claim @scale.value() > 0
+  claim @denominator.value() > 0
 
 pub spec fn Exact.closing(self) -> Int { @opening.value() + @activity.value() + @exchange.value() }
 
@@ -25,7 +25,7 @@ pub spec fn Exact.closing(self) -> Int { @opening.value() + @activity.value() + 
 // takes to make every amount a whole number of them.
 pub spec data Grain { per_unit: Int } where per_unit > 0
 
-pub spec fn Exact.scaled(self, column: Column) -> Int {
+pub spec fn Exact.numerator(self, column: Column) -> Int {
   match column {
     :opening => @opening.value()
     :activity => @activity.value()
@@ -41,12 +41,12 @@ pub spec fn Exact.is_grains(self, column: Column, count: Int, grain: Grain) -> B
 
   claim if result { @grains(column, grain) == count }
 
-  @scaled(column) * grain.per_unit == count * @scale.value()
+  @numerator(column) * grain.per_unit == count * @denominator.value()
 }
 
 pub spec fn Exact.grains(self, column: Column, grain: Grain) -> Int {
   opaque
-  @scaled(column) * grain.per_unit / @scale.value()
+  @numerator(column) * grain.per_unit / @denominator.value()
 }
 
 pub spec fn Exact.is_whole(self, column: Column, grain: Grain) -> Bool {
@@ -71,71 +71,76 @@ pub spec fn Grain.is_rate(self, rate: Ratio, count: Int) -> Bool {
   rate.numerator.value() * @per_unit == count * rate.denominator.value()
 }
 
-// What a figure adds to a column, if it's worth `entered` as it comes in and `carried` at the
-// close.
-pub spec fn share(column: Column, origin: Origin, entered: Int, carried: Int) -> Int {
+// What a figure adds to a column, if it's worth `entered` as it comes in and `closed` at the close.
+pub spec fn share(column: Column, origin: Origin, entered: Int, closed: Int) -> Int {
   match column {
     :opening => if origin == :opening { entered } else { 0 }
     :activity => if origin == :movement { entered } else { 0 }
-    :exchange => carried - entered
+    :exchange => closed - entered
     :rounding => 0
-    :closing => carried
+    :closing => closed
   }
 }
 
-// Whether `scaled / scale` is exactly `units` at this rate.
-spec fn is_product(scaled: Int, scale: Int, units: Int, rate: Ratio) -> Bool {
-  scaled * rate.denominator.value() == units * rate.numerator.value() * scale
+// Whether `numerator / denominator` is exactly `units` at this rate.
+spec fn is_product(numerator: Int, denominator: Int, units: Int, rate: Ratio) -> Bool {
+  numerator * rate.denominator.value() == units * rate.numerator.value() * denominator
 }
 
 pub spec fn Exact.is_figure(
   self,
   origin: Origin,
   units: Int,
-  entry: Ratio,
-  carried: Ratio,
+  enters_at: Ratio,
+  closes_at: Ratio,
 ) -> Bool {
   opaque
-  is_product(@closing(), @scale.value(), units, carried) and match origin {
-    :opening =>
-      @activity.value() == 0 and is_product(@opening.value(), @scale.value(), units, entry)
-    :movement =>
-      @opening.value() == 0 and is_product(@activity.value(), @scale.value(), units, entry)
+  is_product(@closing(), @denominator.value(), units, closes_at) and match origin {
+    :opening => @activity.value() == 0
+      and is_product(@opening.value(), @denominator.value(), units, enters_at)
+    :movement => @opening.value() == 0
+      and is_product(@activity.value(), @denominator.value(), units, enters_at)
   }
 }
 
-// Translates one figure, which comes in at the rate `entry` and closes at the rate `carried`.
-pub fn Exact.of_figure(origin: Origin, units: Integer, entry: Ratio, carried: Ratio) -> Exact {
-  claim result.is_figure(origin, units.value(), entry, carried)
+// Translates one figure, which comes in at the rate `enters_at` and closes at the rate `closes_at`.
+pub fn Exact.of_figure(
+  origin: Origin,
+  units: Integer,
+  enters_at: Ratio,
+  closes_at: Ratio,
+) -> Exact {
+  claim result.is_figure(origin, units.value(), enters_at, closes_at)
 
   // If the rate didn't move, there's no exchange movement.
-  claim if entry.is_same_as(carried) { result.exchange.value() == 0 }
+  claim if enters_at.is_same_as(closes_at) { result.exchange.value() == 0 }
 
-  scale = entry.denominator.mul(carried.denominator)
-  entered = units.mul(entry.numerator.mul(carried.denominator))
-  exchange = units.mul(carried.numerator.mul(entry.denominator)).sub(entered)
+  denominator = enters_at.denominator.mul(closes_at.denominator)
+  entered = units.mul(enters_at.numerator.mul(closes_at.denominator))
+  exchange = units.mul(closes_at.numerator.mul(enters_at.denominator)).sub(entered)
   match origin {
-    :opening => Exact { opening: entered, activity: amount.zero(), exchange, scale }
-    :movement => Exact { opening: amount.zero(), activity: entered, exchange, scale }
+    :opening => Exact { opening: entered, activity: amount.zero(), exchange, denominator }
+    :movement => Exact { opening: amount.zero(), activity: entered, exchange, denominator }
   }
 }
 
 fn Exact.plus(self, other: Exact) -> Exact {
-  claim result.scale.value() == @scale.value() * other.scale.value()
+  claim result.denominator.value() == @denominator.value() * other.denominator.value()
   claim every column: Column {
-    result.scaled(column)
-      == @scaled(column) * other.scale.value() + other.scaled(column) * @scale.value()
+    result.numerator(column)
+      == @numerator(column) * other.denominator.value()
+        + other.numerator(column) * @denominator.value()
   }
 
   Exact {
-    opening: @opening.mul(other.scale).add(other.opening.mul(@scale)),
-    activity: @activity.mul(other.scale).add(other.activity.mul(@scale)),
-    exchange: @exchange.mul(other.scale).add(other.exchange.mul(@scale)),
-    scale: @scale.mul(other.scale),
+    opening: @opening.mul(other.denominator).add(other.opening.mul(@denominator)),
+    activity: @activity.mul(other.denominator).add(other.activity.mul(@denominator)),
+    exchange: @exchange.mul(other.denominator).add(other.exchange.mul(@denominator)),
+    denominator: @denominator.mul(other.denominator),
   }
 }
 
-// The scale grows with each part, so this adds by halves, to avoid taking quadratic time.
+// The denominator grows with each part, so this adds by halves, to avoid taking quadratic time.
 pub fn total(parts: [Exact]) -> Exact {
   claim if parts.all(part => part.exchange.value() == 0) { result.exchange.value() == 0 }
 
@@ -146,7 +151,7 @@ pub fn total(parts: [Exact]) -> Exact {
 
   if parts.is_empty() {
     zero = amount.zero()
-    return Exact { opening: zero, activity: zero, exchange: zero, scale: Integer.from_int(1) }
+    return Exact { opening: zero, activity: zero, exchange: zero, denominator: Integer.from_int(1) }
   }
 
   if parts.size == 1 { return parts[0] }
@@ -165,27 +170,36 @@ pub fn total(parts: [Exact]) -> Exact {
 
 // The same opening and closing values, with the whole change put down to exchange rates.
 pub fn Exact.as_exchange_only(self) -> Exact {
-  claim result.opening == @opening and result.closing() == @closing() and result.scale == @scale
+  claim result.opening == @opening
+    and result.closing() == @closing()
+    and result.denominator == @denominator
   claim result.activity.value() == 0
 
   Exact { ..self, activity: amount.zero(), exchange: @activity.add(@exchange) }
 }
 
-// Whether no whole number is nearer to `scaled / scale` than `units` is.
-spec fn is_nearest(units: Integer, scaled: Int, scale: Integer) -> Bool {
-  -scale.value() <= 2 * (units.value() * scale.value() - scaled) <= scale.value()
+// Whether no whole number is nearer to `numerator / denominator` than `units` is.
+spec fn is_nearest(units: Integer, numerator: Int, denominator: Integer) -> Bool {
+  -denominator.value()
+    <= 2 * (units.value() * denominator.value() - numerator)
+    <= denominator.value()
 }
 
 // Rounds the opening value, activity, exchange movement and closing value, each by itself.
 pub fn Exact.rounded(self) -> Bridge {
-  claim is_nearest(result.opening, @opening.value(), @scale)
-  claim is_nearest(result.activity, @activity.value(), @scale)
-  claim is_nearest(result.exchange, @exchange.value(), @scale)
-  claim is_nearest(result.closing, @closing(), @scale)
+  claim is_nearest(result.opening, @opening.value(), @denominator)
+  claim is_nearest(result.activity, @activity.value(), @denominator)
+  claim is_nearest(result.exchange, @exchange.value(), @denominator)
+  claim is_nearest(result.closing, @closing(), @denominator)
 
   claim every column: Column {
     column == :rounding
-      or big.is_rounded_quotient(result.at(column), @scaled(column), @scale.value(), :half_up)
+      or big.is_rounded_quotient(
+        result.at(column),
+        @numerator(column),
+        @denominator.value(),
+        :half_up,
+      )
   }
 
   // Rounding never shows up as an exchange movement, and is too small for one to hide in.
@@ -199,13 +213,13 @@ pub fn Exact.rounded(self) -> Bridge {
   proof rounding_is_small(
     [bridge.at(:opening), bridge.at(:activity), bridge.at(:exchange), bridge.at(:closing)],
     [@opening.value(), @activity.value(), @exchange.value(), closing.value()],
-    @scale.value(),
+    @denominator.value(),
   )
 
   bridge
 }
 
 // Halves go away from zero, so that a debit and an equal credit still cancel.
-fn Exact.round(self, scaled: Integer) -> Integer {
-  scaled.div_rounded(@scale, :half_up) else panic("a scale is above zero")
+fn Exact.round(self, numerator: Integer) -> Integer {
+  numerator.div_rounded(@denominator, :half_up) else panic("a denominator is above zero")
 }

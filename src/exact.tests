@@ -1,7 +1,7 @@
 import ./helpers { int, ratio_of, shown }
 
-fn figure(origin: Origin, units: Int, entry: Str, carried: Str) -> Exact {
-  Exact.of_figure(origin, int(units), ratio_of(entry), ratio_of(carried))
+fn figure(origin: Origin, units: Int, enters_at: Str, closes_at: Str) -> Exact {
+  Exact.of_figure(origin, int(units), ratio_of(enters_at), ratio_of(closes_at))
 }
 
 test "a change in the rate is an exchange movement" {

@@ -47,7 +47,12 @@ pub fn make(input: Pack, group: Group, next: Period, is_year_end: Bool) -> Pack 
     for figure in figures {
       line = group.chart.lines[figure.line]
       units = amount.text(figure.units, branch.currency.decimals)
-      opening.write_row([branch.branch, line.code, units, when(line.role, figure.valuation.entry)])
+      opening.write_row([
+        branch.branch,
+        line.code,
+        units,
+        when(line.role, figure.valuation.enters_at),
+      ])
     }
 
     closings = closing_values(branch, closed, group)

@@ -15,17 +15,17 @@ pub type Prices { pub readonly by_basis: Map<Basis, Ratio> }
 // Whether the table has both of each figure's rates, for every step of the route.
 pub spec fn has_rates(known: Rates, figures: [Figure], route: [Text]) -> Bool {
   every figure in figures {
-    known.covers_route(figure.valuation.entry, route)
-      and known.covers_route(figure.valuation.carried, route)
+    known.covers_route(figure.valuation.enters_at, route)
+      and known.covers_route(figure.valuation.closes_at, route)
   }
 }
 
 // Whether all the rates that the figures use are equal.
 pub spec fn is_steady(known: Rates, figures: [Figure], route: [Text]) -> Bool {
   every figure in figures {
-    first = known.rate_along(figures[0].valuation.entry, route)
-    known.rate_along(figure.valuation.entry, route).is_same_as(first)
-      and known.rate_along(figure.valuation.carried, route).is_same_as(first)
+    first = known.rate_along(figures[0].valuation.enters_at, route)
+    known.rate_along(figure.valuation.enters_at, route).is_same_as(first)
+      and known.rate_along(figure.valuation.closes_at, route).is_same_as(first)
   }
 }
 
@@ -37,7 +37,7 @@ pub fn find_rates(figures: [Figure], route: [Text], known: Rates) -> Map<Basis, 
   claim if fails Missing(refusal) { not refusal.keys.is_empty() }
   claim if succeeds {
     every figure in figures {
-      result.has(figure.valuation.entry) and result.has(figure.valuation.carried)
+      result.has(figure.valuation.enters_at) and result.has(figure.valuation.closes_at)
     }
   }
 
@@ -48,15 +48,15 @@ pub fn find_rates(figures: [Figure], route: [Text], known: Rates) -> Map<Basis, 
   var needed = Set<Basis>(), found = Map<Basis, List<Leg>>(), keys = List<rates.Key>()
   for at, figure in figures {
     invariant every done in figures[..at] {
-      needed.has(done.valuation.entry) and needed.has(done.valuation.carried)
+      needed.has(done.valuation.enters_at) and needed.has(done.valuation.closes_at)
     }
 
     invariant if has_rates(known, figures, route) {
       every basis in needed { known.covers_route(basis, route) }
     }
 
-    needed.add(figure.valuation.entry)
-    needed.add(figure.valuation.carried)
+    needed.add(figure.valuation.enters_at)
+    needed.add(figure.valuation.closes_at)
   }
 
   for basis in needed {
@@ -139,9 +139,9 @@ pub spec fn Prices.grains(self, basis: Basis) -> Int {
 
 // What a figure adds to a column before any rounding, in grains.
 pub spec fn Prices.worth(self, figure: Figure, column: Column) -> Int {
-  entered = figure.units.value() * @grains(figure.valuation.entry)
-  carried = figure.units.value() * @grains(figure.valuation.carried)
-  exact.share(column, figure.valuation.origin, entered, carried)
+  entered = figure.units.value() * @grains(figure.valuation.enters_at)
+  closed = figure.units.value() * @grains(figure.valuation.closes_at)
+  exact.share(column, figure.valuation.origin, entered, closed)
 }
 
 pub fn Prices.value_of(self, figures: [Figure]) -> Exact {
@@ -151,7 +151,7 @@ pub fn Prices.value_of(self, figures: [Figure]) -> Exact {
   }
 
   // Figures that keep their rates, as on average and historical lines, have no exchange movement.
-  claim if figures.all(figure => figure.valuation.entry == figure.valuation.carried) {
+  claim if figures.all(figure => figure.valuation.enters_at == figure.valuation.closes_at) {
     result.exchange.value() == 0
   }
 
@@ -182,19 +182,19 @@ pub fn Prices.value_of(self, figures: [Figure]) -> Exact {
 
 fn Prices.value_of_one(self, figure: Figure) -> Exact {
   claim every column: Column { result.is_grains(column, @worth(figure, column), @grain()) }
-  claim if figure.valuation.entry == figure.valuation.carried { result.exchange.value() == 0 }
+  claim if figure.valuation.enters_at == figure.valuation.closes_at { result.exchange.value() == 0 }
 
-  entry = @by_basis.get(figure.valuation.entry) else panic("every rate was found")
-  carried = @by_basis.get(figure.valuation.carried) else panic("every rate was found")
-  value = Exact.of_figure(figure.valuation.origin, figure.units, entry, carried)
+  enters_at = @by_basis.get(figure.valuation.enters_at) else panic("every rate was found")
+  closes_at = @by_basis.get(figure.valuation.closes_at) else panic("every rate was found")
+  value = Exact.of_figure(figure.valuation.origin, figure.units, enters_at, closes_at)
   proof exact.figure_in_grains(
     value,
     figure.valuation.origin,
     figure.units.value(),
-    entry,
-    carried,
-    @grains(figure.valuation.entry),
-    @grains(figure.valuation.carried),
+    enters_at,
+    closes_at,
+    @grains(figure.valuation.enters_at),
+    @grains(figure.valuation.closes_at),
     @grain(),
   )
   value

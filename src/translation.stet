@@ -54,9 +54,9 @@ pub spec fn Translation.is_priced_by(
 ) -> Bool {
   places = source.currency.decimals
   every figure in source.figures {
-    Valuation { entry, carried, .. } = figure.valuation
-    @prices.is_at(entry, known.rate_along(entry, @route), places, target.decimals)
-      and @prices.is_at(carried, known.rate_along(carried, @route), places, target.decimals)
+    Valuation { enters_at, closes_at, .. } = figure.valuation
+    @prices.is_at(enters_at, known.rate_along(enters_at, @route), places, target.decimals)
+      and @prices.is_at(closes_at, known.rate_along(closes_at, @route), places, target.decimals)
   }
 }
 

@@ -5,8 +5,8 @@ import ./period { Period }
 import ./rates { Basis }
 import ./sheet { BadRow }
 
-// A figure comes into the period at the rate `entry`, and closes at the rate `carried`.
-pub data Valuation { origin: Origin, entry: Basis, carried: Basis }
+// A figure comes into the period at the rate `enters_at`, and closes at the rate `closes_at`.
+pub data Valuation { origin: Origin, enters_at: Basis, closes_at: Basis }
 
 spec fn last_day(basis: Basis) -> Int {
   match basis {
@@ -34,12 +34,12 @@ pub fn choose(rule: Rule, origin: Origin, when: Period?, reported: Period) -> Va
   claim succeeds == is_well_dated(rule, origin, when, reported)
   claim if succeeds {
     result.origin == origin and match rule {
-      :closing => result.carried == :closing(reported.last)
-        and result.entry
+      :closing => result.closes_at == :closing(reported.last)
+        and result.enters_at
           == if origin == :opening { :closing(reported.eve()) } else { :average(reported) }
-      :average => result.entry is :average(span)
+      :average => result.enters_at is :average(span)
         and if origin == :opening { when == some(span) } else { span == reported }
-      :historical => result.entry is :historical(day)
+      :historical => result.enters_at is :historical(day)
         and when is some(span)
         and span.first == day
         and span.last == day
@@ -47,17 +47,19 @@ pub fn choose(rule: Rule, origin: Origin, when: Period?, reported: Period) -> Va
   }
 
   // Only a line at the closing rate is ever translated again.
-  claim if succeeds and rule != :closing { result.carried == result.entry }
+  claim if succeeds and rule != :closing { result.closes_at == result.enters_at }
 
   // No rate comes from after the period, and no opening value depends on a rate from inside it.
   claim if succeeds {
-    max(last_day(result.entry), last_day(result.carried)) <= reported.last.day_number()
+    max(last_day(result.enters_at), last_day(result.closes_at)) <= reported.last.day_number()
   }
 
-  claim if succeeds and origin == :opening { last_day(result.entry) < reported.first.day_number() }
+  claim if succeeds and origin == :opening {
+    last_day(result.enters_at) < reported.first.day_number()
+  }
 
   if when is some(dated) { check_timing(rule, origin, dated, reported) }
-  entry: Basis = match (rule, origin) {
+  enters_at: Basis = match (rule, origin) {
     (:closing, :opening) => :closing(reported.eve())
     (:closing | :average, :movement) => :average(reported)
     (:average, :opening) => :average(when else fail BadRow {
@@ -69,8 +71,8 @@ pub fn choose(rule: Rule, origin: Origin, when: Period?, reported: Period) -> Va
 
   Valuation {
     origin,
-    entry,
-    carried: if rule == :closing { :closing(reported.last) } else { entry },
+    enters_at,
+    closes_at: if rule == :closing { :closing(reported.last) } else { enters_at },
   }
 }
 
@@ -93,10 +95,10 @@ fn check_timing(rule: Rule, origin: Origin, when: Period, reported: Period) {
 pub fn retained(origin: Origin, when: Str, reported: Period) -> Valuation {
   // It's never translated again, and no rate comes from after the period.
   claim if succeeds {
-    result.carried == result.entry and result.entry is not :closing(_)
+    result.closes_at == result.enters_at and result.enters_at is not :closing(_)
   }
 
-  claim if succeeds { last_day(result.entry) <= reported.last.day_number() }
+  claim if succeeds { last_day(result.enters_at) <= reported.last.day_number() }
 
   rate = read_rate(when) else fail BadRow {
     message: "a figure on the retained line needs its rate, "
@@ -123,7 +125,9 @@ fn keep(rate: Basis, origin: Origin, reported: Period) -> Valuation {
     :movement => last_day(rate) <= reported.last.day_number()
   }
 
-  claim if succeeds { result == Valuation { origin, entry: rate, carried: rate } }
+  claim if succeeds {
+    result == Valuation { origin, enters_at: rate, closes_at: rate }
+  }
 
   ends = rate.days().1
   match origin {
@@ -135,5 +139,5 @@ fn keep(rate: Basis, origin: Origin, reported: Period) -> Valuation {
     }
   }
 
-  Valuation { origin, entry: rate, carried: rate }
+  Valuation { origin, enters_at: rate, closes_at: rate }
 }

@@ -3,7 +3,7 @@ import ./helpers { period_of }
 // The two rates of a figure in 2026-Q4, or why it's refused.
 fn chosen(rule: Rule, origin: Origin, when: Str) -> Text {
   found = choose(rule, origin, Period.read(when), period_of("2026-Q4")) catch e { return e.message }
-  "{found.entry}, {found.carried}"
+  "{found.enters_at}, {found.closes_at}"
 }
 
 test "a closing line opens at the last closing rate, and moves at the average" {
@@ -45,7 +45,7 @@ test "a movement of another period is refused" {
 // The same, for a figure on the retained line.
 fn named(origin: Origin, when: Str) -> Text {
   found = retained(origin, when, period_of("2026-Q4")) catch e { return e.message }
-  "{found.entry}, {found.carried}"
+  "{found.enters_at}, {found.closes_at}"
 }
 
 test "a retained figure keeps the rate that it names" {

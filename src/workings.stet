@@ -14,8 +14,8 @@ pub fn figures_table(branch: Translation, lines: Chart) -> Text {
       lines.lines[figure.line].code,
       figure.valuation.origin.name,
       amount.text(figure.units, branch.currency.decimals).with_commas(),
-      "{figure.valuation.entry}",
-      "{figure.valuation.carried}",
+      "{figure.valuation.enters_at}",
+      "{figure.valuation.closes_at}",
     ])
   }
 

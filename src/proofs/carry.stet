@@ -7,7 +7,7 @@ proof fn reopening_loses_nothing(sums: [Figure], opening: [Figure], figures: [Fi
     opening[at].line == figure.line
       and opening[at].units == figure.units
       and opening[at].valuation.origin == :opening
-      and opening[at].valuation.entry == figure.valuation.carried
+      and opening[at].valuation.enters_at == figure.valuation.closes_at
   }
 
   claim every prices: Prices {

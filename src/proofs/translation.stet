@@ -12,8 +12,8 @@ spec fn Selection.weight(self, line: Size, valuation: Valuation) -> Int {
   exact.share(
     @column,
     valuation.origin,
-    prices.grains(valuation.entry),
-    prices.grains(valuation.carried),
+    prices.grains(valuation.enters_at),
+    prices.grains(valuation.closes_at),
   )
 }
 
@@ -207,13 +207,13 @@ proof fn reserve_is_rounded(
   }
 
   require unrounded.opening == imbalance.opening, unrounded.closing() == imbalance.closing()
-  require unrounded.scale == imbalance.scale, unrounded.activity.value() == 0
+  require unrounded.denominator == imbalance.denominator, unrounded.activity.value() == 0
   require every column: Column {
     column == :rounding
       or big.is_rounded_quotient(
         value.at(column),
-        unrounded.scaled(column),
-        unrounded.scale.value(),
+        unrounded.numerator(column),
+        unrounded.denominator.value(),
         :half_up,
       )
   }
@@ -295,8 +295,8 @@ proof fn little_is_left(
 
 spec fn has_one_price(figures: [Figure], prices: Prices, price: Int) -> Bool {
   every figure in figures {
-    prices.grains(figure.valuation.entry) == price
-      and prices.grains(figure.valuation.carried) == price
+    prices.grains(figure.valuation.enters_at) == price
+      and prices.grains(figure.valuation.closes_at) == price
   }
 }
 
@@ -336,22 +336,22 @@ proof fn steady_rates_leave_no_exchange(
   route = translated.route
   places = source.currency.decimals
   price = if source.figures.first() is some(figure) {
-    prices.grains(figure.valuation.entry)
+    prices.grains(figure.valuation.enters_at)
   } else {
     0
   }
 
   prove every figure in source.figures {
-    prices.grains(figure.valuation.entry) == price
-      and prices.grains(figure.valuation.carried) == price
+    prices.grains(figure.valuation.enters_at) == price
+      and prices.grains(figure.valuation.closes_at) == price
   } by {
-    Valuation { entry, carried, .. } = figure.valuation
-    first = source.figures[0].valuation.entry
+    Valuation { enters_at, closes_at, .. } = figure.valuation
+    first = source.figures[0].valuation.enters_at
     rate = known.rate_along(first, route)
     pricing.equal_rates_have_equal_prices(
       prices,
-      entry,
-      known.rate_along(entry, route),
+      enters_at,
+      known.rate_along(enters_at, route),
       first,
       rate,
       places,
@@ -359,8 +359,8 @@ proof fn steady_rates_leave_no_exchange(
     )
     pricing.equal_rates_have_equal_prices(
       prices,
-      carried,
-      known.rate_along(carried, route),
+      closes_at,
+      known.rate_along(closes_at, route),
       first,
       rate,
       places,
