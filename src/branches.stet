@@ -22,13 +22,14 @@ data Draft { currency: Currency, figures: List<Figure> = [] }
 // The statements come with their period, so they can't be run against another period's rates.
 pub type Branches { pub readonly period: Period, drafts: Map<Text, Draft> }
 
-pub fn read(text: Str, known: Currencies) -> Branches {
+pub fn read(text: Str, currency_table: Currencies) -> Branches {
   var drafts = Map<Text, Draft>(), first_period: Period? = none
   sheet.each_row(file, text, columns, row => {
     branch = row.required("branch")
     if drafts.has(branch) { fail BadRow { message: "{branch} is listed twice" } }
     code = row.required("currency")
-    currency = known.get(code) else fail BadRow { message: "{code} isn't in {currencies.file}" }
+    currency = currency_table.get(code)
+      else fail BadRow { message: "{code} isn't in {currencies.file}" }
     reported = period.read_cell(row.required("period"))
     if first_period is some(first) and first != reported {
       fail BadRow { message: "{branch} reports {reported}, but the first branch reports {first}" }
@@ -44,7 +45,7 @@ pub fn read(text: Str, known: Currencies) -> Branches {
   }
 }
 
-pub fn Branches.read_figures(edit self, origin: Origin, text: Str, lines: Chart) {
+pub fn Branches.read_figures(edit self, origin: Origin, text: Str, chart: Chart) {
   name = match origin {
     :opening => opening_file
     :movement => movements_file
@@ -54,7 +55,7 @@ pub fn Branches.read_figures(edit self, origin: Origin, text: Str, lines: Chart)
   sheet.each_row(name, text, figure_columns, row => {
     branch = row.required("branch")
     edit draft = @drafts.get(branch) else fail BadRow { message: "{branch} isn't in {file}" }
-    draft.figures.push(read_figure(row, origin, draft.currency, reported, lines))
+    draft.figures.push(read_figure(row, origin, draft.currency, reported, chart))
   }, extras: :one_line)
 }
 
@@ -63,11 +64,11 @@ fn read_figure(
   origin: Origin,
   currency: Currency,
   reported: Period,
-  lines: Chart,
+  chart: Chart,
 ) -> Figure {
   code = row.required("line")
-  line = lines.position(code) else fail BadRow { message: "line {code} isn't in {chart.file}" }
-  role = lines.lines[line].role
+  line = chart.read_code(code)
+  role = chart.lines[line].role
   if role is :reserve | :rounding {
     fail BadRow { message: "line {code} is worked out by the translation, and takes no figures" }
   }

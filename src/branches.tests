@@ -10,15 +10,15 @@ fn short_chart() -> Chart {
 }
 
 fn sent_by(listed: Str) -> Branches {
-  known = currencies.read("currency,decimals,via\nJPY,0,\nKWD,3,\n")
-  read("branch,currency,period\n" + listed, known)
+  currency_table = currencies.read("currency,decimals,via\nJPY,0,\nKWD,3,\n")
+  read("branch,currency,period\n" + listed, currency_table)
 }
 
 fn statements(listed: Str, opening: Str, movements: Str) -> List<Statement> {
-  lines = short_chart()
+  chart = short_chart()
   var sent = sent_by(listed)
-  sent.read_figures(:opening, "branch,line,amount,when\n" + opening, lines)
-  sent.read_figures(:movement, "branch,line,amount,when\n" + movements, lines)
+  sent.read_figures(:opening, "branch,line,amount,when\n" + opening, chart)
+  sent.read_figures(:movement, "branch,line,amount,when\n" + movements, chart)
   sent.into_statements()
 }
 

@@ -17,7 +17,7 @@ pub data Carried { values: Map<Place, Integer> = Map() }
 
 pub data Mismatch { place: Place, opening: Integer, carried: Integer }
 
-pub fn read(text: Str, known: Currencies, target: Currency) -> Carried {
+pub fn read(text: Str, currency_table: Currencies, target: Currency) -> Carried {
   var values = Map<Place, Integer>(), given = Set<(Place, Text)>()
   sheet.each_row(file, text, columns, row => {
     place = Place { branch: row.required("branch"), line: row.required("line") }
@@ -28,7 +28,7 @@ pub fn read(text: Str, known: Currencies, target: Currency) -> Carried {
 
     given.add((place, code))
     written = row.required("value")
-    if known.get(code) is some(currency) {
+    if currency_table.get(code) is some(currency) {
       units = currency.read_amount(written)
       if code == target.code { values[place] = units }
     } else if amount.read_number(written) is none {
@@ -43,72 +43,72 @@ spec fn Carried.value_at(self, place: Place) -> Int {
   if @values.get(place) is some(units) { units.value() } else { 0 }
 }
 
-spec fn is_at(place: Place, branch: Translation, value: LineValue, lines: Chart) -> Bool {
-  branch.branch == place.branch and lines.lines.get(value.line)?.code == place.line
+spec fn is_at(place: Place, branch: Translation, value: LineValue, chart: Chart) -> Bool {
+  branch.branch == place.branch and chart.lines.get(value.line)?.code == place.line
 }
 
 // Whether it's the reserve or the rounding line, which the translation works out.
-spec fn is_worked_out(place: Place, lines: Chart) -> Bool {
-  any at in [lines.reserve, lines.rounding] { lines.lines[at].code == place.line }
+spec fn is_worked_out(place: Place, chart: Chart) -> Bool {
+  any at in [chart.reserve, chart.rounding] { chart.lines[at].code == place.line }
 }
 
 // Whether each line opens at its carried value, where what's missing on either side counts as zero.
-pub spec fn Carried.is_kept_by(self, branches: [Translation], lines: Chart) -> Bool {
+pub spec fn Carried.is_kept_by(self, branches: [Translation], chart: Chart) -> Bool {
   opaque
   if @values.is_empty() { return true }
   all_agree = every branch in branches {
-    every value in branch.values { @agrees(branch, value, lines) }
+    every value in branch.values { @agrees(branch, value, chart) }
   }
 
   none_is_lost = every place, units in @values {
-    is_worked_out(place, lines) or units.value() == 0 or is_reported(place, branches, lines)
+    is_worked_out(place, chart) or units.value() == 0 or is_reported(place, branches, chart)
   }
 
   all_agree and none_is_lost
 }
 
-spec fn Carried.agrees(self, branch: Translation, value: LineValue, lines: Chart) -> Bool {
-  line = lines.lines.get(value.line) else return false
+spec fn Carried.agrees(self, branch: Translation, value: LineValue, chart: Chart) -> Bool {
+  line = chart.lines.get(value.line) else return false
   place = Place { branch: branch.branch, line: line.code }
-  is_worked_out(place, lines) or value.bridge.opening.value() == @value_at(place)
+  is_worked_out(place, chart) or value.bridge.opening.value() == @value_at(place)
 }
 
-spec fn is_reported(place: Place, branches: [Translation], lines: Chart) -> Bool {
+spec fn is_reported(place: Place, branches: [Translation], chart: Chart) -> Bool {
   any branch in branches {
-    any value in branch.values { is_at(place, branch, value, lines) }
+    any value in branch.values { is_at(place, branch, value, chart) }
   }
 }
 
 // The lines that open at other than their carried values.
-pub fn Carried.mismatches(self, branches: [Translation], lines: Chart) -> List<Mismatch> {
-  claim result.is_empty() == @is_kept_by(branches, lines)
+pub fn Carried.mismatches(self, branches: [Translation], chart: Chart) -> List<Mismatch> {
+  claim result.is_empty() == @is_kept_by(branches, chart)
 
   if @values.is_empty() { return [] }
 
   var found = List<Mismatch>(), reported = Set<Place>()
   for count, branch in branches {
     invariant found.is_empty() == every done in branches[..count] {
-      every value in done.values { @agrees(done, value, lines) }
+      every value in done.values { @agrees(done, value, chart) }
     }
 
     invariant every place: Place {
-      reported.has(place) == is_reported(place, branches[..count], lines)
+      reported.has(place) == is_reported(place, branches[..count], chart)
     }
 
     spec was_empty = found.is_empty()
     spec earlier = reported
     for at, value in branch.values {
       invariant found.is_empty()
-        == (was_empty and every done in branch.values[..at] { @agrees(branch, done, lines) })
+        == (was_empty and every done in branch.values[..at] { @agrees(branch, done, chart) })
       invariant every place: Place {
         reported.has(place)
           == (earlier.has(place)
-            or any done in branch.values[..at] { is_at(place, branch, done, lines) })
+            or any done in branch.values[..at] { is_at(place, branch, done, chart) })
       }
 
-      place = Place { branch: branch.branch, line: lines.lines[value.line].code }
+      place = Place { branch: branch.branch, line: chart.lines[value.line].code }
       carried = @values.get(place) else amount.zero()
-      if is_compared(place, lines) and value.bridge.opening.compare(carried) != 0 {
+      if is_compared(place, chart) and value.bridge.opening.compare(carried) != 0 {
         found.push(Mismatch { place, opening: value.bridge.opening, carried })
       }
 
@@ -117,7 +117,7 @@ pub fn Carried.mismatches(self, branches: [Translation], lines: Chart) -> List<M
   }
 
   for place, carried in @values {
-    if is_compared(place, lines) and not reported.has(place) and not carried.is_zero() {
+    if is_compared(place, chart) and not reported.has(place) and not carried.is_zero() {
       found.push(Mismatch { place, opening: amount.zero(), carried })
     }
   }
@@ -125,6 +125,6 @@ pub fn Carried.mismatches(self, branches: [Translation], lines: Chart) -> List<M
   found
 }
 
-fn is_compared(place: Place, lines: Chart) -> Bool {
-  place.line != lines.lines[lines.reserve].code and place.line != lines.lines[lines.rounding].code
+fn is_compared(place: Place, chart: Chart) -> Bool {
+  place.line != chart.lines[chart.reserve].code and place.line != chart.lines[chart.rounding].code
 }

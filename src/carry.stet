@@ -36,34 +36,34 @@ pub fn forward(figures: [Figure], next: Period) -> List<Figure> {
 }
 
 // What the average lines close with before any rounding, in grains.
-spec fn profit(figures: [Figure], lines: Chart, prices: Prices) -> Int {
-  figures.sum(figure => if is_average(figure.line, lines) {
+spec fn profit(figures: [Figure], chart: Chart, prices: Prices) -> Int {
+  figures.sum(figure => if is_average(figure.line, chart) {
     prices.worth(figure, :closing)
   } else {
     0
   })
 }
 
-spec fn is_average(line: Size, lines: Chart) -> Bool {
-  lines.lines.get(line)?.role == :posted(:average)
+spec fn is_average(line: Size, chart: Chart) -> Bool {
+  chart.lines.get(line)?.role == :posted(:average)
 }
 
 // Moves the average lines' figures to the retained line. Each keeps its rate, and so its value.
-pub fn close_year(figures: [Figure], lines: Chart, retained: Size) -> List<Figure> {
-  proved require lines.lines.get(retained)?.role == :retained
+pub fn close_year(figures: [Figure], chart: Chart, retained: Size) -> List<Figure> {
+  proved require chart.lines.get(retained)?.role == :retained
 
   // The average lines are emptied, and the retained line gains exactly their value. No other line
   // changes, and nor does the reserve.
-  claim every figure in result { not is_average(figure.line, lines) }
+  claim every figure in result { not is_average(figure.line, chart) }
   claim every prices: Prices {
     worth(result, retained, :closing, prices)
-      == worth(figures, retained, :closing, prices) + profit(figures, lines, prices)
+      == worth(figures, retained, :closing, prices) + profit(figures, chart, prices)
   }
 
   claim every prices: Prices {
     every line: Size? {
       if line is none
-          or (line is some(other) and other != retained and not is_average(other, lines)) {
+          or (line is some(other) and other != retained and not is_average(other, chart)) {
         worth(result, line, :closing, prices) == worth(figures, line, :closing, prices)
       }
     }
@@ -72,7 +72,7 @@ pub fn close_year(figures: [Figure], lines: Chart, retained: Size) -> List<Figur
   claim result.size == figures.size and statement.balance(result) == statement.balance(figures)
 
   figures.map(figure => {
-    is_profit = lines.lines[figure.line].role == :posted(:average)
+    is_profit = chart.lines[figure.line].role == :posted(:average)
     Figure { ..figure, line: if is_profit { retained } else { figure.line } }
   })
 }

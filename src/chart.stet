@@ -143,3 +143,8 @@ pub spec fn Chart.is_under(self, line: Size, heading: [Text]) -> Bool {
 }
 
 pub fn Chart.position(self, code: Str) -> Size? { try @positions.get(code) }
+
+// The position of the line that another file's row names.
+pub fn Chart.read_code(self, code: Str) -> Size {
+  @position(code) else fail BadRow { message: "line {code} isn't in {file}" }
+}

@@ -55,16 +55,16 @@ fn write_statement(
   edit out: csv.Writer,
   labels: [Str],
   values: [LineValue],
-  lines: Chart,
+  chart: Chart,
   decimals: Decimals,
 ) {
-  for row in rollup.rows(values, lines) {
+  for row in rollup.rows(values, chart) {
     var cells = labels.map(label => Text(label))
     path = row.headings.join(" > ")
     shown = match row.entry {
       :heading => continue
       :line(value) => {
-        line = lines.lines[value.line]
+        line = chart.lines[value.line]
         cells.extend(["line", path, line.code, line.name, line.role.word()])
         value.bridge
       }

@@ -3,15 +3,15 @@ import ./helpers { problems_of }
 const header = "currency,decimals,via\n"
 
 fn route(source: Str, target: Str) -> Text {
-  known = read(
+  currency_table = read(
     header + "EUR,2,\nUSD,2,\nJPY,0,\nKWD,3,USD\nINR,2,USD\nBTN,2,INR\nXOF,0,EUR\n"
   ) catch _ {
     panic("those are valid")
   }
 
-  first = known.get(source) else panic("it's listed")
-  last = known.get(target) else panic("it's listed")
-  known.route(first, last).join(" ")
+  first = currency_table.get(source) else panic("it's listed")
+  last = currency_table.get(target) else panic("it's listed")
+  currency_table.route(first, last).join(" ")
 }
 
 fn problems(rows: Str) -> List<Text> { problems_of(() => _ = read(header + rows)) }
@@ -64,10 +64,10 @@ test "a route follows every via, and visits no currency twice" (
     text.add("{code.name},2,{vias[code.name]}\n")
   }
 
-  known = read(text)
-  first = known.get(source.name) else panic("it's listed")
-  last = known.get(target.name) else panic("it's listed")
-  found = known.route(first, last)
+  currency_table = read(text)
+  first = currency_table.get(source.name) else panic("it's listed")
+  last = currency_table.get(target.name) else panic("it's listed")
+  found = currency_table.route(first, last)
   expect found.first() == source.name and found.last() == target.name
   expect Set.of(found).size == found.size
   for at in 1..found.size {

@@ -41,42 +41,47 @@ pub fn Pack.translate(self, into: Str) -> Group {
     not branches.Branches.into_statements returned _ or translate_all failed or Group.new failed
   }
 
-  known = currencies.read(@currencies)
-  target = known.get(into)
+  currency_table = currencies.read(@currencies)
+  target = currency_table.get(into)
     else fail Refusal { problems: ["the reporting currency {into} isn't in {currencies.file}"] }
-  quotes = rates.read(@rates)
-  lines = chart.read(@lines)
-  var sent = branches.read(@branches, known)
-  sent.read_figures(:opening, @opening, lines)
-  sent.read_figures(:movement, @movements, lines)
-  expected = if @carried is some(text) { carried.read(text, known, target) } else { Carried {} }
+  rate_table = rates.read(@rates)
+  chart = chart.read(@lines)
+  var sent = branches.read(@branches, currency_table)
+  sent.read_figures(:opening, @opening, chart)
+  sent.read_figures(:movement, @movements, chart)
+  expected = if @carried is some(text) {
+    carried.read(text, currency_table, target)
+  } else {
+    Carried {}
+  }
+
   reported = sent.period
-  translated = translate_all(sent.into_statements(), target, known, quotes, lines)
-  Group(reported, target, lines, translated, expected)
+  translated = translate_all(sent.into_statements(), target, currency_table, rate_table, chart)
+  Group(reported, target, chart, translated, expected)
 }
 
 fn Group.new(
   reported: Period,
   take target: Currency,
-  take lines: Chart,
+  take chart: Chart,
   take translated: List<Translation>,
   expected: Carried,
 ) -> Group {
   // Each branch is judged by itself, so one's leftover can't cancel another's.
   spec has_leftover = any branch in old translated {
-    any value in branch.values { branch.is_leftover(value, old lines) }
+    any value in branch.values { branch.is_leftover(value, old chart) }
   }
 
-  spec opens_as_carried = expected.is_kept_by(old translated, old lines)
+  spec opens_as_carried = expected.is_kept_by(old translated, old chart)
   claim succeeds == (opens_as_carried and not has_leftover)
   claim if succeeds { identical(result.branches, old translated) }
 
   var problems = List<Text>()
   for branch in translated {
-    for value in branch.leftovers(lines) {
+    for value in branch.leftovers(chart) {
       left = amount.text(value.bridge.closing, target.decimals)
       problems.push(
-        "{branch.branch}: line {lines.lines[value.line].code} closes with no "
+        "{branch.branch}: line {chart.lines[value.line].code} closes with no "
           + "{branch.currency.code}, but {left} {target.code} is left: "
           + "a disposal needs the day of the figure that it reverses"
       )
@@ -84,8 +89,8 @@ fn Group.new(
   }
 
   sheet.refuse_if_any(problems)
-  refuse_if_moved(expected.mismatches(translated, lines), target)
-  Group { period: reported, currency: target, chart: lines, branches: translated }
+  refuse_if_moved(expected.mismatches(translated, chart), target)
+  Group { period: reported, currency: target, chart, branches: translated }
 }
 
 fn refuse_if_moved(mismatches: [Mismatch], target: Currency) {
@@ -104,35 +109,38 @@ fn refuse_if_moved(mismatches: [Mismatch], target: Currency) {
 fn translate_all(
   statements: [Statement],
   target: Currency,
-  known: Currencies,
-  quotes: Rates,
-  lines: Chart,
+  currency_table: Currencies,
+  rate_table: Rates,
+  chart: Chart,
 ) -> List<Translation> {
   // One missing rate refuses them all, and nothing else does.
   claim succeeds == every source in statements {
-    pricing.has_rates(quotes, source.figures, known.route(source.currency, target))
+    pricing.has_rates(rate_table, source.figures, currency_table.route(source.currency, target))
   }
 
   // No branch is left out or counted twice.
   claim if succeeds {
-    result.size == statements.size
-      and every at, source in statements { result[at].translates(source, target, quotes, lines) }
+    result.size == statements.size and every at, source in statements {
+      result[at].translates(source, target, rate_table, chart)
+    }
   }
 
   claim if succeeds {
-    every at, source in statements { result[at].route == known.route(source.currency, target) }
+    every at, source in statements {
+      result[at].route == currency_table.route(source.currency, target)
+    }
   }
 
   var translated = List<Translation>(), problems = List<Text>()
   for at, source in statements {
     invariant if problems.is_empty() {
       translated.size == at and every done, one in translated {
-        one.translates(statements[done], target, quotes, lines)
+        one.translates(statements[done], target, rate_table, chart)
       }
     }
 
-    route = known.route(source.currency, target)
-    one = translation.translate(source, target, route, quotes, lines) catch missing {
+    route = currency_table.route(source.currency, target)
+    one = translation.translate(source, target, route, rate_table, chart) catch missing {
       for key in missing.keys {
         problems.push("{source.branch}: {rates.file} has no {key.description()}")
       }

@@ -13,27 +13,27 @@ import ./statement { Figure }
 pub type Prices { pub readonly by_basis: Map<Basis, Ratio> }
 
 // Whether the table has both of each figure's rates, for every step of the route.
-pub spec fn has_rates(known: Rates, figures: [Figure], route: [Text]) -> Bool {
+pub spec fn has_rates(rate_table: Rates, figures: [Figure], route: [Text]) -> Bool {
   every figure in figures {
-    known.covers_route(figure.valuation.enters_at, route)
-      and known.covers_route(figure.valuation.closes_at, route)
+    rate_table.covers_route(figure.valuation.enters_at, route)
+      and rate_table.covers_route(figure.valuation.closes_at, route)
   }
 }
 
 // Whether all the rates that the figures use are equal.
-pub spec fn is_steady(known: Rates, figures: [Figure], route: [Text]) -> Bool {
+pub spec fn is_steady(rate_table: Rates, figures: [Figure], route: [Text]) -> Bool {
   every figure in figures {
-    first = known.rate_along(figures[0].valuation.enters_at, route)
-    known.rate_along(figure.valuation.enters_at, route).is_same_as(first)
-      and known.rate_along(figure.valuation.closes_at, route).is_same_as(first)
+    first = rate_table.rate_along(figures[0].valuation.enters_at, route)
+    rate_table.rate_along(figure.valuation.enters_at, route).is_same_as(first)
+      and rate_table.rate_along(figure.valuation.closes_at, route).is_same_as(first)
   }
 }
 
 // Fails with all the rates that are missing.
-pub fn find_rates(figures: [Figure], route: [Text], known: Rates) -> Map<Basis, List<Leg>> {
+pub fn find_rates(figures: [Figure], route: [Text], rate_table: Rates) -> Map<Basis, List<Leg>> {
   require not route.is_empty()
 
-  claim succeeds == has_rates(known, figures, route)
+  claim succeeds == has_rates(rate_table, figures, route)
   claim if fails Missing(refusal) { not refusal.keys.is_empty() }
   claim if succeeds {
     every figure in figures {
@@ -42,7 +42,7 @@ pub fn find_rates(figures: [Figure], route: [Text], known: Rates) -> Map<Basis, 
   }
 
   claim if succeeds {
-    every basis, legs in result { rates.rate_of(legs) == known.rate_along(basis, route) }
+    every basis, legs in result { rates.rate_of(legs) == rate_table.rate_along(basis, route) }
   }
 
   var needed = Set<Basis>(), found = Map<Basis, List<Leg>>(), keys = List<rates.Key>()
@@ -51,8 +51,8 @@ pub fn find_rates(figures: [Figure], route: [Text], known: Rates) -> Map<Basis, 
       needed.has(done.valuation.enters_at) and needed.has(done.valuation.closes_at)
     }
 
-    invariant if has_rates(known, figures, route) {
-      every basis in needed { known.covers_route(basis, route) }
+    invariant if has_rates(rate_table, figures, route) {
+      every basis in needed { rate_table.covers_route(basis, route) }
     }
 
     needed.add(figure.valuation.enters_at)
@@ -60,16 +60,17 @@ pub fn find_rates(figures: [Figure], route: [Text], known: Rates) -> Map<Basis, 
   }
 
   for basis in needed {
-    invariant if has_rates(known, figures, route) { keys.is_empty() }
+    invariant if has_rates(rate_table, figures, route) { keys.is_empty() }
     invariant if keys.is_empty() {
       every done in needed { _rest.has(done) or found.has(done) }
     }
 
     invariant every done, legs in found {
-      known.covers_route(done, route) and rates.rate_of(legs) == known.rate_along(done, route)
+      rate_table.covers_route(done, route)
+        and rates.rate_of(legs) == rate_table.rate_along(done, route)
     }
 
-    found[basis] = known.legs(basis, route) catch missing {
+    found[basis] = rate_table.legs(basis, route) catch missing {
       keys.extend(missing.keys)
       continue
     }

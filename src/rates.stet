@@ -57,27 +57,27 @@ pub data Missing { keys: List<Key> }
 
 pub fn read(text: Str) -> Rates {
   // A row that contradicts another is left out of the table, but it still counts as given.
-  var known = Rates { quotes: Map() }, contradicting = Set<Key>()
+  var rate_table = Rates { quotes: Map() }, contradicting = Set<Key>()
   sheet.each_row(file, text, ["kind", "when", "from", "to", "rate"], row => {
     key = Key { basis: read_basis(row), source: row.required("from"), target: row.required("to") }
     if key.source == key.target {
       fail BadRow { message: "a rate needs two different currencies" }
     }
 
-    if known.quotes.has(key) or contradicting.has(key) {
+    if rate_table.quotes.has(key) or contradicting.has(key) {
       fail BadRow { message: "the {key.description()} is given twice" }
     }
 
     written = row.required("rate")
     ratio = Ratio.read(written)
       else fail BadRow { message: "\"{written}\" isn't a plain number above zero" }
-    known.add(key, Quote { ratio, written }) catch bad {
+    rate_table.add(key, Quote { ratio, written }) catch bad {
       contradicting.add(key)
       fail bad
     }
   })
 
-  known
+  rate_table
 }
 
 fn Rates.add(edit self, key: Key, take quote: Quote) {

@@ -7,8 +7,11 @@ fn closing(day: Str) -> Basis { :closing(period_of(day).last) }
 
 // The rate as a fraction, or the rates that are missing.
 fn rate(rows: Str, basis: Basis, route: List<Text>) -> Text {
-  known = read(header + rows) catch _ { panic("those are valid") }
-  legs = known.legs(basis, route) catch e { return e.keys.map(key => key.description()).join("; ") }
+  rate_table = read(header + rows) catch _ { panic("those are valid") }
+  legs = rate_table.legs(basis, route) catch e {
+    return e.keys.map(key => key.description()).join("; ")
+  }
+
   fraction(product(legs))
 }
 

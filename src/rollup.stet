@@ -86,18 +86,18 @@ pub fn combine(branches: [List<LineValue>]) -> List<LineValue> {
 }
 
 // What the lines under a heading add up to, in one column.
-spec fn under_heading(values: [LineValue], lines: Chart, heading: [Text], column: Column) -> Int {
-  values.sum(value => if lines.is_under(value.line, heading) { value.bridge.at(column) } else { 0 })
+spec fn under_heading(values: [LineValue], chart: Chart, heading: [Text], column: Column) -> Int {
+  values.sum(value => if chart.is_under(value.line, heading) { value.bridge.at(column) } else { 0 })
 }
 
 // Whether a line is shown under its own headings, and a total is the sum of the lines under it.
-spec fn is_right(row: Row, values: [LineValue], lines: Chart) -> Bool {
+spec fn is_right(row: Row, values: [LineValue], chart: Chart) -> Bool {
   match row.entry {
     :heading => true
     :line(value) =>
-      value.line < lines.lines.size and row.headings == lines.lines[value.line].headings
+      value.line < chart.lines.size and row.headings == chart.lines[value.line].headings
     :total(sum) => every column: Column {
-      sum.at(column) == under_heading(values, lines, row.headings, column)
+      sum.at(column) == under_heading(values, chart, row.headings, column)
     }
   }
 }
@@ -111,15 +111,15 @@ spec fn has_total(laid_out: [Row], heading: [Text]) -> Bool {
 }
 
 // Lays out the lines under their headings, and ends with the grand total.
-pub fn rows(values: [LineValue], lines: Chart) -> List<Row> {
+pub fn rows(values: [LineValue], chart: Chart) -> List<Row> {
   // No line is lost or shown twice, and every total is right.
   claim is_permutation(lines_shown(result), values)
-  claim every row in result { is_right(row, values, lines) }
+  claim every row in result { is_right(row, values, chart) }
 
   // No total is left out.
   claim has_total(result, [])
   claim every value in values {
-    headings = lines.lines[value.line].headings
+    headings = chart.lines[value.line].headings
     every depth in 1..=headings.size { has_total(result, headings[..depth]) }
   }
 
@@ -127,20 +127,20 @@ pub fn rows(values: [LineValue], lines: Chart) -> List<Row> {
   var laid_out = List<Row>(), open = List<Text>(), starts = List<Size>()
   for at, value in ordered {
     invariant lines_shown(laid_out) == ordered[..at]
-    invariant every row in laid_out { is_right(row, values, lines) }
-    invariant are_open(open, starts, ordered[..at], lines)
-    invariant open.is_empty() or at < ordered.size and lines.is_under(ordered[at].line, open)
-    invariant at == ordered.size or opens_rest(ordered[at].line, open.size, ordered[..at], lines)
-    invariant every done in ordered[..at] { is_closed_or_open(done.line, laid_out, open, lines) }
+    invariant every row in laid_out { is_right(row, values, chart) }
+    invariant are_open(open, starts, ordered[..at], chart)
+    invariant open.is_empty() or at < ordered.size and chart.is_under(ordered[at].line, open)
+    invariant at == ordered.size or opens_rest(ordered[at].line, open.size, ordered[..at], chart)
+    invariant every done in ordered[..at] { is_closed_or_open(done.line, laid_out, open, chart) }
 
-    headings = lines.lines[value.line].headings
+    headings = chart.lines[value.line].headings
     while open.size < headings.size {
       invariant lines_shown(laid_out) == ordered[..at]
-      invariant every row in laid_out { is_right(row, values, lines) }
-      invariant are_open(open, starts, ordered[..at], lines)
+      invariant every row in laid_out { is_right(row, values, chart) }
+      invariant are_open(open, starts, ordered[..at], chart)
       invariant open.is_prefix_of(headings)
-      invariant opens_rest(value.line, open.size, ordered[..at], lines)
-      invariant every done in ordered[..at] { is_closed_or_open(done.line, laid_out, open, lines) }
+      invariant opens_rest(value.line, open.size, ordered[..at], chart)
+      invariant every done in ordered[..at] { is_closed_or_open(done.line, laid_out, open, chart) }
 
       open.push(headings[open.size])
       starts.push(at)
@@ -151,30 +151,30 @@ pub fn rows(values: [LineValue], lines: Chart) -> List<Row> {
 
     // Close each heading that the next line isn't under.
     next: [Text] = if ordered.get(at + 1) is some(after) {
-      lines.lines[after.line].headings
+      chart.lines[after.line].headings
     } else {
       []
     }
 
     while open != next.first_items(open.size) {
       invariant lines_shown(laid_out) == ordered[..=at]
-      invariant every row in laid_out { is_right(row, values, lines) }
-      invariant are_open(open, starts, ordered[..=at], lines)
+      invariant every row in laid_out { is_right(row, values, chart) }
+      invariant are_open(open, starts, ordered[..=at], chart)
       invariant open.is_prefix_of(headings)
       invariant open.size == headings.size or not headings[..=open.size].is_prefix_of(next)
-      invariant every done in ordered[..=at] { is_closed_or_open(done.line, laid_out, open, lines) }
+      invariant every done in ordered[..=at] { is_closed_or_open(done.line, laid_out, open, chart) }
 
       start = starts.pop() else panic("each open heading has a start")
-      proof run_is_whole_heading(values, ordered, lines, open, start, at)
+      proof run_is_whole_heading(values, ordered, chart, open, start, at)
       laid_out.push(Row { headings: open, entry: :total(translation.total(ordered[start..=at])) })
       _ = open.pop()
     }
 
-    proof if at + 1 < ordered.size { other_headings_are_new(ordered, lines, at, open.size) }
+    proof if at + 1 < ordered.size { other_headings_are_new(ordered, chart, at, open.size) }
   }
 
   proof if not ordered.is_empty() {
-    run_is_whole_heading(values, ordered, lines, [], 0, ordered.size - 1)
+    run_is_whole_heading(values, ordered, chart, [], 0, ordered.size - 1)
   }
 
   laid_out.push(Row { headings: [], entry: :total(translation.total(ordered)) })

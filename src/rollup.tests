@@ -13,15 +13,15 @@ const listed: [Text] = [
 
 // Lays out lines that have these opening values.
 fn outline(openings: [(Str, Int)]) -> List<Text> {
-  known = chart.read(pack_of(lines: listed).lines)
+  chart = chart.read(pack_of(lines: listed).lines)
   values = openings.map(((code, units)) => LineValue {
-    line: known.position(code) else panic("it's listed"),
+    line: chart.position(code) else panic("it's listed"),
     bridge: bridge_of(units, 0, 0, units),
   })
 
-  rows(values, known).map(row => match row.entry {
+  rows(values, chart).map(row => match row.entry {
     :heading => row.headings.join("/")
-    :line(value) => "{known.lines[value.line].code} {value.bridge.opening}"
+    :line(value) => "{chart.lines[value.line].code} {value.bridge.opening}"
     :total(sum) => "total {row.headings.join("/")} {sum.opening}"
   })
 }
@@ -60,11 +60,11 @@ test "each heading opens once, holds just its own lines, and has one total" (
   has_figures: [Bool; 12],
 ) {
   // Each line's value is a different power of two, so a total shows which lines went into it.
-  known = chart_of(paths)
+  chart = chart_of(paths)
   var values = List<LineValue>(), expected = Map.of_pairs([(List<Text>(), 0)])
   for code, path in paths {
     if not has_figures[code] { continue }
-    line = known.position("{code}") else panic("it's listed")
+    line = chart.position("{code}") else panic("it's listed")
     values.push(LineValue { line, bridge: bridge_of(1 << code, 0, 0, 1 << code) })
     for depth in 0..=path.size {
       expected.get_or_insert(path[..depth].map(name => Text(name.name)), 0) += 1 << code
@@ -72,13 +72,13 @@ test "each heading opens once, holds just its own lines, and has one total" (
   }
 
   var open = List<Text>(), lines_shown = List<LineValue>(), totals = List<(List<Text>, Text)>()
-  for row in rows(values, known) {
+  for row in rows(values, chart) {
     if row.entry is :heading { open.push(row.headings[open.size]) }
     expect row.headings == open
     match row.entry {
       :heading => {}
       :line(value) => {
-        expect known.lines[value.line].headings == open
+        expect chart.lines[value.line].headings == open
         lines_shown.push(value)
       }
       :total(sum) => {

@@ -34,20 +34,20 @@ pub fn write(group: Group, scaled_to: Scale? = none) -> Text {
 // Names come from the input, and a table's cell is made safe for a terminal.
 fn sentence(text: Str) -> Text { unicode.format_table([[text]], []) }
 
-fn statement_table(values: [LineValue], lines: Chart, decimals: Decimals) -> Text {
+fn statement_table(values: [LineValue], chart: Chart, decimals: Decimals) -> Text {
   var cells: List<List<Text>> = [
     ["Line", "Rule", "Opening", "Activity", "Exchange", "Rounding", "Closing"],
   ]
-  for row in rollup.rows(values, lines) { cells.push(row_cells(row, lines, decimals)) }
+  for row in rollup.rows(values, chart) { cells.push(row_cells(row, chart, decimals)) }
   unicode.format_table(cells, [:left, :left, :right, :right, :right, :right, :right])
 }
 
-fn row_cells(row: Row, lines: Chart, decimals: Decimals) -> List<Text> {
+fn row_cells(row: Row, chart: Chart, decimals: Decimals) -> List<Text> {
   depth = row.headings.size
   match row.entry {
     :heading => [indented(depth - 1, row.headings[depth - 1])]
     :line(value) => {
-      line = lines.lines[value.line]
+      line = chart.lines[value.line]
       with_amounts(
         indented(depth, "{line.code} {line.name}"),
         line.role.word(),

@@ -50,13 +50,15 @@ pub spec fn Translation.is_priced_by(
   self,
   source: Statement,
   target: Currency,
-  known: Rates,
+  rate_table: Rates,
 ) -> Bool {
   places = source.currency.decimals
   every figure in source.figures {
     Valuation { enters_at, closes_at, .. } = figure.valuation
-    @prices.is_at(enters_at, known.rate_along(enters_at, @route), places, target.decimals)
-      and @prices.is_at(closes_at, known.rate_along(closes_at, @route), places, target.decimals)
+    entering = rate_table.rate_along(enters_at, @route)
+    closing = rate_table.rate_along(closes_at, @route)
+    @prices.is_at(enters_at, entering, places, target.decimals)
+      and @prices.is_at(closes_at, closing, places, target.decimals)
   }
 }
 
@@ -104,15 +106,15 @@ pub spec fn are_values_of(
   values: [LineValue],
   figures: [Figure],
   prices: Prices,
-  lines: Chart,
+  chart: Chart,
 ) -> Bool {
   opaque
   count = values.size - 2
   count >= 0
     and are_lines_of(values[..count], figures, prices)
-    and values[count].line == lines.reserve
+    and values[count].line == chart.reserve
     and is_reserve_of(values[count].bridge, figures, prices)
-    and values[count + 1].line == lines.rounding
+    and values[count + 1].line == chart.rounding
 }
 
 // Whether this is the statement's translation, by a route from its currency to the target.
@@ -120,15 +122,15 @@ pub spec fn Translation.translates(
   self,
   source: Statement,
   target: Currency,
-  known: Rates,
-  lines: Chart,
+  rate_table: Rates,
+  chart: Chart,
 ) -> Bool {
   opaque
   @branch == source.branch
     and @route.first() == source.currency.code
     and @route.last() == target.code
-    and @is_priced_by(source, target, known)
-    and are_values_of(@values, source.figures, @prices, lines)
+    and @is_priced_by(source, target, rate_table)
+    and are_values_of(@values, source.figures, @prices, chart)
     and are_equivalent(@figures, source.figures)
     and every line: Size {
       statement.held(@figures, line) == statement.held(source.figures, line)
@@ -137,14 +139,14 @@ pub spec fn Translation.translates(
 
 // Whether this is a historical line that closes empty in the branch's own currency, but not at zero
 // in the reporting currency.
-pub spec fn Translation.is_leftover(self, value: LineValue, lines: Chart) -> Bool {
-  lines.lines.get(value.line)?.role == :posted(:historical)
+pub spec fn Translation.is_leftover(self, value: LineValue, chart: Chart) -> Bool {
+  chart.lines.get(value.line)?.role == :posted(:historical)
     and statement.held(@figures, value.line) == 0
     and value.bridge.closing.value() != 0
 }
 
-pub fn Translation.leftovers(self, lines: Chart) -> List<LineValue> {
-  claim result == @values.filter(value => @is_leftover(value, lines))
+pub fn Translation.leftovers(self, chart: Chart) -> List<LineValue> {
+  claim result == @values.filter(value => @is_leftover(value, chart))
 
   var held = Map<Size, Integer>()
   for at, figure in @figures {
@@ -158,7 +160,7 @@ pub fn Translation.leftovers(self, lines: Chart) -> List<LineValue> {
   }
 
   @values.filter(value => {
-    lines.lines[value.line].role == :posted(:historical)
+    chart.lines[value.line].role == :posted(:historical)
       and held[value.line].is_zero()
       and not value.bridge.closing.is_zero()
   })
@@ -176,34 +178,41 @@ pub fn translate(
   source: Statement,
   target: Currency,
   route: [Text],
-  known: Rates,
-  lines: Chart,
+  rate_table: Rates,
+  chart: Chart,
 ) -> Translation {
   require not route.is_empty()
   proved require route[0] == source.currency.code and route[route.size - 1] == target.code
 
   // It fails just when one of the figures' rates is missing, whatever else the table holds.
-  claim succeeds == pricing.has_rates(known, source.figures, route)
+  claim succeeds == pricing.has_rates(rate_table, source.figures, route)
   claim if fails Missing(refusal) { not refusal.keys.is_empty() }
   claim if succeeds {
-    result.route == route and result.translates(source, target, known, lines)
+    result.route == route and result.translates(source, target, rate_table, chart)
   }
 
   // If no rate moves, nothing is put down to exchange rates, however the amounts round.
-  claim if succeeds and pricing.is_steady(known, source.figures, route) { result.has_no_exchange() }
+  claim if succeeds and pricing.is_steady(rate_table, source.figures, route) {
+    result.has_no_exchange()
+  }
 
   figures = in_chart_order(merged(source.figures))
-  rates_used = pricing.find_rates(figures, route, known)
+  rates_used = pricing.find_rates(figures, route, rate_table)
   prices = Prices(rates_used, source.currency.decimals, target.decimals)
 
   prove every basis: Basis {
     if rates_used.has(basis) {
-      prices.is_at(basis, known.rate_along(basis, route), source.currency.decimals, target.decimals)
+      prices.is_at(
+        basis,
+        rate_table.rate_along(basis, route),
+        source.currency.decimals,
+        target.decimals,
+      )
     }
   }
 
-  values = all_values(figures, prices, lines)
-  proof same_figures_give_same_values(values, figures, source.figures, prices, lines)
+  values = all_values(figures, prices, chart)
+  proof same_figures_give_same_values(values, figures, source.figures, prices, chart)
   prove every line: Size {
     statement.held(figures, line) == statement.held(source.figures, line)
   } by {
@@ -220,8 +229,8 @@ pub fn translate(
     prices: proof_only(prices),
   }
 
-  proof if pricing.is_steady(known, source.figures, route) {
-    steady_rates_leave_no_exchange(translated, source, target, known, lines)
+  proof if pricing.is_steady(rate_table, source.figures, route) {
+    steady_rates_leave_no_exchange(translated, source, target, rate_table, chart)
   }
 
   translated
@@ -259,20 +268,20 @@ fn in_chart_order(take figures: List<Figure>) -> List<Figure> {
   figures
 }
 
-fn all_values(figures: [Figure], prices: Prices, lines: Chart) -> List<LineValue> {
+fn all_values(figures: [Figure], prices: Prices, chart: Chart) -> List<LineValue> {
   proved require figures.sorted((a, b) => a.line < b.line)
-  claim are_values_of(result, figures, prices, lines)
+  claim are_values_of(result, figures, prices, chart)
   claim result.sum(value => value.bridge.opening.value()) == 0
   claim result.sum(value => value.bridge.closing.value()) == 0
   claim is_rounding_small(result)
 
   var values = line_values(figures, prices)
-  reserved = reserve(figures, prices, lines.reserve)
+  reserved = reserve(figures, prices, chart.reserve)
   spec posted = values
   proof little_is_left(posted, reserved, figures, prices, :opening)
   proof little_is_left(posted, reserved, figures, prices, :closing)
   values.push(reserved)
-  values.push(rounding_difference(values, lines.rounding))
+  values.push(rounding_difference(values, chart.rounding))
   prove identical(values[..values.size - 2], posted)
   values
 }

@@ -6,12 +6,12 @@ import ./chart { Chart }
 import ./rates { Leg }
 import ./translation { Translation }
 
-pub fn figures_table(branch: Translation, lines: Chart) -> Text {
+pub fn figures_table(branch: Translation, chart: Chart) -> Text {
   var cells = List<List<Text>>()
   cells.push(["Line", "Figure", branch.currency.code, "Enters at", "Closes at"])
   for figure in branch.figures {
     cells.push([
-      lines.lines[figure.line].code,
+      chart.lines[figure.line].code,
       figure.valuation.origin.name,
       amount.text(figure.units, branch.currency.decimals).with_commas(),
       "{figure.valuation.enters_at}",

@@ -165,10 +165,10 @@ proof fn same_figures_give_same_values(
   these: [Figure],
   those: [Figure],
   prices: Prices,
-  lines: Chart,
+  chart: Chart,
 ) {
-  require are_equivalent(these, those), are_values_of(values, these, prices, lines)
-  claim are_values_of(values, those, prices, lines)
+  require are_equivalent(these, those), are_values_of(values, these, prices, chart)
+  claim are_values_of(values, those, prices, chart)
 
   // The same holds of each line and column, which the prover finds by itself.
   same_worth(these, those, none, :opening, prices)
@@ -324,12 +324,12 @@ proof fn steady_rates_leave_no_exchange(
   translated: Translation,
   source: Statement,
   target: Currency,
-  known: Rates,
-  lines: Chart,
+  rate_table: Rates,
+  chart: Chart,
 ) {
-  require translated.is_priced_by(source, target, known)
-  require are_values_of(translated.values, source.figures, translated.prices, lines)
-  require pricing.is_steady(known, source.figures, translated.route)
+  require translated.is_priced_by(source, target, rate_table)
+  require are_values_of(translated.values, source.figures, translated.prices, chart)
+  require pricing.is_steady(rate_table, source.figures, translated.route)
   claim translated.has_no_exchange()
 
   prices = translated.prices
@@ -347,11 +347,11 @@ proof fn steady_rates_leave_no_exchange(
   } by {
     Valuation { enters_at, closes_at, .. } = figure.valuation
     first = source.figures[0].valuation.enters_at
-    rate = known.rate_along(first, route)
+    rate = rate_table.rate_along(first, route)
     pricing.equal_rates_have_equal_prices(
       prices,
       enters_at,
-      known.rate_along(enters_at, route),
+      rate_table.rate_along(enters_at, route),
       first,
       rate,
       places,
@@ -360,7 +360,7 @@ proof fn steady_rates_leave_no_exchange(
     pricing.equal_rates_have_equal_prices(
       prices,
       closes_at,
-      known.rate_along(closes_at, route),
+      rate_table.rate_along(closes_at, route),
       first,
       rate,
       places,
