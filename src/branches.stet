@@ -8,6 +8,7 @@ import ./period { Period }
 import ./sheet { BadRow, Refusal, Row }
 import ./statement { Figure, Statement }
 import ./valuation
+import ./when { When }
 
 pub const file = "branches.csv"
 pub const opening_file = "opening.csv"
@@ -68,17 +69,12 @@ fn read_figure(
 ) -> Figure {
   code = row.required("line")
   line = chart.read_code(code)
-  role = chart.lines[line].role
-  if role is :reserve | :rounding {
-    fail BadRow { message: "line {code} is worked out by the translation, and takes no figures" }
+  :posted(rule) = chart.lines[line].role else fail BadRow {
+    message: "line {code} is worked out by the translation, and takes no figures",
   }
 
   units = currency.read_amount(row.required("amount"))
-  dated = row.cell("when")
-  :posted(rule) = role
-    else return Figure { line, units, valuation: valuation.retained(origin, dated, reported) }
-
-  when: Period? = if dated.is_empty() { none } else { period.read_cell(dated) }
+  when = When.read(rule, row.cell("when"))
   Figure { line, units, valuation: valuation.choose(rule, origin, when, reported) }
 }
 

@@ -50,7 +50,7 @@ spec fn is_average(line: Size, chart: Chart) -> Bool {
 
 // Moves the average lines' figures to the retained line. Each keeps its rate, and so its value.
 pub fn close_year(figures: [Figure], chart: Chart, retained: Size) -> List<Figure> {
-  proved require chart.lines.get(retained)?.role == :retained
+  proved require chart.lines.get(retained)?.role == :posted(:retained)
 
   // The average lines are emptied, and the retained line gains exactly their value. No other line
   // changes, and nor does the reserve.

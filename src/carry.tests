@@ -23,12 +23,16 @@ test "a closing line's figures become one, which opens at the rate that they clo
   figures = [(Origin.opening, 5), (Origin.movement, 7)].map(((origin, units)) => Figure {
     line: 0,
     units: int(units),
-    valuation: valuation.choose(:closing, origin, none, reported),
+    valuation: valuation.choose(:closing, origin, :blank, reported),
   })
 
   next = period_of("2027")
   expect forward(figures, next) == [
-    Figure { line: 0, units: int(12), valuation: valuation.choose(:closing, :opening, none, next) },
+    Figure {
+      line: 0,
+      units: int(12),
+      valuation: valuation.choose(:closing, :opening, :blank, next),
+    },
   ]
 }
 

@@ -6,12 +6,12 @@ import ./sheet { BadRow, Row }
 
 pub const file = "lines.csv"
 
-pub type Rule = closing | average | historical
+// Which rates a line's figures use. On the retained line, each figure names its own.
+pub type Rule = closing | average | historical | retained
 
-// Branches post figures to most lines, whose rule decides their rates, and to the retained line,
-// where each figure names its own. The other two take what's needed to balance the translation:
+// Branches post figures to most lines. The other two take what's needed to balance the translation:
 // `reserve` the effect of using different rates, and `rounding` the effect of rounding.
-pub type Role = posted(Rule) | retained | reserve | rounding
+pub type Role = posted(Rule) | reserve | rounding
 
 // `headings` goes from the outermost to the innermost.
 pub data Line { code: Text, name: Text, headings: List<Text>, role: Role }
@@ -29,8 +29,8 @@ pub type Chart {
   claim @reserve < @lines.size and @lines[@reserve].role == :reserve
   claim @rounding < @lines.size and @lines[@rounding].role == :rounding
   claim match @retained {
-    some(at) => at < @lines.size and @lines[at].role == :retained
-    none => every line in @lines { line.role != :retained }
+    some(at) => at < @lines.size and @lines[at].role == :posted(:retained)
+    none => every line in @lines { line.role != :posted(:retained) }
   }
   claim every code, at in @positions { at < @lines.size and @lines[at].code == code }
 
@@ -54,7 +54,6 @@ pub spec fn is_gathered(lines: [Line]) -> Bool {
 pub fn Role.word(self) -> Str {
   match self {
     :posted(rule) => rule.name
-    :retained => "retained"
     :reserve => "reserve"
     :rounding => "rounding"
   }
@@ -75,17 +74,16 @@ pub fn read(text: Str) -> Chart {
   for at, line in lines { positions[line.code] = at }
   reserve = only_line(lines, :reserve)
   rounding = only_line(lines, :rounding)
-  if lines.count(line => line.role == :retained) > 1 {
+  if lines.count(line => line.role == :posted(:retained)) > 1 {
     fail sheet.Refusal { problems: ["{file}: at most one line may have the rule retained"] }
   }
 
-  retained = lines.find_where(line => line.role == :retained)
+  retained = lines.find_where(line => line.role == :posted(:retained))
   Chart { lines, reserve, rounding, retained, positions }
 }
 
 fn read_role(row: Row) -> Role {
   word = row.cell("rule")
-  if word == "retained" { return :retained }
   if word == "reserve" { return :reserve }
   if word == "rounding" { return :rounding }
   rule = Rule.from_name(word) else fail BadRow {

@@ -5,19 +5,19 @@ import ./amount
 import ./branches
 import ./carried
 import ./carry
-import ./chart { Role }
+import ./chart
 import ./pack { Group, Pack }
 import ./period { Period }
 import ./pricing { Prices }
-import ./rates { Basis }
 import ./sheet
 import ./statement { Figure }
 import ./translation { Translation }
+import ./when
 
 // `group` is the translation of `input`.
 pub fn make(input: Pack, group: Group, next: Period, is_year_end: Bool) -> Pack {
   spec follows = next.first.day_number() == group.period.last.day_number() + 1
-  spec has_retained = any line in group.chart.lines { line.role == :retained }
+  spec has_retained = any line in group.chart.lines { line.role == :posted(:retained) }
   claim succeeds == (follows and (has_retained or not is_year_end))
   claim if succeeds {
     result.currencies == input.currencies
@@ -51,7 +51,7 @@ pub fn make(input: Pack, group: Group, next: Period, is_year_end: Bool) -> Pack 
         branch.branch,
         line.code,
         units,
-        when(line.role, figure.valuation.enters_at),
+        when.write(line.role, figure.valuation.enters_at),
       ])
     }
 
@@ -101,14 +101,4 @@ fn new_file(columns: [Str]) -> csv.Writer {
   for column in columns { out.write_cell(column) }
   out.end_row()
   out
-}
-
-// What an opening figure's row has to say to be given this rate.
-fn when(role: Role, rate: Basis) -> Text {
-  if role == :retained { return "{rate}" }
-  match rate {
-    :closing(_) => ""
-    :average(span) => "{span}"
-    :historical(day) => "{day}"
-  }
 }

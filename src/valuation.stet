@@ -4,6 +4,7 @@ import ./exact { Origin }
 import ./period { Period }
 import ./rates { Basis }
 import ./sheet { BadRow }
+import ./when { When }
 
 // A figure comes into the period at the rate `enters_at`, and closes at the rate `closes_at`.
 pub data Valuation { origin: Origin, enters_at: Basis, closes_at: Basis }
@@ -16,8 +17,15 @@ spec fn last_day(basis: Basis) -> Int {
 }
 
 // Whether a figure that's dated like this belongs in the period, and says enough to find its rate.
-spec fn is_well_dated(rule: Rule, origin: Origin, when: Period?, reported: Period) -> Bool {
-  span = when else return rule == :closing or (rule == :average and origin == :movement)
+spec fn is_well_dated(rule: Rule, origin: Origin, when: When, reported: Period) -> Bool {
+  if when is :named(rate) {
+    return match origin {
+      :opening => last_day(rate) < reported.first.day_number()
+      :movement => last_day(rate) <= reported.last.day_number()
+    }
+  }
+
+  :dated(span) = when else return rule == :closing or (rule == :average and origin == :movement)
   is_before = span.last.day_number() < reported.first.day_number()
   is_within = reported.first.day_number() <= span.first.day_number()
     and span.last.day_number() <= reported.last.day_number()
@@ -29,8 +37,8 @@ spec fn is_well_dated(rule: Rule, origin: Origin, when: Period?, reported: Perio
   }
 }
 
-// `when` is what the figure's row says about when it arose.
-pub fn choose(rule: Rule, origin: Origin, when: Period?, reported: Period) -> Valuation {
+pub fn choose(rule: Rule, origin: Origin, when: When, reported: Period) -> Valuation {
+  proved require when.suits(rule)
   claim succeeds == is_well_dated(rule, origin, when, reported)
   claim if succeeds {
     result.origin == origin and match rule {
@@ -38,11 +46,12 @@ pub fn choose(rule: Rule, origin: Origin, when: Period?, reported: Period) -> Va
         and result.enters_at
           == if origin == :opening { :closing(reported.eve()) } else { :average(reported) }
       :average => result.enters_at is :average(span)
-        and if origin == :opening { when == some(span) } else { span == reported }
+        and if origin == :opening { when == :dated(span) } else { span == reported }
       :historical => result.enters_at is :historical(day)
-        and when is some(span)
+        and when is :dated(span)
         and span.first == day
         and span.last == day
+      :retained => when == :named(result.enters_at) and result.enters_at is not :closing(_)
     }
   }
 
@@ -58,86 +67,40 @@ pub fn choose(rule: Rule, origin: Origin, when: Period?, reported: Period) -> Va
     last_day(result.enters_at) < reported.first.day_number()
   }
 
-  if when is some(dated) { check_timing(rule, origin, dated, reported) }
-  enters_at: Basis = match (rule, origin) {
-    (:closing, :opening) => :closing(reported.eve())
-    (:closing | :average, :movement) => :average(reported)
-    (:average, :opening) => :average(when else fail BadRow {
-      message: "an opening figure on an average line needs the period that it arose in",
-    })
-    (:historical, _) => :historical(when?.only_day()
-      else fail BadRow { message: "a figure on a historical line needs the day of its rate" })
-  }
-
-  Valuation {
-    origin,
-    enters_at,
-    closes_at: if rule == :closing { :closing(reported.last) } else { enters_at },
-  }
+  check_timing(rule, origin, when, reported)
+  enters_at = entering_rate(rule, origin, when, reported)
+  closes_at: Basis = if rule == :closing { :closing(reported.last) } else { enters_at }
+  Valuation { origin, enters_at, closes_at }
 }
 
-fn check_timing(rule: Rule, origin: Origin, when: Period, reported: Period) {
+fn check_timing(rule: Rule, origin: Origin, when: When, reported: Period) {
+  (first, last) = when.days() else return
   match origin {
-    :opening => if when.last >= reported.first {
-      fail BadRow { message: "an opening figure dated {when} isn't from before {reported}" }
+    :opening => if last >= reported.first {
+      fail BadRow { message: "an opening figure {when.description()} isn't from before {reported}" }
     }
     :movement => {
-      // Depreciation or a disposal on a historical line keeps the date of the original cost.
-      is_too_early = when.first < reported.first and rule != :historical
-      if is_too_early or when.last > reported.last {
-        fail BadRow { message: "a movement dated {when} isn't within {reported}" }
+      // Depreciation or a disposal on a historical line keeps the date of the original cost, and
+      // the retained line takes the profit of earlier periods.
+      is_too_early = first < reported.first and rule is :closing | :average
+      if is_too_early or last > reported.last {
+        fault = if rule == :retained { "ends after" } else { "isn't within" }
+        fail BadRow { message: "a movement {when.description()} {fault} {reported}" }
       }
     }
   }
 }
 
-// A figure on the retained line names its rate in `when`, and keeps it for good.
-pub fn retained(origin: Origin, when: Str, reported: Period) -> Valuation {
-  // It's never translated again, and no rate comes from after the period.
-  claim if succeeds {
-    result.closes_at == result.enters_at and result.enters_at is not :closing(_)
-  }
-
-  claim if succeeds { last_day(result.enters_at) <= reported.last.day_number() }
-
-  rate = read_rate(when) else fail BadRow {
-    message: "a figure on the retained line needs its rate, "
-      + "such as average 2025 or historical 2026-11-16",
-  }
-
-  keep(rate, origin, reported)
-}
-
-// Reads an average or a historical rate's name, as the workings write it.
-fn read_rate(text: Str) -> Basis? {
-  (kind, dated) = text.cut(' ')
-  span = try Period.read(try dated)
-  match kind {
-    "average" => :average(span)
-    "historical" => :historical(try span.only_day())
-    else => none
-  }
-}
-
-fn keep(rate: Basis, origin: Origin, reported: Period) -> Valuation {
-  claim succeeds == match origin {
-    :opening => last_day(rate) < reported.first.day_number()
-    :movement => last_day(rate) <= reported.last.day_number()
-  }
-
-  claim if succeeds {
-    result == Valuation { origin, enters_at: rate, closes_at: rate }
-  }
-
-  ends = rate.days().1
-  match origin {
-    :opening => if ends >= reported.first {
-      fail BadRow { message: "an opening figure at {rate} isn't from before {reported}" }
+fn entering_rate(rule: Rule, origin: Origin, when: When, reported: Period) -> Basis {
+  match (rule, origin, when) {
+    (_, _, :named(rate)) => rate
+    (:closing, :opening, _) => :closing(reported.eve())
+    (:closing | :average, :movement, _) => :average(reported)
+    (:average, :opening, :dated(span)) => :average(span)
+    (:average, :opening, :blank) => fail BadRow {
+      message: "an opening figure on an average line needs the period that it arose in",
     }
-    :movement => if ends > reported.last {
-      fail BadRow { message: "a movement at {rate} ends after {reported}" }
-    }
+    (:historical, _, :dated(span)) if span.only_day() is some(day) => :historical(day)
+    else => fail BadRow { message: "a figure on a historical line needs the day of its rate" }
   }
-
-  Valuation { origin, enters_at: rate, closes_at: rate }
 }
