@@ -34,6 +34,9 @@ pub type Group {
     every value in branch.values { not branch.is_leftover(value, @chart) }
   }
 
+  // Each branch's statement ends with the chart's rounding line.
+  claim every branch in @branches { branch.values.last()?.line == @chart.rounding }
+
 pub fn Pack.translate(self, into: Str) -> Group {
   // Once the files are sound and balanced, only a missing rate, a leftover or an opening value that
   // has moved refuses the run.
@@ -67,6 +70,8 @@ fn Group.new(
   take translated: List<Translation>,
   expected: Carried,
 ) -> Group {
+  proved require every branch in translated { branch.values.last()?.line == chart.rounding }
+
   // Each branch is judged by itself, so one's leftover can't cancel another's.
   spec has_leftover = any branch in old translated {
     any value in branch.values { branch.is_leftover(value, old chart) }

@@ -70,7 +70,7 @@ pub fn Presentation.new(group: Group, scaled_to: Scale?) -> Presentation {
   unit = scaled_to else return Presentation { decimals, combined, branches }
   Presentation {
     decimals: 0,
-    combined: unit.apply_to_group(combined, group.chart.rounding, decimals),
-    branches: group.branches.map(branch => unit.apply(branch, decimals)),
+    combined: unit.apply(combined, group.chart.rounding, decimals),
+    branches: branches.map(values => unit.apply(values, group.chart.rounding, decimals)),
   }
 }

@@ -5,7 +5,7 @@ import big { Integer }
 import ./amount { Decimals }
 import ./bridge { Bridge, Column }
 import ./rollup
-import ./translation { LineValue, Translation }
+import ./translation { LineValue }
 
 pub table Scale | zeros: Size {
   thousands     | 3
@@ -62,43 +62,37 @@ pub spec fn are_scaled(values: [LineValue], full: [LineValue], step: Int) -> Boo
     and is_little_left(values, step)
 }
 
-// The rounding column and the rounding line are worked out again, and not rounded from the full
-// report's, so that each line still adds up and the statement still balances.
-pub fn Scale.apply(self, branch: Translation, decimals: Decimals) -> List<LineValue> {
-  claim are_scaled(result, branch.values, @step(decimals))
-  claim rollup.is_balanced(result)
-
-  step = amount.power_of_ten(@zeros + decimals)
-  last = branch.values.size - 1
-  var values = branch.values[..last].map(value => rounded(value, step))
-  values.push(translation.rounding_difference(values, branch.values[last].line))
-  proof rounding_line_is_small(values, branch.values, step.value())
-  values
+// Whether it's a branch's statement, which ends with its rounding line and has little rounding.
+spec fn is_of_branch(full: [LineValue], rounding: Size) -> Bool {
+  full.last()?.line == rounding and rollup.is_balanced(full) and translation.is_rounding_small(full)
 }
 
-// The same for the group's full statement, whose rounding line needn't be last.
-pub fn Scale.apply_to_group(
-  self,
-  full: [LineValue],
-  rounding: Size,
-  decimals: Decimals,
-) -> List<LineValue> {
-  proved require full.all_distinct(value => value.line)
+// Scales the full statement of a branch or of the group. The rounding column and the line
+// `rounding` are worked out again, so that each line still adds up and the statement balances.
+pub fn Scale.apply(self, full: [LineValue], rounding: Size, decimals: Decimals) -> List<LineValue> {
   claim result.size == full.size and every at, value in result { value.line == full[at].line }
   claim every at, value in result {
-    if value.line == rounding {
-      value.bridge.activity.value() == 0 and value.bridge.exchange.value() == 0
-    } else {
-      is_rounded(value.bridge, full[at].bridge, @step(decimals))
+    value.line == rounding or is_rounded(value.bridge, full[at].bridge, @step(decimals))
+  }
+
+  claim if full.all_distinct(value => value.line) {
+    every value in result {
+      if value.line == rounding {
+        value.bridge.activity.value() == 0 and value.bridge.exchange.value() == 0
+      }
     }
   }
 
   claim rollup.is_balanced(result)
+  claim if is_of_branch(full, rounding) { are_scaled(result, full, @step(decimals)) }
 
   step = amount.power_of_ten(@zeros + decimals)
-  place = full.find_where(value => value.line == rounding) else panic("every branch has one")
-  var values = full.map(value => rounded(value, step))
-  values[place] = translation.rounding_difference(values[..place] + values[place + 1..], rounding)
+  place =
+    full.find_last_where(value => value.line == rounding) else panic("every statement has one")
+  var values = full[..place].map(value => rounded(value, step))
+  values.append(full[place + 1..].map(value => rounded(value, step)))
+  values.insert(place, translation.rounding_difference(values, rounding))
+  proof if is_of_branch(full, rounding) { rounding_line_is_small(values, full, step.value()) }
   values
 }
 

@@ -5,7 +5,7 @@ import ./packs { pack_of }
 fn scaled(unit: Scale, currency: Str, opening: [Str]) -> List<Text> {
   input = pack_of(branches: ["B,{currency},2026"], opening: opening.map(row => "B,{row},"))
   group = input.translate(currency)
-  unit.apply(group.branches[0], group.currency.decimals)
+  unit.apply(group.branches[0].values, group.chart.rounding, group.currency.decimals)
     .map(value => "{group.chart.lines[value.line].code} {shown(value.bridge)}")
 }
 

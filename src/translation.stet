@@ -33,7 +33,7 @@ pub type Translation {
 
 // Whether the rounding line, which is last, holds at most half a unit for each other line, and none
 // of those has more than a unit of rounding.
-spec fn is_rounding_small(values: [LineValue]) -> Bool {
+pub spec fn is_rounding_small(values: [LineValue]) -> Bool {
   opaque
   last = values.last() else return false
   left = last.bridge
