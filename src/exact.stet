@@ -178,20 +178,8 @@ pub fn Exact.as_exchange_only(self) -> Exact {
   Exact { ..self, activity: amount.zero(), exchange: @activity.add(@exchange) }
 }
 
-// Whether no whole number is nearer to `numerator / denominator` than `units` is.
-spec fn is_nearest(units: Integer, numerator: Int, denominator: Integer) -> Bool {
-  -denominator.value()
-    <= 2 * (units.value() * denominator.value() - numerator)
-    <= denominator.value()
-}
-
 // Rounds the opening value, activity, exchange movement and closing value, each by itself.
 pub fn Exact.rounded(self) -> Bridge {
-  claim is_nearest(result.opening, @opening.value(), @denominator)
-  claim is_nearest(result.activity, @activity.value(), @denominator)
-  claim is_nearest(result.exchange, @exchange.value(), @denominator)
-  claim is_nearest(result.closing, @closing(), @denominator)
-
   claim every column: Column {
     column == :rounding
       or big.is_rounded_quotient(

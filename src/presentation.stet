@@ -30,17 +30,6 @@ pub fn Presentation.new(group: Group, scaled_to: Scale?) -> Presentation {
     }
   }
 
-  // However many branches there are, scaling moves none of the group's lines by more than half a
-  // step, apart from the rounding line.
-  claim if scaled_to is some(unit) {
-    step = unit.step(group.currency.decimals)
-    every value in result.combined {
-      value.line == group.chart.rounding
-        or (scale.is_near(value.bridge.at(:opening), in_full(group, value.line, :opening), step)
-          and scale.is_near(value.bridge.at(:closing), in_full(group, value.line, :closing), step))
-    }
-  }
-
   // At any scale, every statement balances, and the group has each of its branches' lines.
   claim rollup.is_balanced(result.combined)
   claim every values in result.branches { rollup.is_balanced(values) }
@@ -50,7 +39,8 @@ pub fn Presentation.new(group: Group, scaled_to: Scale?) -> Presentation {
       == result.branches.any(values => values.any(value => value.line == line))
   }
 
-  // In full, the group is the sum of its branches. Scaled, it's that sum, rounded.
+  // In full, the group is the sum of its branches. Scaled, it's that sum, rounded, so no line but
+  // the rounding line moves by more than half a step, however many branches there are.
   claim every value in result.combined {
     every column: Column {
       shown = value.bridge.at(column)

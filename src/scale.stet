@@ -27,7 +27,7 @@ spec fn is_rounded(value: Bridge, full: Bridge, step: Int) -> Bool {
 }
 
 // Whether this many steps are within half a step of the full amount.
-pub spec fn is_near(steps: Int, full: Int, step: Int) -> Bool {
+spec fn is_near(steps: Int, full: Int, step: Int) -> Bool {
   -step <= 2 * (steps * step - full) <= step
 }
 
