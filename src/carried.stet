@@ -1,9 +1,10 @@
-// What each line of each branch was worth when the last period handed it over.
+// What each line of each branch was worth when the last period handed it over. A line that opens at
+// another value is a mismatch, which refuses the run.
 import big { Integer }
 import ./amount
 import ./chart { Chart }
 import ./currencies { Currencies, Currency }
-import ./sheet { BadRow }
+import ./sheet { BadRow, Refusal }
 import ./translation { LineValue, Translation }
 
 pub const file = "carried.csv"
@@ -15,7 +16,7 @@ pub data Place { branch: Text, line: Text }
 // The file's values in the reporting currency.
 pub data Carried { values: Map<Place, Integer> = Map() }
 
-pub data Mismatch { place: Place, opening: Integer, carried: Integer }
+data Mismatch { place: Place, opening: Integer, carried: Integer }
 
 pub fn read(text: Str, currency_table: Currencies, target: Currency) -> Carried {
   var values = Map<Place, Integer>(), given = Set<(Place, Text)>()
@@ -53,21 +54,21 @@ spec fn is_worked_out(place: Place, chart: Chart) -> Bool {
 }
 
 // Whether each line opens at its carried value, where what's missing on either side counts as zero.
-pub spec fn Carried.is_kept_by(self, branches: [Translation], chart: Chart) -> Bool {
+pub spec fn Carried.matches(self, branches: [Translation], chart: Chart) -> Bool {
   opaque
   if @values.is_empty() { return true }
-  all_agree = every branch in branches {
-    every value in branch.values { @agrees(branch, value, chart) }
+  all_match = every branch in branches {
+    every value in branch.values { @matches_line(branch, value, chart) }
   }
 
   none_is_lost = every place, units in @values {
     is_worked_out(place, chart) or units.value() == 0 or is_reported(place, branches, chart)
   }
 
-  all_agree and none_is_lost
+  all_match and none_is_lost
 }
 
-spec fn Carried.agrees(self, branch: Translation, value: LineValue, chart: Chart) -> Bool {
+spec fn Carried.matches_line(self, branch: Translation, value: LineValue, chart: Chart) -> Bool {
   line = chart.lines.get(value.line) else return false
   place = Place { branch: branch.branch, line: line.code }
   is_worked_out(place, chart) or value.bridge.opening.value() == @value_at(place)
@@ -79,16 +80,31 @@ spec fn is_reported(place: Place, branches: [Translation], chart: Chart) -> Bool
   }
 }
 
-// The lines that open at other than their carried values.
-pub fn Carried.mismatches(self, branches: [Translation], chart: Chart) -> List<Mismatch> {
-  claim result.is_empty() == @is_kept_by(branches, chart)
+pub fn Carried.check(self, branches: [Translation], chart: Chart, target: Currency) {
+  claim succeeds == @matches(branches, chart)
+
+  found = @mismatches(branches, chart)
+  if found.is_empty() { return }
+  var problems = found.map(one => {
+    opening = amount.text(one.opening, target.decimals)
+    carried = amount.text(one.carried, target.decimals)
+    "{one.place.branch}: line {one.place.line} opens at {opening} {target.code}, "
+      + "but {carried} {target.code} was carried"
+  })
+
+  problems.push("to restate on purpose, {file} must be corrected or deleted")
+  fail Refusal { problems }
+}
+
+fn Carried.mismatches(self, branches: [Translation], chart: Chart) -> List<Mismatch> {
+  claim result.is_empty() == @matches(branches, chart)
 
   if @values.is_empty() { return [] }
 
   var found = List<Mismatch>(), reported = Set<Place>()
   for count, branch in branches {
     invariant found.is_empty() == every done in branches[..count] {
-      every value in done.values { @agrees(done, value, chart) }
+      every value in done.values { @matches_line(done, value, chart) }
     }
 
     invariant every place: Place {
@@ -99,7 +115,7 @@ pub fn Carried.mismatches(self, branches: [Translation], chart: Chart) -> List<M
     spec earlier = reported
     for at, value in branch.values {
       invariant found.is_empty()
-        == (was_empty and every done in branch.values[..at] { @agrees(branch, done, chart) })
+        == (was_empty and every done in branch.values[..at] { @matches_line(branch, done, chart) })
       invariant every place: Place {
         reported.has(place)
           == (earlier.has(place)

@@ -1,9 +1,9 @@
 // Turns the reporting team's files into translated statements, or says why it can't.
-import ./amount
 import ./branches
-import ./carried { Carried, Mismatch }
+import ./carried { Carried }
 import ./chart { Chart }
 import ./currencies { Currencies, Currency }
+import ./leftovers
 import ./period { Period }
 import ./pricing
 import ./rates { Rates }
@@ -31,15 +31,15 @@ pub type Group {
 }
   // What a branch has wholly disposed of doesn't stay in its statement.
   claim every branch in @branches {
-    every value in branch.values { not branch.is_leftover(value, @chart) }
+    every value in branch.values { not leftovers.is_leftover(branch, value, @chart) }
   }
 
   // Each branch's statement ends with the chart's rounding line.
   claim every branch in @branches { branch.values.last()?.line == @chart.rounding }
 
 pub fn Pack.translate(self, into: Str) -> Group {
-  // Once the files are sound and balanced, only a missing rate, a leftover or an opening value that
-  // has moved refuses the run.
+  // Once the files are sound and balanced, only a missing rate, a leftover or a mismatch with
+  // carried.csv refuses the run.
   claim if fails {
     not branches.Branches.into_statements returned _ or translate_all failed or Group.new failed
   }
@@ -71,44 +71,14 @@ fn Group.new(
   expected: Carried,
 ) -> Group {
   proved require every branch in translated { branch.values.last()?.line == chart.rounding }
-
-  // Each branch is judged by itself, so one's leftover can't cancel another's.
-  spec has_leftover = any branch in old translated {
-    any value in branch.values { branch.is_leftover(value, old chart) }
-  }
-
-  spec opens_as_carried = expected.is_kept_by(old translated, old chart)
-  claim succeeds == (opens_as_carried and not has_leftover)
+  claim succeeds
+    == (expected.matches(old translated, old chart)
+      and not leftovers.are_in(old translated, old chart))
   claim if succeeds { identical(result.branches, old translated) }
 
-  var problems = List<Text>()
-  for branch in translated {
-    for value in branch.leftovers(chart) {
-      left = amount.text(value.bridge.closing, target.decimals)
-      problems.push(
-        "{branch.branch}: line {chart.lines[value.line].code} closes with no "
-          + "{branch.currency.code}, but {left} {target.code} is left: "
-          + "a disposal needs the day of the figure that it reverses"
-      )
-    }
-  }
-
-  sheet.refuse_if_any(problems)
-  refuse_if_moved(expected.mismatches(translated, chart), target)
+  leftovers.check(translated, chart, target)
+  expected.check(translated, chart, target)
   Group { period: reported, currency: target, chart, branches: translated }
-}
-
-fn refuse_if_moved(mismatches: [Mismatch], target: Currency) {
-  if mismatches.is_empty() { return }
-  var problems = mismatches.map(one => {
-    opening = amount.text(one.opening, target.decimals)
-    expected = amount.text(one.carried, target.decimals)
-    "{one.place.branch}: line {one.place.line} opens at {opening} {target.code}, "
-      + "but {expected} {target.code} was carried"
-  })
-
-  problems.push("to restate on purpose, {carried.file} must be corrected or deleted")
-  fail Refusal { problems }
 }
 
 fn translate_all(

@@ -137,35 +137,6 @@ pub spec fn Translation.translates(
     }
 }
 
-// Whether this is a historical line that closes empty in the branch's own currency, but not at zero
-// in the reporting currency.
-pub spec fn Translation.is_leftover(self, value: LineValue, chart: Chart) -> Bool {
-  chart.lines.get(value.line)?.role == :posted(:historical)
-    and statement.held(@figures, value.line) == 0
-    and value.bridge.closing.value() != 0
-}
-
-pub fn Translation.leftovers(self, chart: Chart) -> List<LineValue> {
-  claim result == @values.filter(value => @is_leftover(value, chart))
-
-  var held = Map<Size, Integer>()
-  for at, figure in @figures {
-    invariant every line: Size {
-      statement.held(@figures[..at], line)
-        == (if held.get(line) is some(sum) { sum.value() } else { 0 })
-    }
-
-    edit units = held.get_or_insert(figure.line, amount.zero())
-    units = units.add(figure.units)
-  }
-
-  @values.filter(value => {
-    chart.lines[value.line].role == :posted(:historical)
-      and held[value.line].is_zero()
-      and not value.bridge.closing.is_zero()
-  })
-}
-
 // Whether no line has an exchange movement, and the reserve is empty.
 pub spec fn Translation.has_no_exchange(self) -> Bool {
   opaque

@@ -140,7 +140,7 @@ test "openings may be restated by correcting carried.csv, or by deleting it" wit
   })
 }
 
-test "a moved opening is listed after value that's left, and before a wrong --next" with scenarios {
+test "a mismatch is listed after value that's left, and before a wrong --next" with scenarios {
   with_next_started(() => {
     change("carried.csv", "200513.31", "200513.30", folder: "next")
     wrong_next = "next --into EUR --next 2028 --to later"
