@@ -39,24 +39,6 @@ pub type ExtraCells = anything | one_line
 const broken_cell = "a cell of an extra column has a line break: "
   + "write each note on one line, and use no \" as a ditto mark"
 
-// `written` has the cells that `names` come from, and `line` is where they begin.
-data Header { names: List<Text>, written: List<Text>, line: Size }
-
-fn read_header(file: Str, text: Str) -> Header {
-  {
-    var reader = csv.named_reader(text, ',')
-    written = reader.names
-    reader.rename_columns(name => unicode.trim(name).lower_ascii())
-    Header { names: reader.names, written, line: reader.line }
-  } catch e {
-    fail Refusal { problems: ["{file}:{e.line}: {e.kind.message()}"] }
-  }
-}
-
-fn has_line_break(cells: [Text], positions: [Int]) -> Bool {
-  positions.any(at => cells[at].has('\n') or cells[at].has('\r'))
-}
-
 // Passes each row to `handle`, and then refuses the file if any row was bad, so that one run lists
 // them all.
 pub fn each_row(
@@ -66,54 +48,82 @@ pub fn each_row(
   handle: fn(Row) fails BadRow,
   extras: ExtraCells = :anything,
 ) {
-  Header { names, written, line: header_line } = read_header(file, text)
-  var problems = List<Text>(), one_line_columns = List<Int>()
-  for at, name in names {
-    if extras == :one_line and not columns.has(name) { one_line_columns.push(at) }
-  }
-
-  if has_line_break(written, one_line_columns) {
-    problems.push("{file}:{header_line}: {broken_cell}")
-  }
-
-  // Each of `columns` has to be there, or a misspelled one would pass for a blank one.
-  missing = columns.filter(column => not names.has(column))
-  if not missing.is_empty() {
-    problems.extend(missing.map(column => "{file}: the column \"{column}\" is missing"))
-    fail Refusal { problems }
-  }
-
-  // Unlike csv.Reader, this one can go on after a row that isn't valid CSV.
-  var reader = csv.named_line_reader(',')
-  reader.reread_after_error = true
-  reader.max_row_bytes = text.size  // The whole file is in memory anyway.
-
-  var lines = Deque.of(text.split_inclusive('\n'))
-  loop {
-    step = if reader.reread_next() is some(again) {
-      again
-    } else if lines.pop_front() is some(line) {
-      reader.add_line(line)
-    } else if reader.is_mid_row() {
-      reader.end()
-    } else {
-      break
-    }
-
+  header = read_header(file, text, columns, extras)
+  var problems = header.check(file, columns)
+  var reader = row_reader(text), lines = Deque.of(text.split_inclusive('\n'))
+  while advance(edit reader, edit lines) is some(step) {
     match step {
       :need_input => {}
       :invalid(kind) => problems.push("{file}:{reader.line}: {kind.message()}")
-      :row if has_line_break(reader.row, one_line_columns) =>
-        problems.push("{file}:{reader.line}: {broken_cell}")
-      :row => {
-        // A spreadsheet saves an empty row as a line of commas.
-        if reader.row.all(cell => cell.is_blank()) { continue }
-        handle(Row { names, cells: reader.row }) catch bad {
-          problems.push("{file}:{reader.line}: {bad.message}")
-        }
+      :row => header.pass_row(reader.row, handle) catch bad {
+        problems.push("{file}:{reader.line}: {bad.message}")
       }
     }
   }
 
   refuse_if_any(problems)
+}
+
+data Header {
+  names: List<Text>,            // trimmed, and in lower case
+  written: List<Text>,          // the cells that those come from
+  line: Size,                   // where they begin
+  one_line_columns: List<Int>,  // the positions of the cells that can't have a line break
+}
+
+// The header is read twice. The rows' reader needs it to count each row's cells, but can't rename
+// columns, so it wouldn't see that "Line" repeats "line". It would also blame a bad header on every
+// row. This reader has neither fault, but it stops at the first row that isn't valid CSV.
+fn read_header(file: Str, text: Str, columns: [Str], extras: ExtraCells) -> Header {
+  {
+    var reader = csv.named_reader(text, ','), one_line_columns = List<Int>()
+    written = reader.names
+    reader.rename_columns(name => unicode.trim(name).lower_ascii())
+    for at, name in reader.names {
+      if extras == :one_line and not columns.has(name) { one_line_columns.push(at) }
+    }
+
+    Header { names: reader.names, written, line: reader.line, one_line_columns }
+  } catch e {
+    fail Refusal { problems: ["{file}:{e.line}: {e.kind.message()}"] }
+  }
+}
+
+// Refuses the file if its rows can't be read, and otherwise returns what's wrong with the header.
+fn Header.check(self, file: Str, columns: [Str]) -> List<Text> {
+  var problems = List<Text>()
+  if @has_line_break(@written) { problems.push("{file}:{@line}: {broken_cell}") }
+
+  // Each of `columns` has to be there, or a misspelled one would pass for a blank one.
+  missing = columns.filter(column => not @names.has(column))
+  if missing.is_empty() { return problems }
+  problems.extend(missing.map(column => "{file}: the column \"{column}\" is missing"))
+  fail Refusal { problems }
+}
+
+fn Header.pass_row(self, cells: [Text], handle: fn(Row) fails BadRow) {
+  if @has_line_break(cells) { fail BadRow { message: broken_cell } }
+
+  // A spreadsheet saves an empty row as a line of commas.
+  if not cells.all(cell => cell.is_blank()) { handle(Row { names: @names, cells }) }
+}
+
+fn Header.has_line_break(self, cells: [Text]) -> Bool {
+  @one_line_columns.any(at => cells[at].has('\n') or cells[at].has('\r'))
+}
+
+// This reader can go on after a row that isn't valid CSV.
+fn row_reader(text: Str) -> csv.LineReader {
+  var reader = csv.named_line_reader(',')
+  reader.reread_after_error = true
+  reader.max_row_bytes = text.size  // The whole file is in memory anyway.
+  reader
+}
+
+// Gives the reader its next line, beginning with any that a bad row had taken in. Returns none at
+// the end of the file.
+fn advance(edit reader: csv.LineReader, edit lines: Deque<Str>) -> csv.LineResult? {
+  if reader.reread_next() is some(again) { return again }
+  if lines.pop_front() is some(line) { return reader.add_line(line) }
+  if reader.is_mid_row() { reader.end() } else { none }
 }
