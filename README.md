@@ -50,9 +50,9 @@ At most one line may have the rule `retained`. A figure on it names its rate as 
 A disposal on a historical line needs the day of the figure that it reverses, and not the day of the sale. The run is refused if a branch's figures on such a line add up to zero in its own currency, but the line wouldn't close at zero in the reporting currency.
 
 ## From one period to the next
-    out/translate 2026-q3 --into EUR --next 2026-Q4 --to 2026-q4
+    out/translate example --into EUR --next 2027-Q1 --to 2027-q1
 
-This writes the next period's input to the new folder 2026-q4, and then prints the usual report for 2026-q3. The next period has to begin the day after this one ends, but may have another length. None of its rates is needed yet.
+This writes the next period's input to the new folder 2027-q1, and then prints the usual report for the example. The next period has to begin the day after this one ends, but may have another length. None of its rates is needed yet.
 
 | In the new folder | |
 |-|-|
@@ -68,7 +68,7 @@ The new folder appears whole or not at all, and nothing that exists is written o
 
 To close the year, add `--year-end`, which needs a retained line in lines.csv:
 
-    out/translate 2026-q4 --into EUR --next 2027-Q1 --to 2027-q1 --year-end
+    out/translate example --into EUR --next 2027 --to 2027 --year-end
 
 **Every average line counts as profit or loss.** In the new folder, all their figures, including earlier quarters', are on the retained line, each at its own average. So the average lines open at zero, and the retained line gains exactly their unrounded value. Only the rounding line may otherwise differ. Don't move the profit with a movement, which would use this period's average and leave value behind.
 

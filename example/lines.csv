@@ -4,6 +4,7 @@ line,name,heading,rule
 1500,Premises,Assets,historical
 2000,Deposits,Liabilities,closing
 3000,Branch capital,Equity,historical
+3100,Retained earnings,Equity,retained
 4000,Interest income,Equity > Profit,average
 5000,Staff costs,Equity > Profit,average
 3900,Translation reserve,Equity,reserve

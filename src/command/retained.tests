@@ -95,6 +95,7 @@ test "the retained line is carried with the year's profit, and rounded once" wit
 
 test "a year can't be closed without a retained line" with scenarios {
   with_example(() => {
+    change("lines.csv", "3100,Retained earnings,Equity,retained\n", "")
     expect run_in_vain("{start_next} --year-end")
       == refusal(["--year-end needs a line with the rule retained in lines.csv"])
   })
