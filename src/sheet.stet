@@ -101,7 +101,8 @@ fn Header.check(self, file: Str, columns: [Str]) -> List<Text> {
   fail Refusal { problems }
 }
 
-fn Header.pass_row(self, cells: [Text], handle: fn(Row) fails BadRow) {
+// This and `advance` are inline because they run for every row.
+inline fn Header.pass_row(self, cells: [Text], handle: fn(Row) fails BadRow) {
   if @has_line_break(cells) { fail BadRow { message: broken_cell } }
 
   // A spreadsheet saves an empty row as a line of commas.
@@ -122,7 +123,7 @@ fn row_reader(text: Str) -> csv.LineReader {
 
 // Gives the reader its next line, beginning with any that a bad row had taken in. Returns none at
 // the end of the file.
-fn advance(edit reader: csv.LineReader, edit lines: Deque<Str>) -> csv.LineResult? {
+inline fn advance(edit reader: csv.LineReader, edit lines: Deque<Str>) -> csv.LineResult? {
   if reader.reread_next() is some(again) { return again }
   if lines.pop_front() is some(line) { return reader.add_line(line) }
   if reader.is_mid_row() { reader.end() } else { none }
